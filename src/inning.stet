@@ -1,0 +1,61 @@
+// Works out how an inning ends, for each batter who might lead it off.
+import arrays
+import ./matrix { Lane, Matrix, Row, Situations, lanes }
+import ./plays { outs_per_inning }
+
+pub const lineup_size = 9
+
+// A position in the batting order, counted from 0.
+pub type Slot = Int where 0 <= it < lineup_size
+
+// The batters' matrices, in the order that they bat.
+pub type Order = [Matrix; lineup_size]
+
+// An inning could go on forever, so it's cut off after this many batters.
+pub type MaxBatters = Int where 3 <= it <= 300
+
+pub type Inning {
+  leadoff: Slot,
+  // `endings[n]` is the chance that the batter with n before him makes the third out, by the
+  // runners whom he leaves on base.
+  endings: List<Row>,
+  // The situations that were still going after the last batter allowed.
+  unfinished: Situations,
+}
+
+// Returns whose turn it is once this many batters have been up, starting with `leadoff`.
+pub fn due_up(leadoff: Slot, batters: Size) -> Slot { (leadoff + batters) % lineup_size }
+
+// Returns the inning for each leadoff slot.
+pub simd fn play_innings(order: Order, max_batters: MaxBatters) -> List<Inning> {
+  var innings = List.filled_by(lineup_size, leadoff => Inning {
+    leadoff,
+    endings: List.filled(max_batters, [0.0; lanes]),
+    unfinished: matrix.start_of_inning(),
+  })
+
+  // Each product needs the one before it in its inning. Taking the nine innings in turn gives the
+  // processor independent work to overlap.
+  for batters in 0..max_batters {
+    for edit inning in innings {
+      inning.endings[batters] = order[due_up(inning.leadoff, batters)].bat(edit inning.unfinished)
+    }
+  }
+
+  innings
+}
+
+// Calls `visit` with the chance, the runs and the next inning's leadoff of each way to end.
+pub inline fn Inning.each_ending(self, visit: fn(F64, Size, Slot)) {
+  for before, row in @endings {
+    batters = before + 1
+    for lane, chance in row {
+      // A situation with more outs and runners than batters can't be reached, so its chance is 0.
+      if chance == 0.0 { continue }
+      visit(chance, matrix.runs_so_far(batters, outs_per_inning, lane), due_up(@leadoff, batters))
+    }
+  }
+}
+
+// Returns the chance that the inning is cut off.
+pub fn Inning.lost(self) -> F64 { @unfinished.sum(row => row.sum()) }

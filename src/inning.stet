@@ -23,6 +23,10 @@ pub type Inning {
   unfinished: Situations,
 }
 
+// All that expected runs need from an inning: its average runs, including those before a cut-off,
+// and the chance that each slot leads off the next one.
+pub data Summary { runs: F64, next_leadoff: [F64; lineup_size] }
+
 // Returns whose turn it is once this many batters have been up, starting with `leadoff`.
 pub fn due_up(leadoff: Slot, batters: Size) -> Slot { (leadoff + batters) % lineup_size }
 
@@ -59,3 +63,19 @@ pub inline fn Inning.each_ending(self, visit: fn(F64, Size, Slot)) {
 
 // Returns the chance that the inning is cut off.
 pub fn Inning.lost(self) -> F64 { @unfinished.sum(row => row.sum()) }
+
+pub fn Inning.summary(self) -> Summary {
+  var runs = 0.0, next_leadoff = [0.0; lineup_size]
+  @each_ending((chance, scored, next) => {
+    runs += chance * F64(scored)
+    next_leadoff[next] += chance
+  })
+
+  for outs, row in @unfinished {
+    for lane, chance in row {
+      runs += chance * F64(matrix.runs_so_far(@endings.size, outs, lane))
+    }
+  }
+
+  Summary { runs, next_leadoff }
+}

@@ -1,4 +1,4 @@
-// A slow, plain model of an inning, to test the matrices against. It follows each runner around the
+// A slow, plain model of a game, to test the matrices against. It follows each runner around the
 // bases and keeps the score itself, and calls none of the program's code.
 
 // A batter's chance of a walk, a single, a double, a triple, a home run and an out.
@@ -59,6 +59,29 @@ pub fn inning(batters: [Batter], leadoff: Int, max_batters: Int) -> Map<End, F64
 
   for state, chance in going {
     ends.get_or_insert(End { runs: state.runs, next: none }, 0.0) += chance
+  }
+
+  ends
+}
+
+// Here `next` is none if any of the game's innings was cut off.
+pub fn game(batters: [Batter], innings: Int, max_batters: Int) -> Map<End, F64> {
+  var ends = Map.of_pairs([(End { runs: 0, next: 0 }, 1.0)])
+  for _ in 0..innings {
+    var later = Map<End, F64>()
+    for end, so_far in ends {
+      leadoff = end.next else {
+        later.get_or_insert(end, 0.0) += so_far
+        continue
+      }
+
+      for added, chance in inning(batters, leadoff, max_batters) {
+        total = End { runs: end.runs + added.runs, next: added.next }
+        later.get_or_insert(total, 0.0) += so_far * chance
+      }
+    }
+
+    ends = later
   }
 
   ends

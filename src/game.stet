@@ -1,0 +1,55 @@
+// Chains innings into a game, carrying the next batter from each into the one that follows.
+import ./inning { Inning, MaxBatters, Order, lineup_size }
+
+pub type Innings = Int where 1 <= it <= 20
+
+pub data Length { innings: Innings, max_batters: MaxBatters }
+
+// `by_runs[n]` is the chance of finishing with exactly n runs, and `lost` that of being cut off.
+pub data Distribution { by_runs: List<F64>, lost: F64 }
+
+// Returns the average runs in a game. One that's cut off counts with the runs that it had by then,
+// so this is never above what the average would be with no cut-off.
+pub fn expected_runs(order: Order, length: Length) -> F64 {
+  summaries = inning.play_innings(order, length.max_batters).map(each => each.summary())
+
+  // This works backward from the end. For each leadoff, it holds the runs that are still to come.
+  var to_come = [0.0; lineup_size]
+  for _ in 0..length.innings {
+    later = to_come
+    for leadoff, summary in summaries {
+      to_come[leadoff] = summary.runs
+      for next, chance in summary.next_leadoff { to_come[leadoff] += chance * later[next] }
+    }
+  }
+
+  to_come[0]
+}
+
+pub fn distribution(order: Order, length: Length) -> Distribution {
+  innings = inning.play_innings(order, length.max_batters)
+
+  // `scores[leadoff][n]` is the chance that the coming inning has that leadoff, after n runs.
+  var scores = [List<F64>(); lineup_size], lost = 0.0
+  scores[0].push(1.0)
+  for _ in 0..length.innings {
+    before = replace(edit scores, [List<F64>(); lineup_size])
+    for leadoff, so_far in before {
+      lost += so_far.sum() * innings[leadoff].lost()
+      innings[leadoff].each_ending((chance, runs, next) => {
+        add_shifted(edit scores[next], so_far, runs, chance)
+      })
+    }
+  }
+
+  var by_runs = List<F64>()
+  for score in scores { add_shifted(edit by_runs, score, 0, 1.0) }
+  Distribution { by_runs, lost }
+}
+
+// Adds to `total` the scores that come from following `so_far` with `runs` more, at this chance.
+simd fn add_shifted(edit total: List<F64>, so_far: [F64], runs: Size, chance: F64) {
+  total.grow_to(runs + so_far.size, 0.0)
+  edit shifted = total[runs..runs + so_far.size]
+  for n in 0..so_far.size { shifted[n] = so_far[n].mul_add(chance, shifted[n]) }
+}

@@ -1,0 +1,43 @@
+// A batting order, which can only be made from nine different players and only changed by swaps.
+import ./inning { Slot, lineup_size }
+
+// A player's position in the roster.
+pub type PlayerId = Size
+
+pub type Lineup { pub readonly players: List<PlayerId> }
+  claim @players.size == lineup_size and has_no_repeats(@players)
+
+pub data Swap { early: Slot, late: Slot }
+
+pub type Problem = wrong_size(Int) | repeated(PlayerId)
+
+spec fn has_no_repeats(players: [PlayerId]) -> Bool {
+  every i in 0..players.size {
+    every j in 0..i { players[i] != players[j] }
+  }
+}
+
+pub fn Lineup.new(players: [PlayerId]) -> Lineup {
+  claim succeeds == (players.size == lineup_size and has_no_repeats(players))
+  claim if succeeds { result.players == players }
+
+  if players.size != lineup_size { fail Problem.wrong_size(players.size) }
+  for slot, player in players {
+    if players[..slot].has(player) { fail Problem.repeated(player) }
+  }
+
+  Lineup { players }
+}
+
+pub fn Lineup.swapped(self, swap: Swap) -> Lineup {
+  claim is_permutation(result.players, @players)
+  claim result.players[swap.early] == @players[swap.late]
+  claim result.players[swap.late] == @players[swap.early]
+  claim every slot in 0..lineup_size {
+    slot == swap.early or slot == swap.late or result.players[slot] == @players[slot]
+  }
+
+  var players = @players
+  players.swap(swap.early, swap.late)
+  Lineup { players }
+}

@@ -37,7 +37,7 @@ pub fn Lineup.swapped(self, swap: Swap) -> Lineup {
     slot == swap.early or slot == swap.late or result.players[slot] == @players[slot]
   }
 
-  var players = @players
+  var players = copy @players
   players.swap(swap.early, swap.late)
   Lineup { players }
 }

@@ -1,0 +1,69 @@
+import ./game { Length }
+import ./samples { Counts, always_has, chances_of }
+
+const no_pins = [false; lineup_size]
+
+fn in_roster_order() -> Lineup { Lineup([0, 1, 2, 3, 4, 5, 6, 7, 8]) }
+
+// The seventh player always walks, the ninth always homers, and the rest are always out.
+fn two_hitters() -> Scorer {
+  var roster = [always_has(:out); lineup_size]
+  roster[6] = always_has(:walk)
+  roster[8] = always_has(:home_run)
+  Scorer(roster, Length { innings: 1, max_batters: 9 })
+}
+
+test "the search puts a runner on for the slugger" {
+  advice = improve(two_hitters(), Lineup([0, 8, 1, 2, 3, 4, 5, 6, 7]), no_pins)
+  expect advice.changes == [Change { swap: Swap { early: 0, late: 7 }, runs: 2.0 }]
+}
+
+// Of the three swaps that bring the slugger up, the first is taken. Then it would need two more at
+// once to put the runner ahead of him.
+test "ties go to the earliest slots, and the search can stop short of the best order" {
+  advice = improve(two_hitters(), in_roster_order(), no_pins)
+  expect advice.changes == [Change { swap: Swap { early: 0, late: 8 }, runs: 1.0 }]
+}
+
+test "a pin holds even when moving would help" {
+  var pins = no_pins
+  pins[0] = true
+  pins[6] = true
+  advice = improve(two_hitters(), in_roster_order(), pins)
+  expect advice.changes == [Change { swap: Swap { early: 1, late: 8 }, runs: 1.0 }]
+}
+
+test "with eight slots pinned there's nothing to try" {
+  var pins = [true; lineup_size]
+  pins[4] = false
+  expect try_swaps(two_hitters(), in_roster_order(), pins).is_empty()
+  expect improve(two_hitters(), in_roster_order(), pins).lineup == in_roster_order()
+}
+
+test "equal players are left where they are" (counts: Counts) {
+  scorer = Scorer([chances_of(counts); lineup_size], Length { innings: 2, max_batters: 5 })
+  expect improve(scorer, in_roster_order(), no_pins).changes.is_empty()
+}
+
+test "the changes lead to the recommendation, which no allowed swap improves" (
+  team: [Counts; lineup_size],
+  pins: Pins,
+) {
+  scorer = Scorer(team.map(chances_of), Length { innings: 2, max_batters: 5 })
+  advice = improve(scorer, in_roster_order(), pins)
+
+  var lineup = in_roster_order()
+  for change in advice.changes {
+    expect change.runs - scorer.runs(lineup) >= min_gain
+    lineup = lineup.swapped(change.swap)
+    expect change.runs == scorer.runs(lineup)
+  }
+
+  expect lineup == advice.lineup
+  for early in 0..lineup_size {
+    for late in 0..lineup_size {
+      if pins[early] or pins[late] { continue }
+      expect scorer.runs(lineup.swapped(Swap { early, late })) - scorer.runs(lineup) < min_gain
+    }
+  }
+}

@@ -1,6 +1,6 @@
 // Works out how an inning ends, for each batter who might lead it off.
 import arrays
-import ./matrix { Lane, Matrix, Row, Situations, lanes }
+import ./matrix { Matrix, Row, Situations, lanes }
 import ./plays { outs_per_inning }
 
 pub const lineup_size = 9
@@ -64,18 +64,27 @@ pub inline fn Inning.each_ending(self, visit: fn(F64, Size, Slot)) {
 // Returns the chance that the inning is cut off.
 pub fn Inning.lost(self) -> F64 { @unfinished.sum(row => row.sum()) }
 
-pub fn Inning.summary(self) -> Summary {
-  var runs = 0.0, next_leadoff = [0.0; lineup_size]
-  @each_ending((chance, scored, next) => {
-    runs += chance * F64(scored)
-    next_leadoff[next] += chance
-  })
-
-  for outs, row in @unfinished {
-    for lane, chance in row {
-      runs += chance * F64(matrix.runs_so_far(@endings.size, outs, lane))
-    }
+pub simd fn Inning.summary(self) -> Summary {
+  // The sums are kept a lane at a time, and only added across at the end.
+  var runs = [0.0; lanes], next_leadoff = [[0.0; lanes]; lineup_size]
+  for before, row in @endings {
+    batters = before + 1
+    add_runs(edit runs, row, batters, outs_per_inning)
+    edit next = next_leadoff[due_up(@leadoff, batters)]
+    for lane in 0..lanes { next[lane] += row[lane] }
   }
 
-  Summary { runs, next_leadoff }
+  for outs, row in @unfinished { add_runs(edit runs, row, @endings.size, outs) }
+
+  Summary { runs: runs.sum(), next_leadoff: arrays.map(next_leadoff, row => row.sum()) }
+}
+
+const runners: Row = arrays.filled_by(lane => F64(matrix.bases_in(lane).runners()))
+
+// Adds each chance in the row times its runs, which are `matrix.runs_so_far` for all lanes at once.
+inline fn add_runs(edit total: Row, row: Row, batters: Size, outs: Size) {
+  safe = F64(batters - outs)
+  for lane in 0..lanes {
+    total[lane] = row[lane].mul_add(safe - runners[lane], total[lane])
+  }
 }

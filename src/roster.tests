@@ -1,0 +1,81 @@
+import ./samples { Counts, chances_of, rounding }
+
+const header = "name,walk,single,double,triple,home_run,out\n"
+
+fn complaint(text: Str) -> Text {
+  _ = Roster.parse(text) catch e { return "{e}" }
+  "accepted"
+}
+
+fn ten_players() -> Roster {
+  names = ["A", "B", "C", "D", "E", "F", "G", "H", "Peña", "\"Ruth, Babe\""]
+  Roster.parse(header + names.map(name => "{name},1,1,1,1,1,5\n").join(""))
+}
+
+test "counts become chances" (counts: Counts) {
+  roster = Roster.parse("{header}Ames,{counts.map(count => "{count}").join(",")}")
+  expect roster.players == [Player { name: "Ames", chances: chances_of(counts) }]
+}
+
+test "a spreadsheet's file is read, with its columns in any order" {
+  text = "\u{feff}Out, Name,home_run,triple,double,single,walk\r\n.5, Ames ,.25,0,0,.125, .125\r\n"
+  expect Roster.parse(text).players
+    == [Player { name: "Ames", chances: [0.125, 0.125, 0.0, 0.0, 0.25, 0.5] }]
+}
+
+test "rounded chances are scaled to add up to 1" {
+  roster = Roster.parse("{header}Ames,.08,.15,.05,0,.03,{each(".68", ".70")}")
+  expect roster.players[0].chances.sum().is_near(1.0, rounding)
+}
+
+test "a bad header is refused" {
+  expect complaint("") == "line 1: there's no column called name"
+  expect complaint("name,walk,single,double,home_run,out")
+    == "line 1: there's no column called triple"
+  expect complaint("strikeout,{header}")
+    .starts_with("line 1: the column \"strikeout\" isn't one of")
+  expect Roster.parse("OUT,{header}") fails BadLine { problem: :not_csv(:duplicate_column), .. }
+}
+
+test "a bad player is refused, with his line" {
+  expect complaint("{header}Ames,1,1,1,1,1,1\n\nAMES,1,1,1,1,1,1")
+    == "line 4: AMES is already in the roster"
+  expect complaint("{header} ,1,1,1,1,1,1") == "line 2: a player needs a name"
+  expect complaint("{header}Ames,0,0,0,0,0,0")
+    == "line 2: a player needs at least one plate appearance"
+  expect complaint("{header}Ames,.08,.15,.05,0,.3,.69")
+    == "line 2: chances have to add up to 1, but these add up to 1.27"
+  expect complaint("{header}Ames,1,1,{each("-1", "", "x", "NaN", "Infinity", "1e999")},1,1,1")
+    == "line 2: double has to be a number that isn't negative"
+  expect Roster.parse("{header}Ames,1e308,1e308,0,0,0,1") fails BadLine {
+    problem: :bad_total(_),
+    ..,
+  }
+
+  expect Roster.parse("{header}Ames,1,1") fails BadLine { line: 2, problem: :not_csv(_) }
+}
+
+test "a damaged roster is refused, or still has chances that add up to 1" (at: u16, byte: u8?) {
+  var bytes = copy "{header}Ames,50,100,30,3,20,400\n\"B, C\",.1,.15,.05,0,3e-2,.67\n".bytes
+  index = Int(at) % bytes.size
+  if byte is some(new) { bytes[index] = new } else { bytes.truncate(index) }
+  roster = Roster.parse(bytes.utf8_lossy()) catch _ { return }
+  for player in roster.players {
+    expect player.chances.all(chance => chance >= 0.0)
+    expect player.chances.sum().is_near(1.0, rounding)
+  }
+}
+
+test "a lineup is chosen by names, however they're typed" {
+  expect ten_players().lineup("\"ruth, babe\", PEÑA ,h,g,f,e,d,c,b").players
+    == [9, 8, 7, 6, 5, 4, 3, 2, 1]
+  expect ten_players().first_nine().players == [0, 1, 2, 3, 4, 5, 6, 7, 8]
+}
+
+test "a bad lineup is refused" {
+  expect ten_players().lineup("A,B") fails :wrong_size(2)
+  expect ten_players().lineup("A,B,C,D,E,F,G,H, Z") fails :unknown("Z")
+  expect ten_players().lineup("A,B,C,D,E,F,G,H,a") fails :repeated("A")
+  expect ten_players().lineup(each("", "A\nB", "\"A")) fails :not_csv
+  expect Roster.parse(header).first_nine() fails :short_roster(0)
+}

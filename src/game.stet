@@ -8,6 +8,14 @@ pub data Length { innings: Innings, max_batters: MaxBatters }
 // `by_runs[n]` is the chance of finishing with exactly n runs, and `lost` that of being cut off.
 pub data Distribution { by_runs: List<F64>, lost: F64 }
 
+pub fn Distribution.exactly(self, runs: Size) -> F64 {
+  if runs < @by_runs.size { @by_runs[runs] } else { 0.0 }
+}
+
+pub fn Distribution.at_least(self, runs: Size) -> F64 {
+  if runs < @by_runs.size { @by_runs[runs..].sum() } else { 0.0 }
+}
+
 // Returns the average runs in a game. One that's cut off counts with the runs that it had by then,
 // so this is never above what the average would be with no cut-off.
 pub fn expected_runs(order: Order, length: Length) -> F64 {

@@ -29,9 +29,7 @@ test "a game agrees with the plain model" (
   expect expected_runs(order_of(batters), length).is_near(runs, rounding)
   expect found.lost.is_near(lost, rounding)
   expect (found.by_runs.sum() + found.lost).is_near(1.0, rounding)
-  for n, chance in by_runs {
-    expect (found.by_runs.get(n) else 0.0).is_near(chance, rounding)
-  }
+  for n, chance in by_runs { expect found.exactly(n).is_near(chance, rounding) }
 }
 
 // If every batter homers or is out, the runs before 27 outs have a negative binomial distribution.

@@ -1,11 +1,12 @@
 // lineup score ROSTER [--lineup NAMES]...
+// lineup improve ROSTER [--lineup NAMES] [--pin POSITION]...
 //
 // Reads the command line and the roster, and prints the report.
 import cli
 import io
 import system
 import ./game { Innings, Length }
-import ./inning { MaxBatters }
+import ./inning { MaxBatters, lineup_size }
 import ./report { Column }
 import ./roster { Roster }
 import ./scorer { Scorer }
@@ -19,14 +20,24 @@ data Options {
 }
 
 type Command =
-  | score(roster: cli.File, Score)  // compare lineups by their runs
+  | score(roster: cli.File, Score)      // compare lineups by their runs
+  | improve(roster: cli.File, Improve)  // try swaps, and recommend an order
 
 data Score {
   lineups: List<Text>,  // nine names with commas between, or else the roster's first nine
 }
 
+data Improve {
+  lineup: Text?,         // nine names with commas between, or else the roster's first nine
+  pins: List<Position>,  // keep the player who starts in this position there
+}
+
+// People count positions from 1.
+type Position = Int where 1 <= it <= lineup_size
+
 Options is cli.Cli { command as "COMMAND" }
 Score is cli.Cli { lineups as "-l --lineup NAMES" }
+Improve is cli.Cli { lineup as "-l --lineup NAMES", pins as "-p --pin POSITION" }
 
 fn read_roster(file: cli.File) -> Roster { Roster.parse(io.read_text(file.path())) }
 
@@ -47,10 +58,18 @@ fn score_report(roster: Roster, length: Length, lists: [Text]) -> Text {
   report.comparison(roster, scorer_for(roster, length), columns)
 }
 
+fn improve_report(roster: Roster, length: Length, improve: Improve) -> Text {
+  start = if improve.lineup is some(list) { roster.lineup(list) } else { roster.first_nine() }
+  var pins = [false; lineup_size]
+  for position in improve.pins { pins[position - 1] = true }
+  report.recommendation(roster, scorer_for(roster, length), start, pins)
+}
+
 fn report_for(options: Options) -> Text {
   length = Length { innings: options.innings, max_batters: options.max_batters }
   match options.command {
     :score(file, score) => score_report(read_roster(file), length, score.lineups)
+    :improve(file, improve) => improve_report(read_roster(file), length, improve)
   }
 }
 

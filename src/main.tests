@@ -80,12 +80,65 @@ test "what a cut-off loses is reported" with scenarios {
   })
 }
 
+test "improve prints each swap's value, the changes and the result" with scenarios {
+  expected = """
+    Runs gained by each single swap in the starting lineup
+    Swap with       2       3       4       5       6       7        8        9
+    1 A        pinned  0.0000  0.0000  0.0000  0.0000  pinned  +1.0000  +0.5000
+    2 W                pinned  pinned  pinned  pinned  pinned   pinned   pinned
+    3 B                        0.0000  0.0000  0.0000  pinned  +2.0000  +1.0000
+    4 C                                0.0000  0.0000  pinned  +2.0000  +1.0000
+    5 D                                        0.0000  pinned   0.0000   0.0000
+    6 E                                                pinned   0.0000   0.0000
+    7 F                                                         pinned   pinned
+    8 S                                                                  0.0000
+
+    Changes to make, in order     Gain    Runs
+    Swap 3 and 8: B and S      +2.0000  2.0000
+    Swap 1 and 9: A and Coin   +0.5000  2.5000
+
+    Position       Starting  Recommended
+    1              A         Coin
+    2              W         W
+    3              B         S
+    4              C         C
+    5              D         D
+    6              E         E
+    7              F         F
+    8              S         B
+    9              Coin      A
+    Expected runs  0.0000    2.5000
+    Difference               +2.5000
+
+    Chance of runs   Starting  Recommended
+    0                  1.0000       0.0000
+    1                  0.0000       0.0000
+    2                  0.0000       0.5000
+    3                  0.0000       0.5000
+    4 or more          0.0000       0.0000
+    Lost to cut-off         0            0
+    """
+  with_tool(() => {
+    result = run_command("improve sure.csv --innings 1 -l A,W,B,C,D,E,F,S,Coin -p 2 --pin 7")
+    expect result == printed(expected)
+  })
+}
+
+test "improve says so if it has nothing better" with scenarios {
+  with_tool(() => {
+    stdout = run_command("improve sure.csv --innings 1 --pin 1").stdout
+    expect stdout.contains("\nKeep the starting lineup: no allowed swap improves it.\n")
+    expect stdout.contains("\nExpected runs  1.0000    1.0000\n")
+  })
+}
+
 test "each mistake has its message and exit code" with scenarios {
   with_tool(() => {
     expect run_command("score bad.csv") == refused(1, "line 1: there's no column called single")
     expect run_command("score sure.csv -l S,W,A,B,C,D,E,F,S")
       == refused(1, "S is in the lineup twice")
     expect run_command("score x") == refused(2, "\"x\": no such file or folder")
+    expect run_command("improve sure.csv --pin {each(0, 10)}").exit_code == 2
     for option in ["--innings 0", "--innings 21", "--max-batters 2", "--max-batters 301"] {
       expect run_command("score sure.csv {option}").exit_code == 2
     }

@@ -2,10 +2,11 @@
 import printf
 import unicode { Align }
 import ./game { Distribution }
-import ./inning { lineup_size }
-import ./lineup { Lineup }
+import ./inning { Slot, lineup_size }
+import ./lineup { Lineup, Swap }
 import ./roster { Roster }
 import ./scorer { Scorer }
+import ./search { Change, Pins }
 
 // Figures are printed to this many places.
 const places = 4
@@ -31,6 +32,60 @@ pub fn comparison(roster: Roster, scorer: Scorer, columns: [Column]) -> Text {
   }
 
   text
+}
+
+// Shows the value of each swap from the start, the changes to make, and the lineup that they give.
+pub fn recommendation(roster: Roster, scorer: Scorer, start: Lineup, pins: Pins) -> Text {
+  advice = search.improve(scorer, start, pins)
+  columns = [
+    Column { title: "Starting", lineup: start },
+    Column { title: "Recommended", lineup: advice.lineup },
+  ]
+
+  sections = [
+    swap_values(roster, start, scorer.runs(start), search.try_swaps(scorer, start, pins)),
+    changes_to_make(roster, start, scorer.runs(start), advice.changes),
+    comparison(roster, scorer, columns),
+  ]
+
+  sections.join("\n")
+}
+
+// Makes a grid with a row for the earlier position of each swap, and a column for the later one.
+fn swap_values(roster: Roster, start: Lineup, start_runs: F64, tried: [Change]) -> Text {
+  var rows: List<List<Text>> = [row("Swap with", List.filled_by(lineup_size - 1, at => "{at + 2}"))]
+  for early in 0..lineup_size - 1 {
+    var cells: List<Text> = List.filled(early, "")
+    for late in early + 1..lineup_size {
+      cells.push(match tried.first_where(change => change.swap == Swap { early, late }) {
+        some(change) => signed(change.runs - start_runs)
+        none => "pinned"
+      })
+    }
+
+    rows.push(row("{early + 1} {name_at(roster, start, early)}", cells))
+  }
+
+  "Runs gained by each single swap in the starting lineup\n{figure_table(rows)}"
+}
+
+fn changes_to_make(roster: Roster, start: Lineup, start_runs: F64, changes: [Change]) -> Text {
+  if changes.is_empty() {
+    return "Keep the starting lineup: no allowed swap improves it.\n"
+  }
+
+  var rows: List<List<Text>> = [row("Changes to make, in order", ["Gain", "Runs"])]
+  var lineup = start, runs = start_runs
+  for change in changes {
+    Swap { early, late } = change.swap
+    names = "{name_at(roster, lineup, early)} and {name_at(roster, lineup, late)}"
+    label = "Swap {early + 1} and {late + 1}: {names}"
+    rows.push(row(label, [signed(change.runs - runs), figure(change.runs)]))
+    lineup = lineup.swapped(change.swap)
+    runs = change.runs
+  }
+
+  figure_table(rows)
 }
 
 fn lineups(roster: Roster, scorer: Scorer, columns: [Column]) -> Text {
@@ -77,7 +132,7 @@ fn figure_table(rows: [List<Text>]) -> Text {
 
 fn row(label: Str, cells: List<Text>) -> List<Text> { ["{label}"] + cells }
 
-fn name_at(roster: Roster, lineup: Lineup, slot: Int) -> Text {
+fn name_at(roster: Roster, lineup: Lineup, slot: Slot) -> Text {
   roster.players[lineup.players[slot]].name
 }
 

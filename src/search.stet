@@ -3,8 +3,8 @@ import ./inning { lineup_size }
 import ./lineup { Lineup, Swap }
 import ./scorer { Scorer }
 
-// A swap has to gain this many runs a game, since less wouldn't show in the report.
-pub const min_gain = 0.0001
+// A swap has to gain this many runs a game, since less would print as 0.0000.
+pub const min_gain = 0.00005
 
 // Whether each slot has to keep the player who starts there.
 pub type Pins = [Bool; lineup_size]

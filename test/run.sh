@@ -30,6 +30,11 @@ expect_exit 0 "$PROGRAM" score sluggers.csv
 expect_text out 'Expected runs  9.0000'
 expect_text out '0                   0.0004'
 
+# The longest game with the latest cut-off, from a roster of 100,000 more players.
+seq 100000 | sed 's/$/,50,100,30,3,20,400/' >> sluggers.csv
+expect_exit 0 "$PROGRAM" improve sluggers.csv --innings 20 --max-batters 300
+expect_text out 'Expected runs  20.0000   20.0000'
+
 expect_exit 2 "$PROGRAM" score missing.csv
 expect_text err 'no such file or folder'
 

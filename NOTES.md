@@ -17,3 +17,16 @@
 4. The recommendation never scores less than the lineup that I started with.
 5. No probability vanishes unreported: a distribution and what was cut off add up to 1.
 6. Each inning is led off by the batter after the one who made the last out.
+
+## Other rules
+- A lineup has nine players. The search reorders them, and never brings in one from the bench.
+- A swap has to gain 0.00005 runs a game, so that its gain prints. Ties go to the earliest positions.
+- A player's chances may miss 1 by up to 0.01, and are scaled to add up to it.
+- A roster with an unknown column is refused, since one such as `strikeout` would hold missing outs.
+- Names match whatever their case and the spaces around them. A name with a comma is quoted as in
+  CSV, in `--lineup` too, with no space before the quote.
+- `--innings` is from 1 to 20, and `--max-batters` from 3 to 300, so a run takes a second or two at
+  most. An inning whose last allowed batter makes the third out isn't cut off.
+- If more than one game in a million is cut off, the report ends with a warning. A loss too small for
+  a 64-bit float prints as 0.
+- High scores share a distribution's last row, once their total chance is under 0.001 for each lineup.

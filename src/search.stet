@@ -47,6 +47,8 @@ pub fn improve(scorer: Scorer, start: Lineup, pins: Pins) -> Advice {
   var lineup = start, runs = scorer.runs(start), changes = List<Change>()
   loop {
     invariant identical(runs, scorer.runs(lineup))
+
+    // The runs only ever rise, so once the order has changed they stay above the start's.
     invariant lineup == start or runs > scorer.runs(start)
 
     best = try_swaps(scorer, lineup, pins).max_by(change => change.runs) else break

@@ -1,23 +1,17 @@
-import arrays
-import ./matrix { Chances, Matrix }
 import ./model
-import ./samples { Counts, always_has, chances_of, rounding }
+import ./samples { Counts, always_has, chances_of, order_of, rounding }
 
 type FewInnings = Int where 1 <= it <= 3
 type FewBatters = Int where 3 <= it <= 7
 
 const full_game = Length { innings: 9, max_batters: 60 }
 
-fn order_of(batters: [Chances; lineup_size]) -> Order {
-  arrays.map(batters, chances => Matrix(chances))
-}
-
 test "a game agrees with the plain model" (
   team: [Counts; lineup_size],
   innings: FewInnings,
   max_batters: FewBatters,
 ) {
-  batters = arrays.map(team, chances_of)
+  batters = team.map(chances_of)
   var by_runs = List.filled(innings * max_batters, 0.0), lost = 0.0, runs = 0.0
   for end, chance in model.game(batters, innings, max_batters) {
     runs += chance * F64(end.runs)
@@ -64,7 +58,7 @@ test "a later cut-off never lowers the runs, or loses more" (
   team: [Counts; lineup_size],
   max_batters: FewBatters,
 ) {
-  order = order_of(arrays.map(team, chances_of))
+  order = order_of(team.map(chances_of))
   early = Length { innings: 3, max_batters }
   late = Length { ..early, max_batters: max_batters + 1 }
   expect expected_runs(order, late) >= expected_runs(order, early) - rounding

@@ -1,5 +1,4 @@
 // Works out how an inning ends, for each batter who might lead it off.
-import arrays
 import ./matrix { Matrix, Row, Situations, lanes }
 import ./plays { outs_per_inning }
 
@@ -66,20 +65,22 @@ pub fn Inning.lost(self) -> F64 { @unfinished.sum(row => row.sum()) }
 
 pub simd fn Inning.summary(self) -> Summary {
   // The sums are kept a lane at a time, and only added across at the end.
-  var runs = [0.0; lanes], next_leadoff = [[0.0; lanes]; lineup_size]
+  var runs = [0.0; lanes], by_next = [[0.0; lanes]; lineup_size]
   for before, row in @endings {
     batters = before + 1
     add_runs(edit runs, row, batters, outs_per_inning)
-    edit next = next_leadoff[due_up(@leadoff, batters)]
+    edit next = by_next[due_up(@leadoff, batters)]
     for lane in 0..lanes { next[lane] += row[lane] }
   }
 
   for outs, row in @unfinished { add_runs(edit runs, row, @endings.size, outs) }
 
-  Summary { runs: runs.sum(), next_leadoff: arrays.map(next_leadoff, row => row.sum()) }
+  var next_leadoff = [0.0; lineup_size]
+  for slot, row in by_next { next_leadoff[slot] = row.sum() }
+  Summary { runs: runs.sum(), next_leadoff }
 }
 
-const runners: Row = arrays.filled_by(lane => F64(matrix.bases_in(lane).runners()))
+const runners: List<F64> = List.filled_by(lanes, lane => F64(matrix.bases_in(lane).runners()))
 
 // Adds each chance in the row times its runs, which are `matrix.runs_so_far` for all lanes at once.
 inline fn add_runs(edit total: Row, row: Row, batters: Size, outs: Size) {

@@ -1,6 +1,6 @@
 import ./matrix { Chances }
 import ./model { End }
-import ./samples { Counts, always_has, chances_of, rounding }
+import ./samples { Counts, always_has, chances_of, order_of, rounding }
 
 type FewBatters = Int where 3 <= it <= 12
 
@@ -10,8 +10,8 @@ fn ends_of(inning: Inning) -> Map<End, F64> {
   ends
 }
 
-fn innings_of(batters: [Chances; lineup_size], max_batters: MaxBatters) -> List<Inning> {
-  play_innings(arrays.map(batters, chances => Matrix(chances)), max_batters)
+fn innings_of(batters: [Chances], max_batters: MaxBatters) -> List<Inning> {
+  play_innings(order_of(batters), max_batters)
 }
 
 test "an inning agrees with the plain model" (
@@ -19,7 +19,7 @@ test "an inning agrees with the plain model" (
   leadoff: Slot,
   max_batters: FewBatters,
 ) {
-  batters = arrays.map(team, chances_of)
+  batters = team.map(chances_of)
   innings = innings_of(batters, max_batters)
   ends = ends_of(innings[leadoff])
   var finished = 0, lost = 0.0

@@ -1,5 +1,4 @@
 // Reads the players from a CSV file, and picks lineups from them by name.
-import arrays
 import csv
 import unicode
 import ./inning { lineup_size }
@@ -137,7 +136,7 @@ fn cell(reader: csv.Reader, column: Str) -> Str {
 }
 
 // Whole numbers are counts. Any others are chances already, so a wrong total is a typo.
-fn chances_from(amounts: [F64; Outcome.all.size]) -> Chances {
+fn chances_from(take amounts: [F64; Outcome.all.size]) -> Chances {
   total = amounts.sum()
   if total == 0.0 { fail LineProblem.no_appearances }
 
@@ -146,5 +145,6 @@ fn chances_from(amounts: [F64; Outcome.all.size]) -> Chances {
     fail LineProblem.bad_total(total.round_to(9))
   }
 
-  arrays.map(amounts, amount => amount / total)
+  for edit amount in amounts { amount /= total }
+  amounts
 }

@@ -1,6 +1,6 @@
 // Batters for the tests of several modules.
-import arrays
-import ./matrix { Chances }
+import ./inning { Order, lineup_size }
+import ./matrix { Chances, Matrix }
 import ./plays { Outcome }
 
 // How often a batter had each outcome. Tests take these as generated parameters.
@@ -8,13 +8,21 @@ pub type Counts = [u8; Outcome.all.size] where it.any(count => count > 0)
 
 pub fn chances_of(counts: Counts) -> Chances {
   total = counts.sum(count => Int(count))
-  arrays.map(counts, count => F64(count) / F64(total))
+  var chances = [0.0; Outcome.all.size]
+  for outcome, count in counts { chances[outcome] = F64(count) / F64(total) }
+  chances
 }
 
 pub fn always_has(outcome: Outcome) -> Chances {
   var chances = [0.0; Outcome.all.size]
   chances[Int(outcome)] = 1.0
   chances
+}
+
+pub fn order_of(batters: [Chances]) -> Order {
+  var order = [Matrix(batters[0]); lineup_size]
+  for slot in 1..lineup_size { order[slot] = Matrix(batters[slot]) }
+  order
 }
 
 // Two answers that differ by no more than this differ only in how they were rounded.

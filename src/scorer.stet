@@ -1,7 +1,6 @@
 // Scores lineups that are drawn from one roster. Each player's matrix is built just once.
-import arrays
 import ./game { Distribution, Length }
-import ./inning { Order }
+import ./inning { Order, lineup_size }
 import ./lineup { Lineup }
 import ./matrix { Chances, Matrix }
 
@@ -18,5 +17,7 @@ pub fn Scorer.distribution(self, lineup: Lineup) -> Distribution {
 }
 
 fn Scorer.order(self, lineup: Lineup) -> Order {
-  arrays.filled_by(slot => @matrices[lineup.players[slot]])
+  var order = [@matrices[lineup.players[0]]; lineup_size]
+  for slot in 1..lineup_size { order[slot] = @matrices[lineup.players[slot]] }
+  order
 }

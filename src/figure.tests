@@ -1,0 +1,18 @@
+fn printed(amount: F64) -> Figure {
+  i32(amount.to_fixed(4).replace(".", "").to_int() else panic("these are digits"))
+}
+
+test "a figure has the digits that the library prints, even beside a half" (count: u16, runs: u8) {
+  half = F64(runs) + (F64(count) + 0.5) / 10_000.0
+  for amount in [half, half.nextafter(0.0), half.nextafter(1e9), F64(count) / 32.0, half + 3e-5] {
+    expect rounded(amount, 0.0) == printed(amount)
+    expect rounded(-amount, 0.0) == -printed(amount)
+  }
+}
+
+test "a figure is refused only if its error could change it" {
+  expect rounded(each(0.12344999, 0.12345001, -0.12345, 0.03125), 1e-7) fails TooClose {}
+  expect rounded(0.1234498, 1e-7) == 1234
+  expect rounded(0.1234502, 1e-7) == 1235
+  expect rounded(-1e-15, 1e-7) == 0
+}

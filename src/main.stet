@@ -5,9 +5,12 @@
 import cli
 import io
 import system
+import ./figure
+import ./findings
 import ./game { Innings, Length }
 import ./inning { MaxBatters, lineup_size }
-import ./report { Column }
+import ./lineup { Lineup }
+import ./report
 import ./roster { Roster }
 import ./scorer { Scorer }
 
@@ -39,37 +42,42 @@ Options is cli.Cli { command as "COMMAND" }
 Score is cli.Cli { lineups as "-l --lineup NAMES" }
 Improve is cli.Cli { lineup as "-l --lineup NAMES", pins as "-p --pin POSITION" }
 
+data LostOutput { cause: io.Error }
+
 fn read_roster(file: cli.File) -> Roster { Roster.parse(io.read_text(file.path())) }
 
 fn scorer_for(roster: Roster, length: Length) -> Scorer {
   Scorer(roster.players.map(player => player.chances), length)
 }
 
-fn score_report(roster: Roster, length: Length, lists: [Text]) -> Text {
-  var columns = List<Column>()
-  for at, list in lists {
-    columns.push(Column { title: "Lineup {at + 1}", lineup: roster.lineup(list) })
+fn print_score(roster: Roster, length: Length, lists: [Text]) {
+  lineups: List<Lineup> = if lists.is_empty() {
+    [roster.first_nine()]
+  } else {
+    lists.map(list => roster.lineup(list))
   }
 
-  if lists.is_empty() {
-    columns.push(Column { title: "Lineup 1", lineup: roster.first_nine() })
-  }
-
-  report.comparison(roster, scorer_for(roster, length), columns)
+  found = findings.compare(scorer_for(roster, length), lineups)
+  write(print => report.comparison(roster, lineups, found, print))
 }
 
-fn improve_report(roster: Roster, length: Length, improve: Improve) -> Text {
+fn print_improve(roster: Roster, length: Length, improve: Improve) {
   start = if improve.lineup is some(list) { roster.lineup(list) } else { roster.first_nine() }
   var pins = [false; lineup_size]
   for position in improve.pins { pins[position - 1] = true }
-  report.recommendation(roster, scorer_for(roster, length), start, pins)
+  found = findings.recommend(scorer_for(roster, length), start, pins)
+  write(print => report.recommendation(roster, found, print))
 }
 
-fn report_for(options: Options) -> Text {
+fn write(fill: fn(fn([u8]) fails io.Error) fails io.Error) {
+  io.with_stdout(fill) catch cause { fail LostOutput { cause } }
+}
+
+fn run(options: Options) {
   length = Length { innings: options.innings, max_batters: options.max_batters }
   match options.command {
-    :score(file, score) => score_report(read_roster(file), length, score.lineups)
-    :improve(file, improve) => improve_report(read_roster(file), length, improve)
+    :score(file, score) => print_score(read_roster(file), length, score.lineups)
+    :improve(file, improve) => print_improve(read_roster(file), length, improve)
   }
 }
 
@@ -79,15 +87,15 @@ fn complain(exit_code: u8, message: Str) -> u8 {
 
 fn main() -> u8 {
   options = cli.read<Options>("lineup") catch e { return cli.report(e) }
-  text = report_for(options) catch e {
+  run(options) catch e {
     return match e {
       roster.BadLine(problem) => complain(1, "{problem}")
       roster.BadLineup(problem) => complain(1, "{problem}")
       io.Error(problem) => complain(2, "{problem}")
+      LostOutput(lost) => complain(3, "the output is incomplete: {lost.cause}")
+      figure.TooClose(_) => panic("a figure with no error can always be rounded")
     }
   }
-
-  io.with_stdout(add => add(text)) catch e { return complain(3, "the output is incomplete: {e}") }
 
   0
 }

@@ -1,147 +1,179 @@
-// Lays out the results as tables of text.
-import printf
-import unicode { Align }
-import ./game { Distribution }
+// Prints the findings as tables of text.
+import ./findings { Column, Comparison, Recommendation }
 import ./inning { Slot, lineup_size }
+import ./layout { Line, figure_width, width_of }
 import ./lineup { Lineup, Swap }
 import ./roster { Roster }
-import ./scorer { Scorer }
-import ./search { Change, Pins }
 
-// Figures are printed to this many places.
-const places = 4
-
-// High scores share the last row of a distribution, once together they're less likely than this.
-const rare = 0.001
-
-// Losing more probability than this can change the last place of the expected runs.
-const noticeable_loss = 1e-6
-
-// A lineup, and the heading of its column.
-pub data Column { title: Text, lineup: Lineup }
+const pinned = "pinned"
 
 // Sets lineups side by side, with their expected runs and their distributions.
-pub fn comparison(roster: Roster, scorer: Scorer, columns: [Column]) -> Text {
-  require columns.size > 0
-
-  distributions = columns.map(column => scorer.distribution(column.lineup))
-  var text = "{lineups(roster, scorer, columns)}\n{run_chances(columns, distributions)}"
-  if distributions.any(each => each.lost > noticeable_loss) {
-    text.add("\nEnough was cut off that the runs may be too low, and lineups misranked.")
-    text.add("\nA higher --max-batters cuts off less.\n")
-  }
-
-  text
+pub fn comparison<E>(
+  roster: Roster,
+  lineups: [Lineup],
+  found: Comparison,
+  print: fn([u8]) fails E,
+) {
+  titles = List.filled_by(lineups.size, at => "Lineup {at + 1}")
+  side_by_side(roster, lineups, titles, found, print)
 }
 
 // Shows the value of each swap from the start, the changes to make, and the lineup that they give.
-pub fn recommendation(roster: Roster, scorer: Scorer, start: Lineup, pins: Pins) -> Text {
-  advice = search.improve(scorer, start, pins)
-  columns = [
-    Column { title: "Starting", lineup: start },
-    Column { title: "Recommended", lineup: advice.lineup },
-  ]
-
-  sections = [
-    swap_values(roster, start, scorer.runs(start), search.try_swaps(scorer, start, pins)),
-    changes_to_make(roster, start, scorer.runs(start), advice.changes),
-    comparison(roster, scorer, columns),
-  ]
-
-  sections.join("\n")
+pub fn recommendation<E>(roster: Roster, found: Recommendation, print: fn([u8]) fails E) {
+  swap_values(roster, found, print)
+  print("\n")
+  changes_to_make(roster, found, print)
+  print("\n")
+  side_by_side(roster, found.lineups, ["Starting", "Recommended"], found.comparison, print)
 }
 
-// Makes a grid with a row for the earlier position of each swap, and a column for the later one.
-fn swap_values(roster: Roster, start: Lineup, start_runs: F64, tried: [Change]) -> Text {
-  var rows: List<List<Text>> = [row("Swap with", List.filled_by(lineup_size - 1, at => "{at + 2}"))]
-  for early in 0..lineup_size - 1 {
-    var cells: List<Text> = List.filled(early, "")
-    for late in early + 1..lineup_size {
-      cells.push(match tried.first_where(change => change.swap == Swap { early, late }) {
-        some(change) => signed(change.runs - start_runs)
-        none => "pinned"
-      })
+fn side_by_side<E>(
+  roster: Roster,
+  lineups: [Lineup],
+  titles: [Text],
+  found: Comparison,
+  print: fn([u8]) fails E,
+) {
+  orders(roster, lineups, titles, found.columns, print)
+  print("\n")
+  run_chances(titles, found.columns, print)
+  if found.has_noticeable_loss {
+    print("\nEnough was cut off that the runs may be too low, and lineups misranked.")
+    print("\nA higher --max-batters cuts off less.\n")
+  }
+}
+
+// Prints a grid with a row for the earlier position of each swap, and a column for the later one.
+fn swap_values<E>(roster: Roster, found: Recommendation, print: fn([u8]) fails E) {
+  heading = "Swap with"
+  labels = List.filled_by(lineup_size - 1, at => "{at + 1} {name_at(roster, found.lineups[0], at)}")
+
+  // The labels take the first column, since no swap's later slot is the first.
+  var widths: [Size; lineup_size] = [pinned.size; lineup_size]
+  widths[0] = heading.size
+  for early, label in labels {
+    widths[0] = max(widths[0], width_of(label))
+    for late, gain in found.gains[early] {
+      if gain is some(figure) {
+        widths[late] = max(widths[late], figure_width(figure, :signed))
+      }
+    }
+  }
+
+  print("Runs gained by each single swap in the starting lineup\n")
+  var line = Line()
+  line.left(heading, widths[0])
+  for late in 1..lineup_size { line.right("{late + 1}", widths[late]) }
+  line.end(print)
+  for early, label in labels {
+    line.left(label, widths[0])
+    for late in 1..lineup_size {
+      match found.gains[early][late] {
+        some(gain) => line.right_figure(gain, :signed, widths[late])
+        none => line.right(if late > early { pinned } else { "" }, widths[late])
+      }
     }
 
-    rows.push(row("{early + 1} {name_at(roster, start, early)}", cells))
+    line.end(print)
   }
-
-  "Runs gained by each single swap in the starting lineup\n{figure_table(rows)}"
 }
 
-fn changes_to_make(roster: Roster, start: Lineup, start_runs: F64, changes: [Change]) -> Text {
-  if changes.is_empty() {
-    return "Keep the starting lineup: no allowed swap improves it.\n"
+fn changes_to_make<E>(roster: Roster, found: Recommendation, print: fn([u8]) fails E) {
+  if found.steps.is_empty() {
+    print("Keep the starting lineup: no allowed swap improves it.\n")
+    return
   }
 
-  var rows: List<List<Text>> = [row("Changes to make, in order", ["Gain", "Runs"])]
-  var lineup = start, runs = start_runs
-  for change in changes {
-    Swap { early, late } = change.swap
-    names = "{name_at(roster, lineup, early)} and {name_at(roster, lineup, late)}"
-    label = "Swap {early + 1} and {late + 1}: {names}"
-    rows.push(row(label, [signed(change.runs - runs), figure(change.runs)]))
-    lineup = lineup.swapped(change.swap)
-    runs = change.runs
+  heading = "Changes to make, in order"
+  var labels = List<Text>(), lineup = found.lineups[0]
+  var label_width = heading.size, gain_width = 0, runs_width = 0
+  for step in found.steps {
+    Swap { early, late } = step.swap
+    (first, second) = (name_at(roster, lineup, early), name_at(roster, lineup, late))
+    label = "Swap {early + 1} and {late + 1}: {first} and {second}"
+    label_width = max(label_width, width_of(label))
+    gain_width = max(gain_width, figure_width(step.gain, :signed))
+    runs_width = max(runs_width, figure_width(step.runs, :plain))
+    labels.push(label)
+    lineup = lineup.swapped(step.swap)
   }
 
-  figure_table(rows)
+  var line = Line()
+  line.left(heading, label_width)
+  line.right("Gain", gain_width)
+  line.right("Runs", runs_width)
+  line.end(print)
+  for at, step in found.steps {
+    line.left(labels[at], label_width)
+    line.right_figure(step.gain, :signed, gain_width)
+    line.right_figure(step.runs, :plain, runs_width)
+    line.end(print)
+  }
 }
 
-fn lineups(roster: Roster, scorer: Scorer, columns: [Column]) -> Text {
-  require columns.size > 0
+fn orders<E>(
+  roster: Roster,
+  lineups: [Lineup],
+  titles: [Text],
+  columns: [Column],
+  print: fn([u8]) fails E,
+) {
+  widest_label = "Expected runs"
+  widths = List.filled_by(columns.size, at => {
+    var width = max(titles[at].size, figure_width(columns[at].runs, :plain))
+    for slot in 0..lineup_size {
+      width = max(width, width_of(name_at(roster, lineups[at], slot)))
+    }
 
-  var rows: List<List<Text>> = [row("Position", columns.map(column => column.title))]
+    max(width, figure_width(columns[at].difference, :signed))
+  })
+
+  var line = Line()
+  line.left("Position", widest_label.size)
+  for at, title in titles { line.left(title, widths[at]) }
+  line.end(print)
   for slot in 0..lineup_size {
-    rows.push(row("{slot + 1}", columns.map(column => name_at(roster, column.lineup, slot))))
+    line.left("{slot + 1}", widest_label.size)
+    for at, lineup in lineups { line.left(name_at(roster, lineup, slot), widths[at]) }
+    line.end(print)
   }
 
-  runs = columns.map(column => scorer.runs(column.lineup))
-  rows.push(row("Expected runs", runs.map(figure)))
-  if runs.size > 1 {
-    rows.push(row("Difference", [""] + runs[1..].map(other => signed(other - runs[0]))))
+  line.left(widest_label, widest_label.size)
+  for at, column in columns { line.left_figure(column.runs, :plain, widths[at]) }
+  line.end(print)
+  if columns.size > 1 {
+    line.left("Difference", widest_label.size)
+    line.left("", widths[0])
+    for at in 1..columns.size {
+      line.left_figure(columns[at].difference, :signed, widths[at])
+    }
+
+    line.end(print)
+  }
+}
+
+fn run_chances<E>(titles: [Text], columns: [Column], print: fn([u8]) fails E) {
+  widest_label = "Lost to cut-off"
+
+  // No chance is as wide as a title.
+  widths = List.filled_by(columns.size, at => max(titles[at].size, columns[at].lost.size))
+
+  var line = Line()
+  line.left("Chance of runs", widest_label.size)
+  for at, title in titles { line.right(title, widths[at]) }
+  line.end(print)
+  last_row = columns[0].chances.size - 1
+  for runs in 0..=last_row {
+    line.left(if runs < last_row { "{runs}" } else { "{runs} or more" }, widest_label.size)
+    for at, column in columns { line.right_figure(column.chances[runs], :plain, widths[at]) }
+    line.end(print)
   }
 
-  unicode.format_table(rows, [])
+  line.left(widest_label, widest_label.size)
+  for at, column in columns { line.right(column.lost, widths[at]) }
+  line.end(print)
 }
 
-fn run_chances(columns: [Column], distributions: [Distribution]) -> Text {
-  var rows: List<List<Text>> = [row("Chance of runs", columns.map(column => column.title))]
-  var runs = 0
-  while distributions.any(each => each.at_least(runs) >= rare) {
-    rows.push(row("{runs}", distributions.map(each => figure(each.exactly(runs)))))
-    runs += 1
-  }
-
-  rows.push(row("{runs} or more", distributions.map(each => figure(each.at_least(runs)))))
-
-  // This is usually far too small for a fixed number of places.
-  lost = distributions.map(each => printf.format_double(each.lost, 'g', places))
-  rows.push(row("Lost to cut-off", lost))
-  figure_table(rows)
-}
-
-// The first column has labels, and the others have figures.
-fn figure_table(rows: [List<Text>]) -> Text {
-  require rows.size > 0
-
-  var alignments = List.filled(rows[0].size, Align.right)
-  alignments[0] = :left
-  unicode.format_table(rows, alignments)
-}
-
-fn row(label: Str, cells: List<Text>) -> List<Text> { ["{label}"] + cells }
-
-fn name_at(roster: Roster, lineup: Lineup, slot: Slot) -> Text {
+fn name_at(roster: Roster, lineup: Lineup, slot: Slot) -> Str {
   roster.players[lineup.players[slot]].name
 }
-
-fn figure(amount: F64) -> Text { amount.to_fixed(places) }
-
-// A difference that rounds to nothing has no sign.
-fn signed(difference: F64) -> Text {
-  size = figure(difference.abs())
-  if size == figure(0.0) { size } else if difference > 0.0 { "+{size}" } else { "-{size}" }
-}
-
-expect [0.25, -0.25, -1e-15].map(signed) == ["+0.2500", "-0.2500", "0.0000"]

@@ -1,0 +1,88 @@
+// Works out every figure in a report, rounded as it will be printed.
+import printf
+import ./figure { Figure, rounded }
+import ./game { Distribution }
+import ./inning { lineup_size }
+import ./lineup { Lineup, Swap }
+import ./scorer { Scorer }
+import ./search { Pins }
+
+// High scores share the last row of a distribution, once together they're less likely than this.
+const rare = 0.001
+
+// Losing more probability than this can change the last place of the expected runs.
+const noticeable_loss = 1e-6
+
+// The chance of a cut-off is usually far too small for a fixed number of places.
+const loss_digits = 4
+
+pub data Column {
+  runs: Figure,
+  // This is from the first column's runs.
+  difference: Figure,
+  // The chance of each number of runs, where the last is for that many or more.
+  chances: List<Figure>,
+  lost: Text,
+}
+
+// There's a column for each lineup, and all have the same number of chances.
+pub data Comparison { columns: List<Column>, has_noticeable_loss: Bool }
+
+pub data Step { swap: Swap, gain: Figure, runs: Figure }
+
+pub data Recommendation {
+  // The starting lineup, and the recommended one.
+  lineups: List<Lineup>,
+  // The gain from each swap at the start, by its earlier and its later slot, unless it's pinned.
+  gains: [[Figure?; lineup_size]; lineup_size],
+  steps: List<Step>,
+  comparison: Comparison,
+}
+
+pub fn compare(scorer: Scorer, lineups: [Lineup]) -> Comparison {
+  require lineups.size > 0
+
+  distributions = lineups.map(lineup => scorer.distribution(lineup))
+  var last_row = 0
+  while distributions.any(each => each.at_least(last_row) >= rare) { last_row += 1 }
+
+  runs = lineups.map(lineup => scorer.runs(lineup))
+  Comparison {
+    columns: List.filled_by(lineups.size, at => Column {
+      runs: rounded(runs[at], 0.0),
+      difference: rounded(runs[at] - runs[0], 0.0),
+      chances: chances_to(last_row, distributions[at]),
+      lost: printf.format_double(distributions[at].lost, 'g', loss_digits),
+    }),
+    has_noticeable_loss: distributions.any(each => each.lost > noticeable_loss),
+  }
+}
+
+fn chances_to(last_row: Size, distribution: Distribution) -> List<Figure> {
+  List.filled_by(last_row + 1, runs => {
+    rounded(
+      if runs < last_row { distribution.exactly(runs) } else { distribution.at_least(runs) },
+      0.0,
+    )
+  })
+}
+
+pub fn recommend(scorer: Scorer, start: Lineup, pins: Pins) -> Recommendation {
+  advice = search.improve(scorer, start, pins)
+  var runs = scorer.runs(start)
+
+  var gains: [[Figure?; lineup_size]; lineup_size] = [[none; lineup_size]; lineup_size]
+  for change in search.try_swaps(scorer, start, pins) {
+    gains[change.swap.early][change.swap.late] = rounded(change.runs - runs, 0.0)
+  }
+
+  var steps = List<Step>()
+  for change in advice.changes {
+    gain = rounded(change.runs - runs, 0.0)
+    steps.push(Step { swap: change.swap, gain, runs: rounded(change.runs, 0.0) })
+    runs = change.runs
+  }
+
+  lineups: List<Lineup> = [start, advice.lineup]
+  Recommendation { comparison: compare(scorer, lineups), lineups, gains, steps }
+}

@@ -1,9 +1,10 @@
 // Works out every figure in a report, rounded as it will be printed.
 import printf
-import ./figure { Figure, rounded }
-import ./game { Distribution }
+import ./figure { Figure, TooClose, rounded }
+import ./game { Distribution, Length }
 import ./inning { lineup_size }
 import ./lineup { Lineup, Swap }
+import ./roster { Roster }
 import ./scorer { Scorer }
 import ./search { Pins }
 
@@ -39,7 +40,32 @@ pub data Recommendation {
   comparison: Comparison,
 }
 
-pub fn compare(scorer: Scorer, lineups: [Lineup]) -> Comparison {
+pub fn compare(roster: Roster, length: Length, lineups: [Lineup]) -> Comparison {
+  require lineups.size > 0
+
+  settle(roster, length, lineups, scorer => compare_with(scorer, lineups))
+}
+
+pub fn recommend(roster: Roster, length: Length, start: Lineup, pins: Pins) -> Recommendation {
+  settle(roster, length, [start], scorer => recommend_with(scorer, start, pins))
+}
+
+// Returns what the full scorer would find, by the quick one unless its error could show.
+fn settle<T: Owned>(
+  roster: Roster,
+  length: Length,
+  lineups: [Lineup],
+  find: fn(Scorer) -> T fails TooClose,
+) -> T {
+  chances = roster.players.map(player => player.chances)
+  if Scorer.quick(chances, length, lineups) is some(quick) {
+    { return find(quick) } catch TooClose(_) {}
+  }
+
+  find(Scorer(chances, length)) catch TooClose(_) { panic("the full scorer has no error") }
+}
+
+fn compare_with(scorer: Scorer, lineups: [Lineup]) -> Comparison {
   require lineups.size > 0
 
   distributions = lineups.map(lineup => scorer.distribution(lineup))
@@ -49,8 +75,8 @@ pub fn compare(scorer: Scorer, lineups: [Lineup]) -> Comparison {
   runs = lineups.map(lineup => scorer.runs(lineup))
   Comparison {
     columns: List.filled_by(lineups.size, at => Column {
-      runs: rounded(runs[at], 0.0),
-      difference: rounded(runs[at] - runs[0], 0.0),
+      runs: rounded(runs[at], scorer.runs_error()),
+      difference: rounded(runs[at] - runs[0], scorer.runs_error()),
       chances: chances_to(last_row, distributions[at]),
       lost: printf.format_double(distributions[at].lost, 'g', loss_digits),
     }),
@@ -67,22 +93,24 @@ fn chances_to(last_row: Size, distribution: Distribution) -> List<Figure> {
   })
 }
 
-pub fn recommend(scorer: Scorer, start: Lineup, pins: Pins) -> Recommendation {
+fn recommend_with(scorer: Scorer, start: Lineup, pins: Pins) -> Recommendation {
   advice = search.improve(scorer, start, pins)
-  var runs = scorer.runs(start)
+  error = scorer.runs_error()
+  if advice.closest_call < error { fail TooClose {} }
 
+  var runs = scorer.runs(start)
   var gains: [[Figure?; lineup_size]; lineup_size] = [[none; lineup_size]; lineup_size]
-  for change in search.try_swaps(scorer, start, pins) {
-    gains[change.swap.early][change.swap.late] = rounded(change.runs - runs, 0.0)
+  for change in advice.first_tried {
+    gains[change.swap.early][change.swap.late] = rounded(change.runs - runs, error)
   }
 
   var steps = List<Step>()
   for change in advice.changes {
-    gain = rounded(change.runs - runs, 0.0)
-    steps.push(Step { swap: change.swap, gain, runs: rounded(change.runs, 0.0) })
+    gain = rounded(change.runs - runs, error)
+    steps.push(Step { swap: change.swap, gain, runs: rounded(change.runs, error) })
     runs = change.runs
   }
 
   lineups: List<Lineup> = [start, advice.lineup]
-  Recommendation { comparison: compare(scorer, lineups), lineups, gains, steps }
+  Recommendation { comparison: compare_with(scorer, lineups), lineups, gains, steps }
 }

@@ -5,14 +5,12 @@
 import cli
 import io
 import system
-import ./figure
 import ./findings
 import ./game { Innings, Length }
 import ./inning { MaxBatters, lineup_size }
 import ./lineup { Lineup }
 import ./report
 import ./roster { Roster }
-import ./scorer { Scorer }
 
 // Works out a batting order's expected runs. ROSTER is a CSV file with the columns name, walk,
 // single, double, triple, home_run and out, which hold each player's counts or chances.
@@ -46,10 +44,6 @@ data LostOutput { cause: io.Error }
 
 fn read_roster(file: cli.File) -> Roster { Roster.parse(io.read_text(file.path())) }
 
-fn scorer_for(roster: Roster, length: Length) -> Scorer {
-  Scorer(roster.players.map(player => player.chances), length)
-}
-
 fn print_score(roster: Roster, length: Length, lists: [Text]) {
   lineups: List<Lineup> = if lists.is_empty() {
     [roster.first_nine()]
@@ -57,7 +51,7 @@ fn print_score(roster: Roster, length: Length, lists: [Text]) {
     lists.map(list => roster.lineup(list))
   }
 
-  found = findings.compare(scorer_for(roster, length), lineups)
+  found = findings.compare(roster, length, lineups)
   write(print => report.comparison(roster, lineups, found, print))
 }
 
@@ -65,7 +59,7 @@ fn print_improve(roster: Roster, length: Length, improve: Improve) {
   start = if improve.lineup is some(list) { roster.lineup(list) } else { roster.first_nine() }
   var pins = [false; lineup_size]
   for position in improve.pins { pins[position - 1] = true }
-  found = findings.recommend(scorer_for(roster, length), start, pins)
+  found = findings.recommend(roster, length, start, pins)
   write(print => report.recommendation(roster, found, print))
 }
 
@@ -93,7 +87,6 @@ fn main() -> u8 {
       roster.BadLineup(problem) => complain(1, "{problem}")
       io.Error(problem) => complain(2, "{problem}")
       LostOutput(lost) => complain(3, "the output is incomplete: {lost.cause}")
-      figure.TooClose(_) => panic("a figure with no error can always be rounded")
     }
   }
 

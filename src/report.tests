@@ -2,7 +2,6 @@
 import sim
 import ./game { Length }
 import ./plain
-import ./scorer { Scorer }
 import ./search { Pins }
 
 // Besides ordinary names, these have accents, wide letters, and what a table must not print.
@@ -55,20 +54,23 @@ test "score prints what the plain version does" (team: Team) {
   set_time_limit(120s)
   (roster, length) = (any_roster(team), any_length())
   chosen = List.filled_by(1 + Sim.below(3), _ => any_lineup())
-  scorer = Scorer(roster.players.map(player => player.chances), length)
   var text = ""
-  comparison(roster, chosen, findings.compare(scorer, chosen), line => text.add(line.utf8_lossy()))
+  comparison(
+    roster,
+    chosen,
+    findings.compare(roster, length, chosen),
+    line => text.add(line.utf8_lossy()),
+  )
   expect text == plain.score(roster, length, chosen)
 }
 
 test "improve prints what the plain version does" (team: Team, pins: Pins) {
   set_time_limit(120s)
   (roster, length, start) = (any_roster(team), any_length(), any_lineup())
-  scorer = Scorer(roster.players.map(player => player.chances), length)
   var text = ""
   recommendation(
     roster,
-    findings.recommend(scorer, start, pins),
+    findings.recommend(roster, length, start, pins),
     line => text.add(line.utf8_lossy()),
   )
   expect text == plain.recommendation(roster, length, start, pins)

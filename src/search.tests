@@ -67,3 +67,26 @@ test "the changes lead to the recommendation, which no allowed swap improves" (
     }
   }
 }
+
+test "a tie for the best swap is the closest of calls" {
+  expect improve(two_hitters(), in_roster_order(), no_pins).closest_call == 0.0
+
+  // With only one swap allowed, what's close is its gain of 0 to the least that's worth making.
+  pins = [false, false, true, true, true, true, true, true, true]
+  expect improve(two_hitters(), in_roster_order(), pins).closest_call == min_gain
+}
+
+test "the quick scorer gives the same advice, unless a call is close" (
+  team: [Counts; lineup_size],
+  pins: Pins,
+) {
+  roster =
+    team.map(each => chances_of([each[0] / 16, each[1] / 8, each[2] / 16, 1, each[4] / 16, 200]))
+  length = Length { innings: 3, max_batters: 45 }
+  quick = Scorer.quick(roster, length, [in_roster_order()]) else panic("these batters are weak")
+  advice = improve(quick, in_roster_order(), pins)
+  if advice.closest_call < quick.runs_error() { return }
+
+  full = improve(Scorer(roster, length), in_roster_order(), pins)
+  expect advice.changes.map(change => change.swap) == full.changes.map(change => change.swap)
+}

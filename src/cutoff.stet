@@ -1,0 +1,38 @@
+// How likely an inning is to be cut off. That depends only on the outs, so it needs no bases.
+import ./batch { Team }
+import ./game { Length }
+import ./matrix { Chances }
+import ./plays { Outcome, outs_per_inning }
+
+// A cut-off is negligible if it costs no more runs than this. A lap is nine batters, so it then
+// takes no more than a ninth of this from a distribution.
+pub const negligible_runs = 5e-12
+
+// The chance that some batters make no outs, one or two, in whatever order they bat.
+type Outs = [F64; outs_per_inning]
+
+const no_batters: Outs = [1.0, 0.0, 0.0]
+
+fn outs_of(batter: Chances) -> Outs {
+  [batter[..Int(Outcome.out)].sum(), batter[Int(Outcome.out)], 0.0]
+}
+
+fn combined(a: Outs, b: Outs) -> Outs {
+  [a[0] * b[0], a[0] * b[1] + a[1] * b[0], a[0] * b[2] + a[1] * b[1] + a[2] * b[0]]
+}
+
+// Returns the outs in as many whole laps of the order as the cut-off allows.
+fn outs_in_laps(team: Team, length: Length) -> Outs {
+  var lap = no_batters, laps = no_batters
+  for batter in team { lap = combined(lap, outs_of(batter)) }
+  for _ in 0..length.max_batters / team.size { laps = combined(laps, lap) }
+  laps
+}
+
+// The answer holds for every order of the team.
+pub fn is_negligible(team: Team, length: Length) -> Bool {
+  // Any inning might be cut off. The rest of the game would then have had at most all of its
+  // innings, with no more runs in each, on average, than the batters that the cut-off allows.
+  chance = F64(length.innings) * outs_in_laps(team, length).sum()
+  chance * F64(length.innings * length.max_batters) <= negligible_runs
+}

@@ -1,0 +1,33 @@
+import ./game { Innings }
+import ./inning { lineup_size }
+import ./samples { Counts, always_has, chances_of, order_of, rounding }
+
+type SomeBatters = Int where 3 <= it <= 60
+
+test "a negligible cut-off changes no order's runs" (
+  counts: [Counts; lineup_size],
+  innings: Innings,
+  max_batters: SomeBatters,
+  moved: inning.Slot,
+) {
+  var team = [always_has(:out); lineup_size]
+  for slot, each in counts {
+    team[slot] =
+      chances_of([each[0] / 8, each[1] / 8, each[2] / 8, each[3] / 8, each[4] / 8, each[5] | 1])
+  }
+
+  length = Length { innings, max_batters }
+  if not is_negligible(team, length) { return }
+  team.swap(0, moved)
+  uncut = batch.averages(team, [], innings).runs[0]
+  expect game.expected_runs(order_of(team), length).is_near(uncut, negligible_runs + rounding)
+}
+
+test "the usual cut-off is negligible for real teams, but not for any team" {
+  usual = Length { innings: 9, max_batters: 60 }
+  great = [chances_of([13, 17, 6, 1, 6, 57]); lineup_size]
+  expect is_negligible(great, usual)
+  expect not is_negligible(great, Length { ..usual, max_batters: 30 })
+  expect not is_negligible([chances_of([0, 3, 0, 0, 0, 2]); lineup_size], usual)
+  expect not is_negligible([always_has(:walk); lineup_size], Length { ..usual, max_batters: 300 })
+}

@@ -3,7 +3,6 @@
 // The matrices are linear, so all of a game's innings can be multiplied through the order together,
 // each starting at its leadoff. That takes 14 products, where game.stet takes 9 for each batter
 // that the cut-off allows.
-import hint
 import ./game { Innings }
 import ./inning { Slot, lineup_size }
 import ./lineup { Swap }
@@ -31,10 +30,18 @@ const batters_to_forget = 3 + outs_per_inning - 1
 
 // Each lane has the team's order after one of the swaps, and any further lanes have it as it is.
 // The team needs a batter who can be out, or its innings would never end.
-pub simd fn averages(team: Team, swaps: [Swap], innings: Innings) -> Averages {
+pub fn averages(team: Team, swaps: [Swap], innings: Innings) -> Averages {
   require swaps.size <= width
 
   var slots = [[[0.0; width]; Outcome.all.size]; lineup_size]
+  fill_lanes(team, swaps, edit slots)
+  turns = count_turns(slots, innings)
+  Averages { runs: runs_from(slots, turns, innings), leadoffs: turns.leadoffs }
+}
+
+simd fn fill_lanes(team: Team, swaps: [Swap], edit slots: Slots) {
+  require swaps.size <= width
+
   for slot in 0..lineup_size {
     for outcome in 0..Outcome.all.size {
       chance = team[slot][outcome]
@@ -48,7 +55,12 @@ pub simd fn averages(team: Team, swaps: [Swap], innings: Innings) -> Averages {
       slots[swap.late][outcome][k] = team[swap.early][outcome]
     }
   }
+}
 
+// How often, on average, each slot leads off, and the first slot comes up with each number of outs.
+data Turns { leadoffs: BySlot, first_up: [Wide; outs_per_inning] }
+
+simd fn count_turns(slots: Slots, innings: Innings) -> Turns {
   var safe = [[0.0; width]; lineup_size]
   for slot in 0..lineup_size {
     for k in 0..width {
@@ -58,8 +70,10 @@ pub simd fn averages(team: Team, swaps: [Swap], innings: Innings) -> Averages {
   }
 
   first_up = count_first_up(outs_in_lap(slots, safe), innings)
-  leadoffs = count_leadoffs(slots, safe, first_up)
-  Averages { runs: runs_from(slots, leadoffs, first_up, innings, batters_to_forget), leadoffs }
+  Turns {
+    leadoffs: count_leadoffs(slots, safe, first_up),
+    first_up: [first_up[2], first_up[1], first_up[0]],
+  }
 }
 
 // Returns the chance of each number of outs, in one lap of the order.
@@ -133,31 +147,27 @@ inline fn count_leadoffs(slots: Slots, safe: BySlot, first_up: FirstUp) -> BySlo
 }
 
 // The bases that the first slot finds aren't known, so they're taken as empty. Once that has been
-// forgotten, one more lap of the order plays each of the game's innings just once. `warm_up` is a
-// parameter to keep the loop from being unrolled, since a run is too short to repay more code.
-simd fn runs_from(
-  slots: Slots,
-  leadoffs: BySlot,
-  first_up: FirstUp,
-  innings: Innings,
-  warm_up: Size,
-) -> Wide {
-  hint.no_inline()
+// forgotten, one more lap of the order plays each of the game's innings just once. Taking a slice
+// keeps the loop from being unrolled, into more code than a short run repays.
+simd fn runs_from(slots: [Batters], turns: Turns, innings: Innings) -> Wide {
+  require slots.size <= lineup_size
+
   var situations = wide.no_situations(), going = [0.0; width], runs = [0.0; width], slot: Slot = 0
   for outs in 0..outs_per_inning {
-    situations[outs][0] = first_up[outs_per_inning - 1 - outs]
+    situations[outs][0] = turns.first_up[outs]
     for k in 0..width { going[k] += situations[outs][0][k] }
   }
 
   // Everyone who bats is out, is left on base or scores.
-  for batter in 0..warm_up + lineup_size {
-    if batter == warm_up { runs = [-F64(outs_per_inning * innings); width] }
+  for batter in 0..batters_to_forget + slots.size {
+    if batter == batters_to_forget { runs = [-F64(outs_per_inning * innings); width] }
     ended = wide.bat(slots[slot], edit situations)
     slot = if slot == lineup_size - 1 { 0 } else { slot + 1 }
     for k in 0..width {
       runs[k] += going[k] - ended[3][k].mul_add(3.0, ended[2][k].mul_add(2.0, ended[1][k]))
-      going[k] += leadoffs[slot][k] - ((ended[0][k] + ended[1][k]) + (ended[2][k] + ended[3][k]))
-      situations[0][0][k] += leadoffs[slot][k]
+      going[k] += turns.leadoffs[slot][k]
+        - ((ended[0][k] + ended[1][k]) + (ended[2][k] + ended[3][k]))
+      situations[0][0][k] += turns.leadoffs[slot][k]
     }
   }
 

@@ -1,12 +1,17 @@
 // How likely an inning is to be cut off. That depends only on the outs, so it needs no bases.
 import ./batch { Team }
+import ./figure { TooClose }
 import ./game { Length }
+import ./inning { lineup_size }
 import ./matrix { Chances }
 import ./plays { Outcome, outs_per_inning }
 
 // A cut-off is negligible if it costs no more runs than this. A lap is nine batters, so it then
 // takes no more than a ninth of this from a distribution.
 pub const negligible_runs = 5e-12
+
+// Floats lose precision not far below this, and each method would lose it differently.
+const least_accurate = 1e-280
 
 // The chance that some batters make no outs, one or two, in whatever order they bat.
 type Outs = [F64; outs_per_inning]
@@ -25,7 +30,7 @@ fn combined(a: Outs, b: Outs) -> Outs {
 fn outs_in_laps(team: Team, length: Length) -> Outs {
   var lap = no_batters, laps = no_batters
   for batter in team { lap = combined(lap, outs_of(batter)) }
-  for _ in 0..length.max_batters / team.size { laps = combined(laps, lap) }
+  for _ in 0..length.max_batters / lineup_size { laps = combined(laps, lap) }
   laps
 }
 
@@ -35,4 +40,25 @@ pub fn is_negligible(team: Team, length: Length) -> Bool {
   // innings, with no more runs in each, on average, than the batters that the cut-off allows.
   chance = F64(length.innings) * outs_in_laps(team, length).sum()
   chance * F64(length.innings * length.max_batters) <= negligible_runs
+}
+
+// Returns the chance that a game is cut off. It's only accurate if the cut-off is negligible.
+// `leadoffs` has how many innings each slot leads off, on average.
+pub fn lost(team: Team, length: Length, leadoffs: [F64; lineup_size]) -> F64 {
+  sure_outs = team.count(batter => outs_of(batter)[0] == 0.0)
+  if sure_outs * (length.max_batters / lineup_size) >= outs_per_inning { return 0.0 }
+
+  laps = outs_in_laps(team, length)
+  var total = 0.0
+  for leadoff, innings in leadoffs {
+    var outs = laps
+    for batters in 0..length.max_batters % lineup_size {
+      outs = combined(outs, outs_of(team[inning.due_up(leadoff, batters)]))
+    }
+
+    total += innings * outs.sum()
+  }
+
+  if total < least_accurate { fail TooClose {} }
+  total
 }

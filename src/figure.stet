@@ -1,4 +1,5 @@
 // Rounds numbers as they're printed, and refuses if an error in one could change what's printed.
+import printf
 
 // A number to four places, as a count of ten-thousandths. No game has more than 6,000 runs.
 pub type Figure = i32
@@ -28,3 +29,28 @@ fn scaled(amount: F64, scale: F64, error: F64) -> Figure {
 }
 
 pub fn rounded(amount: F64, error: F64) -> Figure { scaled(amount, F64(per_unit), error) }
+
+// Writes a chance to four significant digits, as "%.4g" does. If it has an error, which is relative
+// to its size, it has to be under 0.00001.
+pub fn significant(chance: F64, error: F64) -> Text {
+  require error == 0.0 or 0.0 <= chance < 1e-5
+
+  if chance == 0.0 { return "0" }
+  if error == 0.0 { return printf.format_double(chance, 'g', 4) }
+
+  var mantissa = chance, zeros = 0
+  while mantissa < 1.0 { (mantissa, zeros) = (mantissa * 10.0, zeros + 1) }
+  var digits = Int(scaled(mantissa, 1000.0, mantissa * error))
+  if digits == 10_000 { (digits, zeros) = (1000, zeros - 1) }
+
+  var text = "{digits / 1000}"
+  if digits % 1000 > 0 { text.push('.') }
+  while digits % 1000 > 0 {
+    digits = digits % 1000 * 10
+    text.add_int(digits / 1000)
+  }
+
+  text.add(if zeros < 10 { "e-0" } else { "e-" })
+  text.add_int(zeros)
+  text
+}

@@ -16,3 +16,14 @@ test "a figure is refused only if its error could change it" {
   expect rounded(0.1234502, 1e-7) == 1235
   expect rounded(-1e-15, 1e-7) == 0
 }
+
+test "a small chance is written as printf would" (digits: u16, zeros: u8) {
+  for mantissa in [F64(digits) + 0.3, 9999.7, 1000.0, 1200.0, 1030.0] {
+    chance = mantissa * 1e-10 * 0.1.powi(zeros)
+    text = significant(chance, 1e-10) catch TooClose(_) { continue }
+    expect text == printf.format_double(chance, 'g', 4)
+  }
+
+  expect significant(4.5031e-27, 1e-10) == "4.503e-27"
+  expect significant(4.5035e-27, 1e-10) fails TooClose {}
+}

@@ -1,5 +1,4 @@
 // Works out every figure in a report, rounded as it will be printed.
-import printf
 import ./figure { Figure, TooClose, rounded }
 import ./game { Distribution, Length }
 import ./inning { lineup_size }
@@ -14,15 +13,13 @@ const rare = 0.001
 // Losing more probability than this can change the last place of the expected runs.
 const noticeable_loss = 1e-6
 
-// The chance of a cut-off is usually far too small for a fixed number of places.
-const loss_digits = 4
-
 pub data Column {
   runs: Figure,
   // This is from the first column's runs.
   difference: Figure,
   // The chance of each number of runs, where the last is for that many or more.
   chances: List<Figure>,
+  // This is usually far too small for a fixed number of places.
   lost: Text,
 }
 
@@ -68,34 +65,36 @@ fn settle<T: Owned>(
 fn compare_with(scorer: Scorer, lineups: [Lineup]) -> Comparison {
   require lineups.size > 0
 
-  distributions = lineups.map(lineup => scorer.distribution(lineup))
+  distributions = scorer.distributions(lineups, rare)
+  error = scorer.method.chance_error
   var last_row = 0
-  while distributions.any(each => each.at_least(last_row) >= rare) { last_row += 1 }
+  while distributions.any(each => each.at_least(last_row) >= rare + error) { last_row += 1 }
+  if distributions.any(each => each.at_least(last_row) >= rare - error) { fail TooClose {} }
 
   runs = lineups.map(lineup => scorer.runs(lineup))
   Comparison {
     columns: List.filled_by(lineups.size, at => Column {
-      runs: rounded(runs[at], scorer.runs_error()),
-      difference: rounded(runs[at] - runs[0], scorer.runs_error()),
-      chances: chances_to(last_row, distributions[at]),
-      lost: printf.format_double(distributions[at].lost, 'g', loss_digits),
+      runs: rounded(runs[at], scorer.method.runs_error),
+      difference: rounded(runs[at] - runs[0], scorer.method.runs_error),
+      chances: chances_to(last_row, distributions[at], error),
+      lost: figure.significant(distributions[at].lost, scorer.method.loss_error),
     }),
     has_noticeable_loss: distributions.any(each => each.lost > noticeable_loss),
   }
 }
 
-fn chances_to(last_row: Size, distribution: Distribution) -> List<Figure> {
+fn chances_to(last_row: Size, distribution: Distribution, error: F64) -> List<Figure> {
   List.filled_by(last_row + 1, runs => {
     rounded(
       if runs < last_row { distribution.exactly(runs) } else { distribution.at_least(runs) },
-      0.0,
+      error,
     )
   })
 }
 
 fn recommend_with(scorer: Scorer, start: Lineup, pins: Pins) -> Recommendation {
   advice = search.improve(scorer, start, pins)
-  error = scorer.runs_error()
+  error = scorer.method.runs_error
   if advice.closest_call < error { fail TooClose {} }
 
   var runs = scorer.runs(start)

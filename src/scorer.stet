@@ -1,22 +1,29 @@
 // Scores lineups that are drawn from one roster.
-import hint
 import ./batch { Team }
 import ./cutoff
+import ./figure { TooClose }
 import ./game { Distribution, Length }
 import ./inning { Order, lineup_size }
 import ./lineup { Lineup, Swap }
 import ./matrix { Chances, Matrix }
+import ./spread
 import ./wide
 
 // The full method's answers are the ones that count. The quick one ignores the cut-off and adds up
-// in another order, so its answers can differ from those by this much. That allows for the
-// difference of two lineups' runs, each with the cut-off's cost and a few thousand roundings.
-table Method | runs_error: F64 {
-  full       | 0.0
-  quick      | 1e-10
+// in another order, so its answers can be this far from those. Each allows for a negligible cut-off
+// and a few thousand roundings. The runs may be a difference, and the loss's error is relative.
+pub table Method | runs_error: F64 | chance_error: F64 | loss_error: F64 {
+  full           | 0.0             | 0.0               | 0.0
+  quick          | 1e-10           | 2e-12             | 1e-10
 }
 
-pub type Scorer { roster: List<Chances>, length: Length, method: Method }
+// The quick method tries this many scores, which is enough for a team of about 6 runs a game.
+const usual_rows = 24
+
+// It leaves a game that often has this many runs to the full method, as its errors grow with them.
+const most_rows = 64
+
+pub type Scorer { roster: List<Chances>, length: Length, pub readonly method: Method }
 
 pub fn Scorer.new(take roster: List<Chances>, length: Length) -> Scorer {
   Scorer { roster, length, method: :full }
@@ -28,8 +35,6 @@ pub fn Scorer.quick(take roster: List<Chances>, length: Length, lineups: [Lineup
   if not lineups.all(lineup => cutoff.is_negligible(scorer.team(lineup), length)) { return none }
   scorer
 }
-
-pub fn Scorer.runs_error(self) -> F64 { @method.runs_error }
 
 pub fn Scorer.runs(self, lineup: Lineup) -> F64 {
   @runs_after(lineup, [Swap { early: 0, late: 0 }])[0]
@@ -52,8 +57,38 @@ pub fn Scorer.runs_after(self, lineup: Lineup, swaps: [Swap]) -> List<F64> {
   runs
 }
 
-pub fn Scorer.distribution(self, lineup: Lineup) -> Distribution {
-  game.distribution(order_of(@team(lineup)), @length)
+// The last item of a distribution may stand for all higher scores, but then it's less than `rare`.
+pub fn Scorer.distributions(self, lineups: [Lineup], rare: F64) -> List<Distribution> {
+  if @method is :full {
+    return lineups.map(lineup => full_distribution(@team(lineup), @length))
+  }
+
+  @quick_distributions<usual_rows>(lineups, rare)
+    else @quick_distributions<most_rows>(lineups, rare)
+    else fail TooClose {}
+}
+
+fn Scorer.quick_distributions<rows>(self, lineups: [Lineup], rare: F64) -> List<Distribution>? {
+  var distributions = List<Distribution>()
+  distributions.reserve(lineups.size)
+  for lineup in lineups {
+    team = @team(lineup)
+    lower = spread.by_runs<rows>(team, @length.innings)
+    higher = 1.0 - lower.sum()
+    if not (higher < rare) { return none }
+
+    var leadoffs = [0.0; lineup_size]
+    for slot, count in batch.averages(team, [], @length.innings).leadoffs {
+      leadoffs[slot] = count[0]
+    }
+
+    distributions.push(Distribution {
+      by_runs: List.filled_by(rows + 1, runs => if runs < rows { lower[runs] } else { higher }),
+      lost: cutoff.lost(team, @length, leadoffs),
+    })
+  }
+
+  distributions
 }
 
 fn Scorer.team(self, lineup: Lineup) -> Team {
@@ -65,13 +100,16 @@ fn Scorer.team(self, lineup: Lineup) -> Team {
 fn full_runs_after(team: Team, swaps: [Swap], length: Length) -> List<F64> {
   claim result.size == swaps.size
 
-  hint.no_inline()  // This keeps the matrices off the quick method's stack.
   order = order_of(team)
   swaps.map(swap => {
     var swapped = copy order
     swapped.swap(swap.early, swap.late)
     game.expected_runs(swapped, length)
   })
+}
+
+fn full_distribution(team: Team, length: Length) -> Distribution {
+  game.distribution(order_of(team), length)
 }
 
 fn order_of(team: Team) -> Order {

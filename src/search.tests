@@ -85,7 +85,7 @@ test "the quick scorer gives the same advice, unless a call is close" (
   length = Length { innings: 3, max_batters: 45 }
   quick = Scorer.quick(roster, length, [in_roster_order()]) else panic("these batters are weak")
   advice = improve(quick, in_roster_order(), pins)
-  if advice.closest_call < quick.runs_error() { return }
+  if advice.closest_call < quick.method.runs_error { return }
 
   full = improve(Scorer(roster, length), in_roster_order(), pins)
   expect advice.changes.map(change => change.swap) == full.changes.map(change => change.swap)

@@ -1,0 +1,105 @@
+// Finds the chance of each of a game's lower scores, as if no inning were cut off.
+//
+// Runs are never taken back, so the chances of the first few scores don't depend on the rest.
+import ./batch { Team }
+import ./game { Innings }
+import ./inning { Slot, lineup_size }
+import ./plays { Outcome, outs_per_inning }
+import ./wide { ways_to_end, width }
+
+// The chance that an inning ends with each number left on base, for each leadoff.
+type Endings = [[F64; lineup_size]; ways_to_end]
+
+// Returns the chance of each number of runs below `rows`. Only this function knows that size, since
+// the compiler would unroll the others' loops into more code than a short run repays.
+pub fn by_runs<rows>(team: Team, innings: Innings) -> [F64; rows] {
+  var endings = [[[0.0; lineup_size]; ways_to_end]; rows]
+  var scores = [0.0; lineup_size * (width + rows)], total = [0.0; rows]
+  play_innings(team, edit endings)
+  play_game(endings, innings, edit scores, edit total)
+  total
+}
+
+// Fills in how an inning ends with each number of runs. Each lane has a different leadoff.
+simd fn play_innings(team: Team, edit endings: [Endings]) {
+  // The order is repeated, so that any slot has a vector's worth after it.
+  var chances = [[0.0; lineup_size + width]; Outcome.all.size]
+  for at in 0..lineup_size + width {
+    for outcome in 0..Outcome.all.size { chances[outcome][at] = team[at % lineup_size][outcome] }
+  }
+
+  // Nine leadoffs take two vectors, which overlap.
+  for first in 0..2 {
+    var situations = wide.no_situations()
+    situations[0][0] = [1.0; width]
+    for before in 0..endings.size + outs_per_inning + ways_to_end - 2 {
+      slot = inning.due_up(first, before)
+      var batters = [[0.0; width]; Outcome.all.size]
+      for outcome in 0..Outcome.all.size {
+        for k in 0..width { batters[outcome][k] = chances[outcome][slot + k] }
+      }
+
+      ended = wide.bat(batters, edit situations)
+      for left in 0..ways_to_end {
+        runs = before + 1 - outs_per_inning - left
+        if not (0 <= runs < endings.size) { continue }
+        for k in 0..width { endings[runs][left][first + k] = ended[left][k] }
+      }
+    }
+  }
+}
+
+// Returns where `scores` has the chance that the coming inning has this leadoff, after these runs.
+// Each leadoff's chances follow some zeros, so that a vector can begin below no runs.
+inline fn place(rows: Size, leadoff: Slot, runs: Int) -> Int {
+  leadoff * (width + rows) + width + runs
+}
+
+simd fn play_game(endings: [Endings], innings: Innings, edit scores: [F64], edit total: [F64]) {
+  require endings.size % width == 0, total.size == endings.size
+  require scores.size == lineup_size * (width + endings.size)
+
+  rows = endings.size
+  for runs, by_left in endings {
+    for left in 0..ways_to_end {
+      scores[place(rows, inning.due_up(0, outs_per_inning + runs + left), runs)] = by_left[left][0]
+    }
+  }
+
+  for _ in 1..innings {
+    // A score depends on the lower ones, so the highest are replaced first.
+    for block in reverse 0..rows / width { add_inning(endings, edit scores, block * width) }
+  }
+
+  for leadoff in 0..lineup_size {
+    for runs in 0..rows { total[runs] += scores[place(rows, leadoff, runs)] }
+  }
+}
+
+// Moves a vector of scores on by an inning, from `lowest` runs up, for every leadoff.
+inline fn add_inning(endings: [Endings], edit scores: [F64], lowest: Size) {
+  require scores.size == lineup_size * (width + endings.size), lowest + width <= endings.size
+
+  // An inning's batters are its outs, its runs and those left on base, and they decide who leads
+  // off next. To keep these sums in registers, they're turned by one slot for each run.
+  var sums = [[0.0; width]; lineup_size]
+  for runs in reverse 0..lowest + width {
+    unturned = sums
+    for slot in 0..lineup_size { sums[(slot + 1) % lineup_size] = unturned[slot] }
+    for leadoff in 0..lineup_size {
+      from = place(endings.size, leadoff, lowest - runs)
+      var so_far = [0.0; width]
+      for k in 0..width { so_far[k] = scores[from + k] }
+      for left in 0..ways_to_end {
+        chance = endings[runs][left][leadoff]
+        edit sum = sums[(leadoff + left) % lineup_size]
+        for k in 0..width { sum[k] = so_far[k].mul_add(chance, sum[k]) }
+      }
+    }
+  }
+
+  for slot in 0..lineup_size {
+    to = place(endings.size, (slot + outs_per_inning) % lineup_size, lowest)
+    for k in 0..width { scores[to + k] = sums[slot][k] }
+  }
+}

@@ -1,6 +1,6 @@
 // Works out every figure in a report, rounded as it will be printed.
 import ./figure { Figure, TooClose, rounded }
-import ./game { Distribution, Length }
+import ./game { Length }
 import ./inning { lineup_size }
 import ./lineup { Lineup, Swap }
 import ./roster { Roster }
@@ -13,18 +13,19 @@ const rare = 0.001
 // Losing more probability than this can change the last place of the expected runs.
 const noticeable_loss = 1e-6
 
-pub data Column {
-  runs: Figure,
-  // This is from the first column's runs.
-  difference: Figure,
+// A lineup's expected runs, and how many more those are than the first lineup's.
+pub data Runs { expected: Figure, difference: Figure }
+
+pub data Spread {
   // The chance of each number of runs, where the last is for that many or more.
   chances: List<Figure>,
   // This is usually far too small for a fixed number of places.
   lost: Text,
+  is_loss_noticeable: Bool,
 }
 
-// There's a column for each lineup, and all have the same number of chances.
-pub data Comparison { columns: List<Column>, has_noticeable_loss: Bool }
+// Each list has an item for each lineup, and all the spreads have the same number of chances.
+pub data Comparison { runs: List<Runs>, spreads: List<Spread> }
 
 pub data Step { swap: Swap, gain: Figure, runs: Figure }
 
@@ -34,13 +35,15 @@ pub data Recommendation {
   // The gain from each swap at the start, by its earlier and its later slot, unless it's pinned.
   gains: [[Figure?; lineup_size]; lineup_size],
   steps: List<Step>,
-  comparison: Comparison,
 }
 
 pub fn compare(roster: Roster, length: Length, lineups: [Lineup]) -> Comparison {
   require lineups.size > 0
 
-  settle(roster, length, lineups, scorer => compare_with(scorer, lineups))
+  Comparison {
+    runs: settle(roster, length, lineups, scorer => runs_of(scorer, lineups)),
+    spreads: settle(roster, length, lineups, scorer => spreads_of(scorer, lineups)),
+  }
 }
 
 pub fn recommend(roster: Roster, length: Length, start: Lineup, pins: Pins) -> Recommendation {
@@ -54,41 +57,35 @@ fn settle<T: Owned>(
   lineups: [Lineup],
   find: fn(Scorer) -> T fails TooClose,
 ) -> T {
-  chances = roster.players.map(player => player.chances)
-  if Scorer.quick(chances, length, lineups) is some(quick) {
+  if Scorer.quick(roster.chances, length, lineups) is some(quick) {
     { return find(quick) } catch TooClose(_) {}
   }
 
-  find(Scorer(chances, length)) catch TooClose(_) { panic("the full scorer has no error") }
+  find(Scorer(roster.chances, length)) catch TooClose(_) { panic("the full scorer has no error") }
 }
 
-fn compare_with(scorer: Scorer, lineups: [Lineup]) -> Comparison {
-  require lineups.size > 0
+fn runs_of(scorer: Scorer, lineups: [Lineup]) -> List<Runs> {
+  error = scorer.method.runs_error
+  runs = lineups.map(lineup => scorer.runs(lineup))
+  runs.map(each => Runs {
+    expected: rounded(each, error),
+    difference: rounded(each - runs[0], error),
+  })
+}
 
-  distributions = scorer.distributions(lineups, rare)
+fn spreads_of(scorer: Scorer, lineups: [Lineup]) -> List<Spread> {
   error = scorer.method.chance_error
+  distributions = scorer.distributions(lineups, rare)
   var last_row = 0
   while distributions.any(each => each.at_least(last_row) >= rare + error) { last_row += 1 }
   if distributions.any(each => each.at_least(last_row) >= rare - error) { fail TooClose {} }
 
-  runs = lineups.map(lineup => scorer.runs(lineup))
-  Comparison {
-    columns: List.filled_by(lineups.size, at => Column {
-      runs: rounded(runs[at], scorer.method.runs_error),
-      difference: rounded(runs[at] - runs[0], scorer.method.runs_error),
-      chances: chances_to(last_row, distributions[at], error),
-      lost: figure.significant(distributions[at].lost, scorer.method.loss_error),
+  distributions.map(each => Spread {
+    chances: List.filled_by(last_row + 1, runs => {
+      rounded(if runs < last_row { each.exactly(runs) } else { each.at_least(runs) }, error)
     }),
-    has_noticeable_loss: distributions.any(each => each.lost > noticeable_loss),
-  }
-}
-
-fn chances_to(last_row: Size, distribution: Distribution, error: F64) -> List<Figure> {
-  List.filled_by(last_row + 1, runs => {
-    rounded(
-      if runs < last_row { distribution.exactly(runs) } else { distribution.at_least(runs) },
-      error,
-    )
+    lost: figure.significant(each.lost, scorer.method.loss_error),
+    is_loss_noticeable: each.lost > noticeable_loss,
   })
 }
 
@@ -110,6 +107,5 @@ fn recommend_with(scorer: Scorer, start: Lineup, pins: Pins) -> Recommendation {
     runs = change.runs
   }
 
-  lineups: List<Lineup> = [start, advice.lineup]
-  Recommendation { comparison: compare_with(scorer, lineups), lineups, gains, steps }
+  Recommendation { lineups: [start, advice.lineup], gains, steps }
 }

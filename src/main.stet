@@ -60,7 +60,8 @@ fn print_improve(roster: Roster, length: Length, improve: Improve) {
   var pins = [false; lineup_size]
   for position in improve.pins { pins[position - 1] = true }
   found = findings.recommend(roster, length, start, pins)
-  write(print => report.recommendation(roster, found, print))
+  compared = findings.compare(roster, length, found.lineups)
+  write(print => report.recommendation(roster, found, compared, print))
 }
 
 fn write(fill: fn(fn([u8]) fails io.Error) fails io.Error) {

@@ -11,7 +11,7 @@ import ./samples
 data Change { swap: Swap, runs: F64 }
 
 fn order_of(roster: Roster, lineup: Lineup) -> Order {
-  samples.order_of(lineup.players.map(player => roster.players[player].chances))
+  samples.order_of(lineup.players.map(player => roster.chances[player]))
 }
 
 fn runs_of(roster: Roster, length: Length, lineup: Lineup) -> F64 {
@@ -176,7 +176,7 @@ fn figure_table(rows: [List<Text>]) -> Text {
 fn row(label: Str, cells: List<Text>) -> List<Text> { ["{label}"] + cells }
 
 fn name_at(roster: Roster, lineup: Lineup, slot: Slot) -> Text {
-  roster.players[lineup.players[slot]].name
+  roster.names[lineup.players[slot]]
 }
 
 fn figure(amount: F64) -> Text { amount.to_fixed(places) }

@@ -1,5 +1,5 @@
 // Prints the findings as tables of text.
-import ./findings { Column, Comparison, Recommendation }
+import ./findings { Comparison, Recommendation, Runs, Spread }
 import ./inning { Slot, lineup_size }
 import ./layout { Line, figure_width, width_of }
 import ./lineup { Lineup, Swap }
@@ -19,12 +19,17 @@ pub fn comparison<E>(
 }
 
 // Shows the value of each swap from the start, the changes to make, and the lineup that they give.
-pub fn recommendation<E>(roster: Roster, found: Recommendation, print: fn([u8]) fails E) {
+pub fn recommendation<E>(
+  roster: Roster,
+  found: Recommendation,
+  compared: Comparison,
+  print: fn([u8]) fails E,
+) {
   swap_values(roster, found, print)
   print("\n")
   changes_to_make(roster, found, print)
   print("\n")
-  side_by_side(roster, found.lineups, ["Starting", "Recommended"], found.comparison, print)
+  side_by_side(roster, found.lineups, ["Starting", "Recommended"], compared, print)
 }
 
 fn side_by_side<E>(
@@ -34,10 +39,10 @@ fn side_by_side<E>(
   found: Comparison,
   print: fn([u8]) fails E,
 ) {
-  orders(roster, lineups, titles, found.columns, print)
+  orders(roster, lineups, titles, found.runs, print)
   print("\n")
-  run_chances(titles, found.columns, print)
-  if found.has_noticeable_loss {
+  run_chances(titles, found.spreads, print)
+  if found.spreads.any(spread => spread.is_loss_noticeable) {
     print("\nEnough was cut off that the runs may be too low, and lineups misranked.")
     print("\nA higher --max-batters cuts off less.\n")
   }
@@ -115,12 +120,12 @@ fn orders<E>(
   roster: Roster,
   lineups: [Lineup],
   titles: [Text],
-  columns: [Column],
+  columns: [Runs],
   print: fn([u8]) fails E,
 ) {
   widest_label = "Expected runs"
   widths = List.filled_by(columns.size, at => {
-    var width = max(titles[at].size, figure_width(columns[at].runs, :plain))
+    var width = max(titles[at].size, figure_width(columns[at].expected, :plain))
     for slot in 0..lineup_size {
       width = max(width, width_of(name_at(roster, lineups[at], slot)))
     }
@@ -139,7 +144,7 @@ fn orders<E>(
   }
 
   line.left(widest_label, widest_label.size)
-  for at, column in columns { line.left_figure(column.runs, :plain, widths[at]) }
+  for at, column in columns { line.left_figure(column.expected, :plain, widths[at]) }
   line.end(print)
   if columns.size > 1 {
     line.left("Difference", widest_label.size)
@@ -152,7 +157,7 @@ fn orders<E>(
   }
 }
 
-fn run_chances<E>(titles: [Text], columns: [Column], print: fn([u8]) fails E) {
+fn run_chances<E>(titles: [Text], columns: [Spread], print: fn([u8]) fails E) {
   widest_label = "Lost to cut-off"
 
   // No chance is as wide as a title.
@@ -174,6 +179,4 @@ fn run_chances<E>(titles: [Text], columns: [Column], print: fn([u8]) fails E) {
   line.end(print)
 }
 
-fn name_at(roster: Roster, lineup: Lineup, slot: Slot) -> Str {
-  roster.players[lineup.players[slot]].name
-}
+fn name_at(roster: Roster, lineup: Lineup, slot: Slot) -> Str { roster.names[lineup.players[slot]] }

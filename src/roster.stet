@@ -9,10 +9,15 @@ import ./plays { Outcome }
 // Published rates are rounded, so a player's chances may miss 1 by this much.
 const rounding_allowed = 0.01
 
-pub data Player { name: Text, chances: Chances }
+data Player { name: Text, chances: Chances }
 
-// `ids` finds a player by the `unicode.name_key` of his name.
-pub type Roster { pub readonly players: List<Player>, ids: Map<Text, PlayerId> }
+// A player has the same place in both lists. `ids` finds a player by the `unicode.name_key` of his
+// name.
+pub type Roster {
+  pub readonly names: List<Text>,
+  pub readonly chances: List<Chances>,
+  ids: Map<Text, PlayerId>,
+}
 
 pub data BadLine { line: Size, problem: LineProblem }
 
@@ -74,13 +79,13 @@ pub fn Roster.lineup(self, list: Str) -> Lineup {
   Lineup(players) catch problem {
     match problem {
       :wrong_size(size) => fail BadLineup.wrong_size(size)
-      :repeated(player) => fail BadLineup.repeated(@players[player].name)
+      :repeated(player) => fail BadLineup.repeated(@names[player])
     }
   }
 }
 
 pub fn Roster.first_nine(self) -> Lineup {
-  if @players.size < lineup_size { fail BadLineup.short_roster(@players.size) }
+  if @names.size < lineup_size { fail BadLineup.short_roster(@names.size) }
   Lineup(List.filled_by(lineup_size, id => id)) catch _ { panic("these nine are all different") }
 }
 
@@ -91,7 +96,7 @@ fn read_rows(text: Str) -> Roster {
   reader.rename_columns(name => name.trim().lower_ascii())
   check_header(reader.names) catch problem { fail BadLine { line: reader.line, problem } }
 
-  var roster = Roster { players: [], ids: Map() }
+  var roster = Roster { names: [], chances: [], ids: Map() }
   while reader.next() {
     roster.add(player_in(reader)) catch problem { fail BadLine { line: reader.line, problem } }
   }
@@ -113,8 +118,9 @@ fn check_header(names: [Text]) {
 fn Roster.add(edit self, take player: Player) {
   key = unicode.name_key(player.name)
   if @ids.has(key) { fail LineProblem.repeated_name(player.name) }
-  @ids[key] = @players.size
-  @players.push(player)
+  @ids[key] = @names.size
+  @chances.push(player.chances)
+  @names.push(take player.name)
 }
 
 fn player_in(reader: csv.Reader) -> Player {

@@ -7,6 +7,10 @@ fn complaint(text: Str) -> Text {
   "accepted"
 }
 
+fn Roster.players(self) -> List<Player> {
+  List.filled_by(@names.size, id => Player { name: @names[id], chances: @chances[id] })
+}
+
 fn ten_players() -> Roster {
   names = ["A", "B", "C", "D", "E", "F", "G", "H", "Peña", "\"Ruth, Babe\""]
   Roster.parse(header + names.map(name => "{name},1,1,1,1,1,5\n").join(""))
@@ -14,18 +18,18 @@ fn ten_players() -> Roster {
 
 test "counts become chances" (counts: Counts) {
   roster = Roster.parse("{header}Ames,{counts.map(count => "{count}").join(",")}")
-  expect roster.players == [Player { name: "Ames", chances: chances_of(counts) }]
+  expect roster.players() == [Player { name: "Ames", chances: chances_of(counts) }]
 }
 
 test "a spreadsheet's file is read, with its columns in any order" {
   text = "\u{feff}Out, Name,home_run,triple,double,single,walk\r\n.5, Ames ,.25,0,0,.125, .125\r\n"
-  expect Roster.parse(text).players
+  expect Roster.parse(text).players()
     == [Player { name: "Ames", chances: [0.125, 0.125, 0.0, 0.0, 0.25, 0.5] }]
 }
 
 test "rounded chances are scaled to add up to 1" {
   roster = Roster.parse("{header}Ames,.08,.15,.05,0,.03,{each(".68", ".70")}")
-  expect roster.players[0].chances.sum().is_near(1.0, rounding)
+  expect roster.players()[0].chances.sum().is_near(1.0, rounding)
 }
 
 test "a bad header is refused" {
@@ -60,7 +64,7 @@ test "a damaged roster is refused, or still has chances that add up to 1" (at: u
   index = Int(at) % bytes.size
   if byte is some(new) { bytes[index] = new } else { bytes.truncate(index) }
   roster = Roster.parse(bytes.utf8_lossy()) catch _ { return }
-  for player in roster.players {
+  for player in roster.players() {
     expect player.chances.all(chance => chance >= 0.0)
     expect player.chances.sum().is_near(1.0, rounding)
   }

@@ -6,6 +6,7 @@ import ./game { Distribution, Length }
 import ./inning { Order, lineup_size }
 import ./lineup { Lineup, Swap }
 import ./matrix { Chances, Matrix }
+import ./plays { Outcome }
 import ./spread
 import ./wide
 
@@ -20,19 +21,28 @@ pub table Method | runs_error: F64 | chance_error: F64 | loss_error: F64 {
 // The quick method tries this many scores, which is enough for a team of about 6 runs a game.
 const usual_rows = 24
 
-// It leaves a game that often has this many runs to the full method, as its errors grow with them.
+// It then tries this many, and leaves any longer distribution to the full method.
 const most_rows = 64
 
-pub type Scorer { roster: List<Chances>, length: Length, pub readonly method: Method }
+// Rounding errors grow with a game's batters. With this many outs a lap, they're within those
+// above.
+const fewest_outs = 3.6
 
-pub fn Scorer.new(take roster: List<Chances>, length: Length) -> Scorer {
+pub type Scorer { roster: [Chances], length: Length, pub readonly method: Method }
+
+pub fn Scorer.new(roster: [Chances], length: Length) -> Scorer {
   Scorer { roster, length, method: :full }
 }
 
-// Returns a scorer for these lineups and any other order of each, if their cut-off is negligible.
-pub fn Scorer.quick(take roster: List<Chances>, length: Length, lineups: [Lineup]) -> Scorer? {
+// Returns a scorer for these lineups and any other order of each, if it's accurate for them all.
+pub fn Scorer.quick(roster: [Chances], length: Length, lineups: [Lineup]) -> Scorer? {
   scorer = Scorer { roster, length, method: :quick }
-  if not lineups.all(lineup => cutoff.is_negligible(scorer.team(lineup), length)) { return none }
+  for lineup in lineups {
+    team = scorer.team(lineup)
+    if team.sum(batter => batter[Int(Outcome.out)]) < fewest_outs { return none }
+    if not cutoff.is_negligible(team, length) { return none }
+  }
+
   scorer
 }
 

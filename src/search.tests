@@ -6,11 +6,15 @@ const no_pins = [false; lineup_size]
 fn in_roster_order() -> Lineup { Lineup([0, 1, 2, 3, 4, 5, 6, 7, 8]) }
 
 // The seventh player always walks, the ninth always homers, and the rest are always out.
-fn two_hitters() -> Scorer {
+const two_hitters_roster = {
   var roster = [always_has(:out); lineup_size]
   roster[6] = always_has(:walk)
   roster[8] = always_has(:home_run)
-  Scorer(roster, Length { innings: 1, max_batters: 9 })
+  roster
+}
+
+fn two_hitters() -> Scorer {
+  Scorer(two_hitters_roster, Length { innings: 1, max_batters: 9 })
 }
 
 test "the search puts a runner on for the slugger" {

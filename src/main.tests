@@ -145,6 +145,18 @@ test "each mistake has its message and exit code" with scenarios {
   })
 }
 
+test "a roster's name is refused if it's likely to be a mistake" with scenarios {
+  with_tool(() => {
+    hint = "For a file with that name, write ./- (see --help)"
+    expect run_command("score -")
+      == refused(2, "ROSTER: - isn't accepted in place of a file. {hint}")
+    expect run_command("score -3")
+      == refused(2, "unknown option -3. To pass it as an argument, put -- before it (see --help)")
+    expect run_command("score -- -3") == refused(2, "\"-3\": no such file or folder")
+    expect run_command("--innings=1 score sure.csv") == run_command("score sure.csv --innings 1")
+  })
+}
+
 test "a reader that goes away ends the tool with 141" with scenarios {
   with_tool(() => {
     process = start_command("score sure.csv")

@@ -9,6 +9,14 @@ import ./plays { Outcome }
 // Published rates are rounded, so a player's chances may miss 1 by this much.
 const rounding_allowed = 0.01
 
+// Without these, a line of CSV is just cells with commas between.
+const special = ascii_set("\"\r\n")
+
+// There's room for this many players from the start, which saves growing the lists.
+const usual_players = 26
+
+const column_count = 1 + Outcome.all.size
+
 data Player { name: Text, chances: Chances }
 
 // A player has the same place in both lists. `ids` finds a player by the `unicode.name_key` of his
@@ -62,7 +70,9 @@ pub BadLineup is Shown {
   }
 }
 
-pub fn Roster.parse(text: Str) -> Roster {
+pub fn Roster.parse(text: Str) -> Roster { read_simple(text) else read_any(text) }
+
+fn read_any(text: Str) -> Roster {
   read_rows(text) catch csv.ParseError(e) {
     fail BadLine { line: e.line, problem: :not_csv(e.kind) }
   }
@@ -70,18 +80,44 @@ pub fn Roster.parse(text: Str) -> Roster {
 
 // Returns the lineup that a list such as "Ames, Boyd, Cruz" names.
 pub fn Roster.lineup(self, list: Str) -> Lineup {
-  rows = csv.rows(list, ',') catch _ { fail BadLineup.not_csv }
-  [names] = rows else fail BadLineup.not_csv
-  players = names.map(name => {
-    @ids.get(unicode.name_key(name)) else fail BadLineup.unknown(unicode.trim(name))
-  })
-
+  players = @players_in_simple(list) else @players_in_any(list)
   Lineup(players) catch problem {
     match problem {
       :wrong_size(size) => fail BadLineup.wrong_size(size)
       :repeated(player) => fail BadLineup.repeated(@names[player])
     }
   }
+}
+
+fn Roster.players_in_any(self, list: Str) -> List<PlayerId> {
+  rows = csv.rows(list, ',') catch _ { fail BadLineup.not_csv }
+  [names] = rows else fail BadLineup.not_csv
+  names.map(name => @ids.get(key_of(name)) else fail BadLineup.unknown(unicode.trim(name)))
+}
+
+// Returns none unless the list has just known names, and needs no CSV reader.
+fn Roster.players_in_simple(self, list: Str) -> List<PlayerId>? {
+  if list.starts_with("\u{feff}") or list.bytes.find_in(special) is not none { return none }
+
+  var players = List<PlayerId>()
+  players.reserve(lineup_size)
+  for name in list.split(',') { players.push(try @ids.get(key_of(name))) }
+  players
+}
+
+// Returns the `unicode.name_key`. For ASCII and Latin-1's letters, apart from ß, that's just the
+// lower case, which needs none of Unicode's tables.
+fn key_of(name: Str) -> Text {
+  var key = copy unicode.trim(name).bytes
+  for edit byte in key {
+    match byte {
+      'A'..='Z' | 0x80..=0x96 | 0x98..=0x9e => byte += 'a' - 'A'
+      0..=0x7f | 0xc3 | 0xa0..=0xbf => {}
+      else => return unicode.name_key(name)
+    }
+  }
+
+  key.into_text() else panic("each letter became another")
 }
 
 pub fn Roster.first_nine(self) -> Lineup {
@@ -104,6 +140,75 @@ fn read_rows(text: Str) -> Roster {
   roster
 }
 
+// Reads a roster that has no quotes, no spaces around its headings or numbers, and no mistakes, in
+// a fraction of the time that `read_any` takes. Returns none for any other.
+fn read_simple(text: Str) -> Roster? {
+  (header, rows) = text.cut('\n')
+  outcomes = try outcome_of_each_column(header.trim_suffix("\r"))
+
+  var roster = Roster { names: [], chances: [], ids: Map() }, rest = try rows
+  roster.names.reserve(usual_players)
+  roster.chances.reserve(usual_players)
+  roster.ids.reserve(usual_players)
+  while not rest.is_empty() {
+    var name = rest[..0], amounts = [0.0; Outcome.all.size]
+    for column, outcome in outcomes {
+      var end = 0
+      while end < rest.size and rest[end] is not ',' | '"' | '\r' | '\n' { end += 1 }
+      if outcome is some(counted) {
+        amounts[Int(counted)] = try amount_in(rest[..end])
+      } else {
+        name = unicode.trim(rest[..end])
+      }
+
+      rest = try if column < column_count - 1 {
+        after_comma(rest[end..])
+      } else {
+        after_line(rest[end..])
+      }
+    }
+
+    if name.is_empty() { return none }
+    roster.add(Player { name, chances: chances_from(amounts) }) catch _ { return none }
+  }
+
+  roster
+}
+
+// The column of names has no outcome.
+fn outcome_of_each_column(header: Str) -> [Outcome?; column_count]? {
+  var outcomes: [Outcome?; column_count] = [none; column_count], seen = [false; column_count]
+  var column = 0
+  for heading in header.split(',') {
+    if column == column_count { return none }
+    if heading != "name" { outcomes[column] = try Outcome.from_name(heading) }
+    seen[if outcomes[column] is some(outcome) { Int(outcome) + 1 } else { 0 }] = true
+    column += 1
+  }
+
+  if seen.has(false) { none } else { outcomes }
+}
+
+fn after_comma(rest: Str) -> Str? {
+  if rest.bytes is [',', ..] { rest[1..] } else { none }
+}
+
+fn after_line(rest: Str) -> Str? {
+  match rest.bytes {
+    [] => rest
+    ['\n', ..] => rest[1..]
+    ['\r', '\n', ..] => rest[2..]
+    else => none
+  }
+}
+
+// Returns none unless the cell is a number that isn't negative.
+fn amount_in(cell: Str) -> F64? {
+  if cell.parse_digits(10) is some(count) { return F64(count) }
+  amount = try cell.to_float()
+  if amount.is_finite() and amount >= 0.0 { amount } else { none }
+}
+
 // An unknown column might be an outcome, such as strikeouts, and ignoring it would skew the rest.
 fn check_header(names: [Text]) {
   for name in columns() {
@@ -116,7 +221,7 @@ fn check_header(names: [Text]) {
 }
 
 fn Roster.add(edit self, take player: Player) {
-  key = unicode.name_key(player.name)
+  key = key_of(player.name)
   if @ids.has(key) { fail LineProblem.repeated_name(player.name) }
   @ids[key] = @names.size
   @chances.push(player.chances)

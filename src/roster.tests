@@ -1,3 +1,4 @@
+import sim
 import ./samples { Counts, chances_of, rounding }
 
 const header = "name,walk,single,double,triple,home_run,out\n"
@@ -82,4 +83,65 @@ test "a bad lineup is refused" {
   expect ten_players().lineup("A,B,C,D,E,F,G,H,a") fails :repeated("A")
   expect ten_players().lineup(each("", "A\nB", "\"A")) fails :not_csv
   expect Roster.parse(header).first_nine() fails :short_roster(0)
+}
+
+// Returns the text with a few pieces put in, or in place of a character.
+fn damaged(text: Str, times: Size) -> Text {
+  var changed = "{text}"
+  for _ in 0..times {
+    at = Sim.below(changed.size + 1)
+    end = min(at + Sim.below(2), changed.size)
+    if not changed.is_boundary(at) or not changed.is_boundary(end) { continue }
+    piece = sim.one_of([
+      "",
+      ",",
+      "\"",
+      "\r",
+      "\n",
+      "\r\n",
+      " ",
+      "-",
+      ".",
+      "0",
+      "e",
+      "A",
+      "É",
+      "\u{feff}",
+      "9007199254740993",
+    ])
+    changed.replace_range(at, end, piece)
+  }
+
+  changed
+}
+
+test "a simple roster is read as the CSV library reads it" (changes: u8) {
+  start = sim.one_of([header, "name,out,home_run,triple,double,single,walk\r\n"])
+  rows = damaged("A,50,100,30,3,20,400\n Peña ,.1,.15,.05,0,3e-2,.67\r\né,1,1,1,1,1,1", changes % 3)
+  text = "{damaged(start, Int(changes % 8 == 7))}{rows}"
+  simple = read_simple(text) else {
+    expect changes % 3 > 0 or changes % 8 == 7
+    return
+  }
+
+  expect simple == read_any(text)
+}
+
+test "a simple lineup is read as the CSV library reads it" (changes: u8) {
+  list = damaged("a,B, c ,PEÑA", changes % 3)
+  simple = ten_players().players_in_simple(list) else {
+    expect changes % 3 > 0
+    return
+  }
+
+  expect simple == ten_players().players_in_any(list)
+}
+
+test "each character in and around Latin-1 has the library's key" {
+  for code in 0..0x400 {
+    letter = Char.of(u32(code)) else panic("these are all characters")
+    for name in ["{letter}", "E{letter}", "{letter}É{letter}"] {
+      expect key_of(name) == unicode.name_key(name)
+    }
+  }
 }

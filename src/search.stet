@@ -60,6 +60,8 @@ pub fn improve(scorer: Scorer, start: Lineup, pins: Pins) -> Advice {
 
   // Nobody is told to change to a lineup that doesn't score more.
   tested claim result.lineup == start or scorer.runs(result.lineup) > scorer.runs(start)
+  claim result.lineup == start or not result.changes.is_empty()
+  claim every change in result.changes { change.runs > scorer.runs(start) }
 
   var lineup = start, runs = scorer.runs(start), changes = List<Change>()
   var first_tried = List<Change>(), closest_call = F64.infinity()

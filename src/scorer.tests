@@ -18,3 +18,42 @@ test "a swap is worth just what its lineup is, in whichever lane it's scored" (
     expect scorer.runs_after(start, swaps) == swaps.map(swap => scorer.runs(start.swapped(swap)))
   }
 }
+
+fn expect_quick_is_near_full(roster: [Chances], length: Length) {
+  start = in_roster_order()
+  quick = Scorer.quick(roster, length, [start]) else panic("the cut-off is negligible")
+  (full, errors) = (Scorer(roster, length), quick.method)
+  expect quick.runs(start).is_near(full.runs(start), errors.runs_error / 10.0)
+
+  // Taking any chance as rare keeps a high-scoring team from being refused.
+  (found, wanted) = (quick.distributions([start], 2.0)[0], full.distributions([start], 2.0)[0])
+  expect found.lost.is_near(wanted.lost, wanted.lost * errors.loss_error / 10.0)
+  for runs in 0..usual_rows {
+    expect found.exactly(runs).is_near(wanted.exactly(runs), errors.chance_error / 10.0)
+    expect found.at_least(runs + 1).is_near(wanted.at_least(runs + 1), errors.chance_error / 10.0)
+  }
+}
+
+test "the quick method is well within its errors" (team: [Counts; lineup_size]) {
+  expect_quick_is_near_full(team.map(ordinary), Length { innings: 3, max_batters: 45 })
+}
+
+test "the quick method is well within its errors in the longest game, with the fewest outs" {
+  set_time_limit(120s)
+  roster = List.filled_by(lineup_size, id => chances_of([u8(20 + id), 37, 19, 3, 23, 73]))
+  expect_quick_is_near_full(roster, Length { innings: 20, max_batters: 108 })
+}
+
+test "a team that's seldom out is left to the full method" {
+  roster = [chances_of([7, 0, 0, 0, 0, 3]); lineup_size]
+  expect Scorer.quick(roster, Length { innings: 1, max_batters: 300 }, [in_roster_order()]) is none
+}
+
+test "a distribution is made as long as it has to be, or else refused" {
+  for (home_runs, size) in [(1, usual_rows + 1), (3, most_rows + 1), (9, 0)] {
+    roster = [chances_of([0, 0, 0, 0, u8(home_runs), 7]); lineup_size]
+    (length, lineups) = (Length { innings: 9, max_batters: 120 }, [in_roster_order()])
+    quick = Scorer.quick(roster, length, lineups) else panic("the cut-off is negligible")
+    expect (quick.distributions(lineups, 0.001)[0].by_runs.size catch TooClose(_) { 0 }) == size
+  }
+}

@@ -140,9 +140,11 @@ fn read_rows(text: Str) -> Roster {
   roster
 }
 
-// Reads a roster that has no quotes, no spaces around its headings or numbers, and no mistakes, in
-// a fraction of the time that `read_any` takes. Returns none for any other.
+// Reads a roster that has plain headings, no quotes and no mistakes, in a fraction of the time that
+// `read_any` takes. Returns none for any other.
 fn read_simple(text: Str) -> Roster? {
+  if text.has('"') { return none }
+
   (header, rows) = text.cut('\n')
   outcomes = try outcome_of_each_column(header.trim_suffix("\r"))
 
@@ -151,14 +153,20 @@ fn read_simple(text: Str) -> Roster? {
   roster.chances.reserve(usual_players)
   roster.ids.reserve(usual_players)
   while not rest.is_empty() {
+    if after_line(rest) is some(after_blank) {
+      rest = after_blank
+      continue
+    }
+
     var name = rest[..0], amounts = [0.0; Outcome.all.size]
     for column, outcome in outcomes {
       var end = 0
-      while end < rest.size and rest[end] is not ',' | '"' | '\r' | '\n' { end += 1 }
+      while end < rest.size and rest[end] is not ',' | '\r' | '\n' { end += 1 }
+      written = unicode.trim(rest[..end])
       if outcome is some(counted) {
-        amounts[Int(counted)] = try amount_in(rest[..end])
+        amounts[Int(counted)] = try amount_in(written)
       } else {
-        name = unicode.trim(rest[..end])
+        name = written
       }
 
       rest = try if column < column_count - 1 {

@@ -35,6 +35,11 @@ seq 100000 | sed 's/$/,50,100,30,3,20,400/' >> sluggers.csv
 expect_exit 0 "$PROGRAM" improve sluggers.csv --innings 20 --max-batters 300
 expect_text out 'Expected runs  20.0000   20.0000'
 
+# The same with a team that's seldom out, which takes the full matrices.
+roster_of 0,0,0,0,3,1 > giants.csv
+expect_exit 0 "$PROGRAM" improve giants.csv --innings 20 --max-batters 300
+expect_text out 'Expected runs  180.0000  180.0000'
+
 expect_exit 2 "$PROGRAM" score missing.csv
 expect_text err 'no such file or folder'
 

@@ -17,6 +17,7 @@
 4. The recommendation never scores less than the lineup that I started with.
 5. No probability vanishes unreported: a distribution and what was cut off add up to 1.
 6. Each inning is led off by the batter after the one who made the last out.
+7. A report is the same whichever method scored it.
 
 ## Other rules
 - A lineup has nine players. The search reorders them, and never brings in one from the bench.

@@ -93,9 +93,9 @@ inline fn outs_in_lap(slots: Slots, safe: BySlot) -> [Wide; lineup_size + 1] {
   by_outs
 }
 
-// Item n is how often the first slot comes up, on average, when the game is n outs short of its
-// last, or that and any whole number of innings. A lap makes nine outs at most, so these are
-// enough.
+// Item n is how often the first slot comes up, on average, with n outs to make before the game's
+// last, or with n + 3, n + 6 and so on. So items 0 to 2 have all of its turns, and items 3 to 5
+// those before the last inning. A lap makes nine outs at most, so no more items are needed.
 type FirstUp = [Wide; outs_per_inning + lineup_size]
 
 inline fn count_first_up(by_outs: [Wide; lineup_size + 1], innings: Innings) -> FirstUp {

@@ -24,8 +24,7 @@ const usual_rows = 24
 // It then tries this many, and leaves any longer distribution to the full method.
 const most_rows = 64
 
-// Rounding errors grow with a game's batters. With this many outs a lap, they're within those
-// above.
+// Rounding errors grow with a game's batters, so the quick method needs this many outs a lap.
 const fewest_outs = 3.6
 
 pub type Scorer { roster: [Chances], length: Length, pub readonly method: Method }

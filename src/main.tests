@@ -14,6 +14,8 @@ const sure_things = """
   F,0,0,0,0,0,1
   G,0,0,0,0,0,1
   Coin,0,0,0,0,.5,.5
+  Million,1,0,0,0,0,999999
+  Oftener,1,0,0,0,0,999998
   """
 
 fn with_tool(scene: fn()) {
@@ -77,6 +79,25 @@ test "what a cut-off loses is reported" with scenarios {
   with_tool(() => {
     result = run_command("score sure.csv --innings 1 --max-batters 3 -l Coin,A,B,C,D,E,F,G,S")
     expect result.exit_code == 0 and result.stdout.ends_with("{expected}\n")
+  })
+}
+
+// With three batters allowed, a game is cut off just when its first batter walks.
+test "the warning starts just above one game in a million, for any lineup" with scenarios {
+  (at_limit, over_limit) = ("-l Million,A,B,C,D,E,F,G,S", "-l Oftener,A,B,C,D,E,F,G,S")
+  with_tool(() => {
+    for (command, is_warned) in [
+      ("score {at_limit}", false),
+      ("score {over_limit}", true),
+      ("score {at_limit} {over_limit}", true),
+      ("score {over_limit} {at_limit}", true),
+      ("improve {at_limit} -p 1 -p 2 -p 3", false),
+      ("improve {over_limit} -p 1 -p 2 -p 3", true),
+    ] {
+      stdout = run_command("{command} sure.csv --innings 1 --max-batters 3").stdout
+      expect stdout.contains(" 1e-06\n")
+      expect stdout.contains("Enough was cut off") == is_warned
+    }
   })
 }
 

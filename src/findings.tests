@@ -24,3 +24,90 @@ test "a tie for the best swap is left to the full scorer" {
   expect recommend(roster, one_inning, start, pins)
     == recommend_with(Scorer(roster.chances, one_inning), start, pins)
 }
+
+// The first players have these counts, and the rest are always out.
+fn roster_of(counts: [Text]) -> Roster {
+  rows = List.filled_by(lineup_size, id => "P{id},{counts.get(id) else "0,0,0,0,0,1"}\n")
+  Roster.parse("name,walk,single,double,triple,home_run,out\n{rows.join("")}")
+}
+
+fn homers(per_million: Int) -> Text { "0,0,0,0,{per_million},{1_000_000 - per_million}" }
+
+// Only the first and the last player can score. In one inning, only the one who leads off bats.
+fn two_ends(first: Text, last: Text) -> Roster {
+  roster_of([first] + List.filled(lineup_size - 2, homers(0)) + [last])
+}
+
+fn as_listed() -> Lineup { Lineup([0, 1, 2, 3, 4, 5, 6, 7, 8]) }
+
+fn ends_swapped() -> Lineup { Lineup([8, 1, 2, 3, 4, 5, 6, 7, 0]) }
+
+fn quick_for(roster: Roster, length: Length, lineups: [Lineup]) -> Scorer {
+  Scorer.quick(roster.chances, length, lineups) else panic("these batters are weak")
+}
+
+// Each case below has just one close call, so that no other check can stand in for its own.
+
+test "a last row whose chance is one in a thousand is left to the full scorer" {
+  for (counts, is_close, rows) in [
+    (homers(999), false, 2),
+    ("0,0,0,0,999999999,999000000001", true, 2),
+    (homers(1000), true, 3),
+    ("0,0,0,0,1000000001,998999999999", true, 3),
+    (homers(1001), false, 3),
+  ] {
+    roster = two_ends(counts, homers(0))
+    for lineups in [[as_listed(), ends_swapped()], [ends_swapped(), as_listed()]] {
+      expect (spreads_of(quick_for(roster, one_inning, lineups), lineups) fails _) == is_close
+      expect compare(roster, one_inning, lineups).spreads[0].chances.size == rows
+    }
+  }
+}
+
+test "a loss whose fifth digit is just a half is left to the full scorer" {
+  (one_lap, lineups) = (Length { innings: 1, max_batters: 9 }, [as_listed()])
+  others = List.filled(6, homers(10_000))
+  (close, clear) = (roster_of([homers(10_005)] + others), roster_of([homers(10_006)] + others))
+  expect spreads_of(quick_for(close, one_lap, lineups), lineups) fails TooClose {}
+  expect spreads_of(quick_for(clear, one_lap, lineups), lineups)[0].lost == "1.001e-14"
+}
+
+test "runs or a difference that end in just a half are left to the full scorer" {
+  for (first, last, is_close) in [(20, 320, false), (250, 250, true), (20, 270, true)] {
+    (roster, lineups) = (two_ends(homers(first), homers(last)), [as_listed(), ends_swapped()])
+    expect (runs_of(quick_for(roster, one_inning, lineups), lineups) fails _) == is_close
+  }
+}
+
+fn is_close_call(roster: Roster, pins: Pins) -> Bool {
+  _ = recommend_with(
+    quick_for(roster, one_inning, [as_listed()]),
+    as_listed(),
+    pins,
+  ) catch TooClose(_) {
+    return true
+  }
+
+  false
+}
+
+test "a recommendation with a figure that ends in just a half is left to the full scorer" {
+  pins = [false, true, true, true, true, true, true, true, false]
+  expect not is_close_call(two_ends(homers(20), homers(320)), pins)
+
+  // The first is the value of a swap that isn't made, and the second the runs after one that is.
+  expect is_close_call(two_ends(homers(270), homers(20)), pins)
+  expect is_close_call(two_ends(homers(20), homers(250)), pins)
+}
+
+// The last player is brought up first. Only then does it pay to put the eighth on base for him.
+test "a later change whose gain ends in just a half is left to the full scorer" {
+  pins = [false, false, true, true, true, true, true, false, false]
+  for (walks, is_close) in [(27, true), (28, false)] {
+    roster = roster_of(
+      [homers(120)] + List.filled(6, homers(0)) + ["{walks},0,0,0,0,{1000 - walks}", homers(10_000)]
+    )
+    expect is_close_call(roster, pins) == is_close
+    expect recommend(roster, one_inning, as_listed(), pins).steps.size == 2
+  }
+}

@@ -16,6 +16,38 @@ pub fn Bases.runners(self) -> Int {
   Int(@first) + Int(@second) + Int(@third)
 }
 
+// The batter starts at base 0, and anyone who reaches this one has scored.
+const home = 4
+
+spec fn Bases.has_someone_at(self, base: Int) -> Bool {
+  match base {
+    0 => true
+    1 => @first
+    2 => @second
+    3 => @third
+    else => false
+  }
+}
+
+// Where whoever is at this base ends up. This is the table in README.md, apart from an out.
+spec fn base_after(before: Bases, outcome: Outcome, base: Int) -> Int {
+  is_forced = every behind in 0..base { before.has_someone_at(behind) }
+  match outcome {
+    :walk => if is_forced { base + 1 } else { base }
+    :single => if base < 2 { base + 1 } else { home }
+    :double => if base < 2 { base + 2 } else { home }
+    :triple => if base < 1 { 3 } else { home }
+    :home_run => home
+    :out => base
+  }
+}
+
+spec fn how_many_reach(before: Bases, outcome: Outcome, goal: Int) -> Int {
+  [0, 1, 2, 3].count(base => {
+    before.has_someone_at(base) and base_after(before, outcome, base) == goal
+  })
+}
+
 // Runners advance by D'Esopo and Lefkowitz's rules.
 pub fn play(before: Bases, outcome: Outcome) -> Play {
   // The batter and each runner is on base, is out or has scored.
@@ -24,6 +56,14 @@ pub fn play(before: Bases, outcome: Outcome) -> Play {
 
   // Only the batter is ever out, and then nobody else moves.
   claim if outcome is :out { result == Play { bases: before, outs: 1 } } else { result.outs == 0 }
+
+  // On a hit or a walk, the batter and each runner end up where the rules send them, one to a base.
+  claim if outcome is not :out {
+    Int(result.bases.first) == how_many_reach(before, outcome, 1)
+      and Int(result.bases.second) == how_many_reach(before, outcome, 2)
+      and Int(result.bases.third) == how_many_reach(before, outcome, 3)
+      and result.runs == how_many_reach(before, outcome, home)
+  }
 
   // Nobody runs backward: there are no fewer players at or past each base than there were.
   claim result.runs + Int(result.bases.third) >= Int(before.third)

@@ -80,12 +80,9 @@ pub simd fn Inning.summary(self) -> Summary {
   Summary { runs: runs.sum(), next_leadoff }
 }
 
-const runners: List<F64> = List.filled_by(lanes, lane => F64(matrix.bases_in(lane).runners()))
-
-// Adds each chance in the row times its runs, which are `matrix.runs_so_far` for all lanes at once.
+// Adds each chance in the row times its runs.
 inline fn add_runs(edit total: Row, row: Row, batters: Size, outs: Size) {
-  safe = F64(batters - outs)
   for lane in 0..lanes {
-    total[lane] = row[lane].mul_add(safe - runners[lane], total[lane])
+    total[lane] = row[lane].mul_add(F64(matrix.runs_so_far(batters, outs, lane)), total[lane])
   }
 }

@@ -82,6 +82,10 @@ pub spec fn chance_of_ending(chances: Chances, before: Situations, lane: Lane) -
   before[outs_per_inning - 1][lane] * chances[Int(Outcome.out)]
 }
 
+pub spec fn are_up_to(amounts: [F64], most: F64) -> Bool {
+  every amount in amounts { 0.0 <= amount <= most }
+}
+
 pub fn lane_of(bases: Bases) -> Lane {
   claim bases_in(result) == bases
 

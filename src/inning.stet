@@ -80,9 +80,20 @@ pub simd fn Inning.summary(self) -> Summary {
   Summary { runs: runs.sum(), next_leadoff }
 }
 
+// What each lane's runners take from the runs. Converting them as it runs would be slower.
+const for_runners: List<F64> = List.filled_by(lanes, lane => F64(matrix.runs_so_far(0, 0, lane)))
+
 // Adds each chance in the row times its runs.
 inline fn add_runs(edit total: Row, row: Row, batters: Size, outs: Size) {
+  claim if batters <= 300 and outs <= 3 {
+    every lane in 0..lanes {
+      runs = F64(matrix.runs_so_far(batters, outs, lane))
+      identical(total[lane], row[lane].mul_add(runs, (old total)[lane]))
+    }
+  }
+
+  if_empty = F64(matrix.runs_so_far(batters, outs, 0))
   for lane in 0..lanes {
-    total[lane] = row[lane].mul_add(F64(matrix.runs_so_far(batters, outs, lane)), total[lane])
+    total[lane] = row[lane].mul_add(if_empty + for_runners[lane], total[lane])
   }
 }

@@ -3,12 +3,15 @@
 // The matrices are linear, so all of a game's innings can be multiplied through the order together,
 // each starting at its leadoff. That takes 14 products, where game.stet takes 9 for each batter
 // that the cut-off allows.
+part proofs/batch
+
+import ./column
 import ./game { Innings }
 import ./inning { Slot, lineup_size }
 import ./lineup { Swap }
 import ./matrix { Chances }
 import ./plays { Outcome, outs_per_inning }
-import ./wide { Batters, Wide, width }
+import ./wide { Batters, Column, Wide, batter_in, mul_add, product, situations_in, width }
 
 // The batters' chances, in the order that they bat.
 pub type Team = [Chances; lineup_size]
@@ -26,12 +29,34 @@ const out = Int(Outcome.out)
 
 // After three batters are safe, the bases no longer depend on what they were. An inning that
 // outlasts this many batters has had three of those.
-const batters_to_forget = 3 + outs_per_inning - 1
+pub const batters_to_forget = 3 + outs_per_inning - 1
+
+pub spec fn swapped(team: Team, swap: Swap) -> Team {
+  var after = team
+  after[swap.early] = team[swap.late]
+  after[swap.late] = team[swap.early]
+  after
+}
+
+pub spec fn team_for(team: Team, swaps: [Swap], k: Column) -> Team {
+  if k < swaps.size { swapped(team, swaps[k]) } else { team }
+}
 
 // Each lane has the team's order after one of the swaps, and any further lanes have it as it is.
 // The team needs a batter who can be out, or its innings would never end.
 pub fn averages(team: Team, swaps: [Swap], innings: Innings) -> Averages {
   require swaps.size <= width
+
+  // Each lane's answers depend only on its own order.
+  claim every k in 0..width {
+    identical(result.runs[k], column.runs(team_for(team, swaps, k), innings))
+  }
+
+  claim every k in 0..width {
+    every slot in 0..lineup_size {
+      identical(result.leadoffs[slot][k], column.leadoffs(team_for(team, swaps, k), innings, slot))
+    }
+  }
 
   var slots = [[[0.0; width]; Outcome.all.size]; lineup_size]
   fill_lanes(team, swaps, edit slots)
@@ -41,6 +66,7 @@ pub fn averages(team: Team, swaps: [Swap], innings: Innings) -> Averages {
 
 simd fn fill_lanes(team: Team, swaps: [Swap], edit slots: Slots) {
   require swaps.size <= width
+  claim every k in 0..width { identical(team_in(slots, k), team_for(team, swaps, k)) }
 
   for slot in 0..lineup_size {
     for outcome in 0..Outcome.all.size {
@@ -50,6 +76,8 @@ simd fn fill_lanes(team: Team, swaps: [Swap], edit slots: Slots) {
   }
 
   for k, swap in swaps {
+    invariant has_swaps(slots, team, swaps[..k])
+
     for outcome in 0..Outcome.all.size {
       slots[swap.early][outcome][k] = team[swap.late][outcome]
       slots[swap.late][outcome][k] = team[swap.early][outcome]
@@ -61,32 +89,48 @@ simd fn fill_lanes(team: Team, swaps: [Swap], edit slots: Slots) {
 data Turns { leadoffs: BySlot, first_up: [Wide; outs_per_inning] }
 
 simd fn count_turns(slots: Slots, innings: Innings) -> Turns {
-  var safe = [[0.0; width]; lineup_size]
-  for slot in 0..lineup_size {
-    for k in 0..width {
-      safe[slot][k] = slots[slot][0][k]
-      for outcome in 1..out { safe[slot][k] += slots[slot][outcome][k] }
-    }
-  }
+  claim are_turns_of(slots, innings, result)
 
-  first_up = count_first_up(outs_in_lap(slots, safe), innings)
+  safe = chances_of_safe(slots)
+  first_up = count_first_up(slots, safe, innings)
   Turns {
-    leadoffs: count_leadoffs(slots, safe, first_up),
+    leadoffs: count_leadoffs(slots, safe, first_up, proof_only(innings)),
     first_up: [first_up[2], first_up[1], first_up[0]],
   }
 }
 
-// Returns the chance of each number of outs, in one lap of the order.
-inline fn outs_in_lap(slots: Slots, safe: BySlot) -> [Wide; lineup_size + 1] {
+inline fn chances_of_safe(slots: Slots) -> BySlot {
+  claim is_safe_of(slots, result)
+
+  var safe = [[0.0; width]; lineup_size]
+  for slot in 0..lineup_size {
+    for k in 0..width {
+      [walk, single, double, triple, home_run, _] = batter_in(slots[slot], k)
+      safe[slot][k] = walk + single + double + triple + home_run
+    }
+  }
+
+  safe
+}
+
+// The chance of each number of outs.
+type ByOuts = [Wide; lineup_size + 1]
+
+inline fn outs_in_lap(slots: Slots, safe: BySlot) -> ByOuts {
+  proved require is_safe_of(slots, safe)
+  claim are_outs_by(slots, lineup_size, result)
+
   var by_outs = [[0.0; width]; lineup_size + 1]
   by_outs[0] = [1.0; width]
   for slot in 0..lineup_size {
+    invariant are_outs_by(slots, slot, by_outs)
+
     for outs in reverse 0..lineup_size {
+      invariant is_partway(slots, slot, outs, by_outs)
+
       if outs > slot { continue }
-      for k in 0..width {
-        by_outs[outs + 1][k] = by_outs[outs][k].mul_add(slots[slot][out][k], by_outs[outs + 1][k])
-        by_outs[outs][k] *= safe[slot][k]
-      }
+      by_outs[outs + 1] = mul_add(by_outs[outs], slots[slot][out], by_outs[outs + 1])
+      by_outs[outs] = product(by_outs[outs], safe[slot])
     }
   }
 
@@ -98,25 +142,38 @@ inline fn outs_in_lap(slots: Slots, safe: BySlot) -> [Wide; lineup_size + 1] {
 // those before the last inning. A lap makes nine outs at most, so no more items are needed.
 type FirstUp = [Wide; outs_per_inning + lineup_size]
 
-inline fn count_first_up(by_outs: [Wide; lineup_size + 1], innings: Innings) -> FirstUp {
+inline fn count_first_up(slots: Slots, safe: BySlot, innings: Innings) -> FirstUp {
+  proved require is_safe_of(slots, safe)
+  claim is_first_up(slots, outs_per_inning * innings, result, 0)
+
   // Laps with no outs come back to the same count, and add up as a geometric series.
-  var series = [0.0; width], lap = by_outs
+  by_outs = outs_in_lap(slots, safe)
+  var series = [0.0; width], lap = [[0.0; width]; lineup_size + 1]
   for k in 0..width { series[k] = 1.0 / (1.0 - by_outs[0][k]) }
-  for outs in 1..=lineup_size {
-    for k in 0..width { lap[outs][k] *= series[k] }
+  for outs in 1..lineup_size + 1 {
+    invariant every n in 1..outs { identical(lap[n], product(by_outs[n], series)) }
+
+    lap[outs] = product(by_outs[outs], series)
   }
 
   // Each pass makes the game an inning longer.
   var first_up = [[0.0; width]; outs_per_inning + lineup_size]
-  for _ in 0..innings {
+  for done in 0..innings {
+    invariant is_first_up(slots, outs_per_inning * done, first_up, 0)
+
+    spec last_out = outs_per_inning * (done + 1)
     for n in reverse 0..lineup_size { first_up[n + outs_per_inning] = first_up[n] }
     for n in reverse 0..outs_per_inning {
+      invariant is_first_up(slots, last_out, first_up, n)
+
       // The game's start is the one time that he comes up without a lap before it.
       var count = if n == outs_per_inning - 1 { series } else { [0.0; width] }
-      for outs in reverse 1..=lineup_size {
-        for k in 0..width {
-          count[k] = first_up[n + outs][k].mul_add(lap[outs][k], count[k])
+      for outs in reverse 1..lineup_size + 1 {
+        invariant every k in 0..width {
+          identical(count[k], column.after_laps(team_in(slots, k), last_out - n, outs))
         }
+
+        count = mul_add(first_up[n + outs], lap[outs], count)
       }
 
       first_up[n] = count
@@ -127,18 +184,36 @@ inline fn count_first_up(by_outs: [Wide; lineup_size + 1], innings: Innings) -> 
 }
 
 // A slot leads off when the one before it has made the third out of any inning but the last.
-inline fn count_leadoffs(slots: Slots, safe: BySlot, first_up: FirstUp) -> BySlot {
+inline fn count_leadoffs(
+  slots: Slots,
+  safe: BySlot,
+  first_up: FirstUp,
+  innings: ProofOnly<Innings>,
+) -> BySlot {
+  proved require is_safe_of(slots, safe), is_first_up(slots, outs_per_inning * innings, first_up, 0)
+  claim are_leadoffs(slots, innings, result)
+
   // Item n is how often this slot comes up n outs before such a third out is due.
   var up = [[0.0; width]; lineup_size], leadoffs = [[0.0; width]; lineup_size]
   for n in 0..lineup_size { up[n] = first_up[n + outs_per_inning] }
   for slot in 0..lineup_size {
-    is_out = slots[slot][out]
-    for k in 0..width { leadoffs[(slot + 1) % lineup_size][k] = up[0][k] * is_out[k] }
-    for n in 0..lineup_size - 1 {
-      if n + slot >= lineup_size - 1 { continue }
-      for k in 0..width {
-        up[n][k] = up[n + 1][k].mul_add(is_out[k], up[n][k] * safe[slot][k])
+    invariant is_up(slots, innings, slot, up, 0)
+    invariant every k in 0..width {
+      every done in 0..slot {
+        identical(
+          leadoffs[(done + 1) % lineup_size][k],
+          column.third_outs(team_in(slots, k), innings, done),
+        )
       }
+    }
+
+    is_out = slots[slot][out]
+    leadoffs[(slot + 1) % lineup_size] = product(up[0], is_out)
+    for n in 0..lineup_size - 1 {
+      invariant is_up(slots, innings, slot, up, n)
+
+      if n + slot >= lineup_size - 1 { continue }
+      up[n] = mul_add(up[n + 1], is_out, product(up[n], safe[slot]))
     }
   }
 
@@ -151,15 +226,22 @@ inline fn count_leadoffs(slots: Slots, safe: BySlot, first_up: FirstUp) -> BySlo
 // keeps the loop from being unrolled, into more code than a short run repays.
 simd fn runs_from(slots: [Batters], turns: Turns, innings: Innings) -> Wide {
   require slots.size <= lineup_size
+  proved require are_turns_of(slots, innings, turns)
+  claim every k in 0..width {
+    identical(result[k], column.runs(team_in(slots, k), innings))
+  }
 
   var situations = wide.no_situations(), going = [0.0; width], runs = [0.0; width], slot: Slot = 0
-  for outs in 0..outs_per_inning {
-    situations[outs][0] = turns.first_up[outs]
-    for k in 0..width { going[k] += situations[outs][0][k] }
+  for outs in 0..outs_per_inning { situations[outs][0] = turns.first_up[outs] }
+  for k in 0..width {
+    going[k] = situations[0][0][k] + situations[1][0][k] + situations[2][0][k]
   }
 
   // Everyone who bats is out, is left on base or scores.
   for batter in 0..batters_to_forget + slots.size {
+    invariant slot == batter % lineup_size
+    invariant is_progress(slots, innings, batter, situations, going, runs)
+
     if batter == batters_to_forget { runs = [-F64(outs_per_inning * innings); width] }
     ended = wide.bat(slots[slot], edit situations)
     slot = if slot == lineup_size - 1 { 0 } else { slot + 1 }
@@ -167,9 +249,21 @@ simd fn runs_from(slots: [Batters], turns: Turns, innings: Innings) -> Wide {
       runs[k] += going[k] - ended[3][k].mul_add(3.0, ended[2][k].mul_add(2.0, ended[1][k]))
       going[k] += turns.leadoffs[slot][k]
         - ((ended[0][k] + ended[1][k]) + (ended[2][k] + ended[3][k]))
-      situations[0][0][k] += turns.leadoffs[slot][k]
     }
+
+    start_innings(edit situations, turns.leadoffs[slot])
   }
 
   runs
+}
+
+inline fn start_innings(edit situations: wide.Situations, count: Wide) {
+  claim every k in 0..width {
+    identical(
+      situations_in(situations, k),
+      column.with_starts(situations_in(old situations, k), count[k]),
+    )
+  }
+
+  for k in 0..width { situations[0][0][k] += count[k] }
 }

@@ -24,6 +24,22 @@ pub const ways_to_end = 4
 
 pub inline fn no_situations() -> Situations { [[[0.0; width]; lanes]; outs_per_inning] }
 
+pub inline fn product(a: Wide, b: Wide) -> Wide {
+  claim every k in 0..width { identical(result[k], a[k] * b[k]) }
+
+  var answer = [0.0; width]
+  for k in 0..width { answer[k] = a[k] * b[k] }
+  answer
+}
+
+pub inline fn mul_add(a: Wide, b: Wide, c: Wide) -> Wide {
+  claim every k in 0..width { identical(result[k], a[k].mul_add(b[k], c[k])) }
+
+  var answer = [0.0; width]
+  for k in 0..width { answer[k] = a[k].mul_add(b[k], c[k]) }
+  answer
+}
+
 // Multiplies the situations by the batters' matrices. Returns the chance of the third out, by how
 // many are left on base. Call it from a `simd fn`, where the loop becomes vector instructions.
 pub inline fn bat(batters: Batters, edit situations: Situations) -> [Wide; ways_to_end] {

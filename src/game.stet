@@ -19,6 +19,9 @@ pub fn Distribution.at_least(self, runs: Size) -> F64 {
 // Returns the average runs in a game. One that's cut off counts with the runs that it had by then,
 // so this is never above what the average would be with no cut-off.
 pub fn expected_runs(order: Order, length: Length) -> F64 {
+  claim never panics
+  claim terminates
+
   summaries = inning.play_innings(order, length.max_batters).map(each => each.summary())
 
   // This works backward from the end. For each leadoff, it holds the runs that are still to come.

@@ -1,5 +1,6 @@
 // Scores lineups that are drawn from one roster.
 import ./batch { Team }
+import ./column
 import ./cutoff
 import ./figure { TooClose }
 import ./game { Distribution, Length }
@@ -45,19 +46,67 @@ pub fn Scorer.quick(roster: [Chances], length: Length, lineups: [Lineup]) -> Sco
   scorer
 }
 
+// A lineup's expected runs by this scorer's method, however they came to be asked for.
+pub spec fn Scorer.worth(self, lineup: Lineup) -> F64 {
+  opaque
+
+  @worth_of(@batters(lineup))
+}
+
+// A player who isn't in the roster can't be scored, so it doesn't matter what he's given here.
+spec fn Scorer.batters(self, lineup: Lineup) -> Team {
+  opaque
+
+  claim every slot, player in lineup.players {
+    identical(result[slot], @roster.get(player) else [0.0; Outcome.all.size])
+  }
+
+  var team = [[0.0; Outcome.all.size]; lineup_size]
+  for slot, player in lineup.players {
+    team[slot] = @roster.get(player) else [0.0; Outcome.all.size]
+  }
+
+  team
+}
+
+proof fn Scorer.swaps_agree(self, lineup: Lineup, swap: Swap) {
+  claim identical(@batters(lineup.swapped(swap)), batch.swapped(@batters(lineup), swap))
+}
+
+spec fn Scorer.worth_of(self, team: Team) -> F64 {
+  if @method is :full {
+    game.expected_runs(order_of(team), @length)
+  } else {
+    column.runs(team, @length.innings)
+  }
+}
+
 pub fn Scorer.runs(self, lineup: Lineup) -> F64 {
+  claim identical(result, @worth(lineup))
+
   @runs_after(lineup, [Swap { early: 0, late: 0 }])[0]
 }
 
 // Returns the expected runs after each of the swaps, if it were the only one made.
 pub fn Scorer.runs_after(self, lineup: Lineup, swaps: [Swap]) -> List<F64> {
   claim result.size == swaps.size
+  claim every at, swap in swaps { identical(result[at], @worth(lineup.swapped(swap))) }
 
   team = @team(lineup)
+  prove every swap in swaps {
+    identical(@worth(lineup.swapped(swap)), @worth_of(batch.swapped(team, swap)))
+  } by {
+    @swaps_agree(lineup, swap)
+  }
+
   if @method is :full { return full_runs_after(team, swaps, @length) }
 
   var runs = List.filled(swaps.size, 0.0)
   for first in 0..swaps.size by wide.width {
+    invariant every at in 0..min(first, swaps.size) {
+      identical(runs[at], column.runs(batch.swapped(team, swaps[at]), @length.innings))
+    }
+
     end = min(first + wide.width, swaps.size)
     found = batch.averages(team, swaps[first..end], @length.innings)
     runs[first..end].copy_from(found.runs[..end - first])
@@ -101,6 +150,8 @@ fn Scorer.quick_distributions<rows>(self, lineups: [Lineup], rare: F64) -> List<
 }
 
 fn Scorer.team(self, lineup: Lineup) -> Team {
+  claim identical(result, @batters(lineup))
+
   var team = [@roster[lineup.players[0]]; lineup_size]
   for slot in 1..lineup_size { team[slot] = @roster[lineup.players[slot]] }
   team
@@ -108,6 +159,9 @@ fn Scorer.team(self, lineup: Lineup) -> Team {
 
 fn full_runs_after(team: Team, swaps: [Swap], length: Length) -> List<F64> {
   claim result.size == swaps.size
+  claim every at, swap in swaps {
+    identical(result[at], game.expected_runs(order_of(batch.swapped(team, swap)), length))
+  }
 
   order = order_of(team)
   swaps.map(swap => {
@@ -122,6 +176,9 @@ fn full_distribution(team: Team, length: Length) -> Distribution {
 }
 
 fn order_of(team: Team) -> Order {
+  claim never panics
+  claim every slot in 0..lineup_size { identical(result[slot], Matrix(team[slot])) }
+
   var order = [Matrix(team[0]); lineup_size]
   for slot in 1..lineup_size { order[slot] = Matrix(team[slot]) }
   order

@@ -22,23 +22,63 @@ pub data Advice {
   closest_call: F64,
 }
 
+// The lineup that comes of making these changes in turn.
+pub spec fn after(start: Lineup, changes: [Change]) -> Lineup {
+  last = changes.last() else return start
+  after(start, changes[..changes.size - 1]).swapped(last.swap)
+}
+
+pub spec fn is_allowed(swap: Swap, pins: Pins) -> Bool {
+  swap.early < swap.late and not pins[swap.early] and not pins[swap.late]
+}
+
+// Each swap that the pins allow is there, and no other, with the runs of the lineup that it makes.
+pub spec fn are_all_swaps(tried: [Change], scorer: Scorer, lineup: Lineup, pins: Pins) -> Bool {
+  (every change in tried {
+    is_allowed(change.swap, pins)
+      and identical(change.runs, scorer.worth(lineup.swapped(change.swap)))
+  })
+    and every swap: Swap {
+      if is_allowed(swap, pins) {
+        any change in tried { change.swap == swap }
+      }
+    }
+}
+
 // Returns each swap that the pins allow, in order of its slots.
 pub fn try_swaps(scorer: Scorer, lineup: Lineup, pins: Pins) -> List<Change> {
-  claim every change in result { not pins[change.swap.early] and not pins[change.swap.late] }
-  tested claim every change in result {
-    identical(change.runs, scorer.runs(lineup.swapped(change.swap)))
-  }
+  claim are_all_swaps(result, scorer, lineup, pins)
+
+  swaps = allowed_swaps(pins)
+  runs = scorer.runs_after(lineup, swaps)
+  tried = List.filled_by(swaps.size, at => Change { swap: swaps[at], runs: runs[at] })
+  prove every at, swap in swaps { tried[at].swap == swap }
+  tried
+}
+
+fn allowed_swaps(pins: Pins) -> List<Swap> {
+  claim every swap: Swap { result.has(swap) == is_allowed(swap, pins) }
+  claim every swap in result { is_allowed(swap, pins) }
 
   var swaps = List<Swap>()
   swaps.reserve(lineup_size * (lineup_size - 1) / 2)
   for early in 0..lineup_size {
+    invariant every swap: Swap {
+      swaps.has(swap) == (is_allowed(swap, pins) and swap.early < early)
+    }
+
     for late in early + 1..lineup_size {
+      invariant every swap: Swap {
+        swaps.has(swap)
+          == (is_allowed(swap, pins)
+            and (swap.early < early or (swap.early == early and swap.late < late)))
+      }
+
       if not pins[early] and not pins[late] { swaps.push(Swap { early, late }) }
     }
   }
 
-  runs = scorer.runs_after(lineup, swaps)
-  List.filled_by(swaps.size, at => Change { swap: swaps[at], runs: runs[at] })
+  swaps
 }
 
 // Returns how many more runs the best change gives than any other.
@@ -51,6 +91,16 @@ fn lead_of(best: Change, tried: [Change]) -> F64 {
   lead
 }
 
+pub spec fn is_gain(before: F64, now: F64) -> Bool { now > before and now - before >= min_gain }
+
+pub spec fn are_gains(changes: [Change], scorer: Scorer, start: Lineup) -> Bool {
+  last = changes.last() else return true
+  earlier = changes[..changes.size - 1]
+  are_gains(earlier, scorer, start)
+    and identical(last.runs, scorer.worth(after(start, changes)))
+    and is_gain(scorer.worth(after(start, earlier)), last.runs)
+}
+
 // Each change raises the runs, so no order comes up twice and the search ends.
 pub fn improve(scorer: Scorer, start: Lineup, pins: Pins) -> Advice {
   claim is_permutation(result.lineup.players, start.players)
@@ -59,22 +109,40 @@ pub fn improve(scorer: Scorer, start: Lineup, pins: Pins) -> Advice {
   }
 
   // Nobody is told to change to a lineup that doesn't score more.
-  tested claim result.lineup == start or scorer.runs(result.lineup) > scorer.runs(start)
+  claim result.lineup == start or scorer.worth(result.lineup) > scorer.worth(start)
   claim result.lineup == start or not result.changes.is_empty()
-  claim every change in result.changes { change.runs > scorer.runs(start) }
+  claim every change in result.changes { change.runs > scorer.worth(start) }
+
+  // The changes lead to the recommendation, and each gains what it says.
+  claim result.lineup == after(start, result.changes)
+  claim are_gains(result.changes, scorer, start)
+  claim are_all_swaps(result.first_tried, scorer, start, pins)
 
   var lineup = start, runs = scorer.runs(start), changes = List<Change>()
   var first_tried = List<Change>(), closest_call = F64.infinity()
   loop {
+    invariant lineup == after(start, changes) and identical(runs, scorer.worth(lineup))
+    invariant changes.is_empty() or runs > scorer.worth(start)
+    invariant every change in changes { change.runs > scorer.worth(start) }
+    invariant are_gains(changes, scorer, start)
+    invariant if changes.is_empty() {
+      first_tried.is_empty()
+    } else {
+      are_all_swaps(first_tried, scorer, start, pins)
+    }
+
     tried = try_swaps(scorer, lineup, pins)
     best = tried.max_by(change => change.runs) else break
     if changes.is_empty() { first_tried = tried }
     closest_call = min(closest_call, (best.runs - runs - min_gain).abs())
     if not (best.runs > runs and best.runs - runs >= min_gain) { break }
     closest_call = min(closest_call, lead_of(best, tried))
+    spec earlier = changes
     lineup = lineup.swapped(best.swap)
     runs = best.runs
     changes.push(best)
+    prove identical(changes[..changes.size - 1], earlier)
+    prove lineup == after(start, changes)
   }
 
   Advice { lineup, changes, first_tried, closest_call }

@@ -12,6 +12,8 @@ pub data TooClose {}
 // Rounds to the nearest whole number after multiplying by `scale`. A half goes away from zero.
 // `error` is how far off the amount might be, and if that's 0, this never fails.
 fn scaled(amount: F64, scale: F64, error: F64) -> Figure {
+  claim if succeeds and scale == 1e4 { stands_for(result, amount) }
+
   product = amount.abs() * scale
   whole = i32(product.to_int() else panic("runs and chances are finite"))
   past_half = product - F64(whole) - 0.5
@@ -28,7 +30,27 @@ fn scaled(amount: F64, scale: F64, error: F64) -> Figure {
   if amount < 0.0 { -size } else { size }
 }
 
-pub fn rounded(amount: F64, error: F64) -> Figure { scaled(amount, F64(per_unit), error) }
+// The figure is the nearest to the amount, or either of two that are all but tied.
+pub spec fn stands_for(figure: Figure, amount: F64) -> Bool {
+  amount.abs() <= 3e9 and (F64(figure) - amount * 1e4).abs() <= 0.500_01
+}
+
+pub fn rounded(amount: F64, error: F64) -> Figure {
+  claim if succeeds { stands_for(result, amount) }
+
+  scaled(amount, F64(per_unit), error)
+}
+
+// A gain of half the last place is never printed as a loss.
+pub proof fn keeps_order(low: Figure, high: Figure, before: F64, after: F64) {
+  require stands_for(low, before), stands_for(high, after), after - before >= 0.00005
+  claim low <= high
+}
+
+pub proof fn keeps_sign(difference: Figure, before: F64, after: F64) {
+  require stands_for(difference, after - before), -3e9 <= before <= after <= 3e9
+  claim difference >= 0
+}
 
 // Writes a chance to four significant digits, as "%.4g" does. If it has an error, which is relative
 // to its size, it has to be under 0.00001.

@@ -1,10 +1,10 @@
 // Works out every figure in a report, rounded as it will be printed.
-import ./figure { Figure, TooClose, rounded }
+import ./figure { Figure, TooClose, rounded, stands_for }
 import ./game { Length }
 import ./inning { lineup_size }
 import ./lineup { Lineup, Swap }
 import ./roster { Roster }
-import ./scorer { Scorer }
+import ./scorer { Method, Scorer }
 import ./search { Pins }
 
 // High scores share the last row of a distribution, once together they're less likely than this.
@@ -35,18 +35,63 @@ pub data Recommendation {
   // The gain from each swap at the start, by its earlier and its later slot, unless it's pinned.
   gains: [[Figure?; lineup_size]; lineup_size],
   steps: List<Step>,
+  // The runs of those two lineups. They're the search's own, so they can't disagree with it.
+  runs: List<Runs>,
+}
+
+// Each step's swap is made in turn.
+pub spec fn after(start: Lineup, steps: [Step]) -> Lineup {
+  last = steps.last() else return start
+  after(start, steps[..steps.size - 1]).swapped(last.swap)
+}
+
+// The spec's rules for a recommendation, in terms of what's printed.
+pub spec fn Recommendation.keeps_rules(self, start: Lineup, pins: Pins) -> Bool {
+  [first, best] = @lineups else return false
+  [first_runs, best_runs] = @runs else return false
+  first == start
+    and best == after(start, @steps)
+    and is_permutation(best.players, start.players)
+    and (every slot in 0..lineup_size {
+      if pins[slot] { best.players[slot] == start.players[slot] }
+    })
+    and best_runs.expected >= first_runs.expected
+    and best_runs.difference >= 0
+    and if @steps.last() is some(last) { last.runs == best_runs.expected }
+}
+
+// Each lineup has its own runs, by this one scorer.
+spec fn are_runs_of(runs: [Runs], scorer: Scorer, lineups: [Lineup]) -> Bool {
+  runs.size == lineups.size
+    and every at, lineup in lineups { stands_for(runs[at].expected, scorer.worth(lineup)) }
+}
+
+spec fn Recommendation.is_by(self, scorer: Scorer) -> Bool {
+  [start, best] = @lineups else return false
+  are_runs_of(@runs, scorer, @lineups)
+    and (best == start or scorer.worth(best) > scorer.worth(start))
 }
 
 pub fn compare(roster: Roster, length: Length, lineups: [Lineup]) -> Comparison {
   require lineups.size > 0
+  claim any method: Method {
+    are_runs_of(result.runs, Scorer.by(method, roster.chances, length), lineups)
+  }
 
   Comparison {
     runs: settle(roster, length, lineups, scorer => runs_of(scorer, lineups)),
-    spreads: settle(roster, length, lineups, scorer => spreads_of(scorer, lineups)),
+    spreads: spreads(roster, length, lineups),
   }
 }
 
+pub fn spreads(roster: Roster, length: Length, lineups: [Lineup]) -> List<Spread> {
+  settle(roster, length, lineups, scorer => spreads_of(scorer, lineups))
+}
+
 pub fn recommend(roster: Roster, length: Length, start: Lineup, pins: Pins) -> Recommendation {
+  claim result.keeps_rules(start, pins)
+  claim any method: Method { result.is_by(Scorer.by(method, roster.chances, length)) }
+
   settle(roster, length, [start], scorer => recommend_with(scorer, start, pins))
 }
 
@@ -65,6 +110,8 @@ fn settle<T: Owned>(
 }
 
 fn runs_of(scorer: Scorer, lineups: [Lineup]) -> List<Runs> {
+  claim if succeeds { are_runs_of(result, scorer, lineups) }
+
   error = scorer.method.runs_error
   runs = lineups.map(lineup => scorer.runs(lineup))
   runs.map(each => Runs {
@@ -90,22 +137,42 @@ fn spreads_of(scorer: Scorer, lineups: [Lineup]) -> List<Spread> {
 }
 
 fn recommend_with(scorer: Scorer, start: Lineup, pins: Pins) -> Recommendation {
+  claim if succeeds { result.keeps_rules(start, pins) and result.is_by(scorer) }
+
   advice = search.improve(scorer, start, pins)
   error = scorer.method.runs_error
   if advice.closest_call < error { fail TooClose {} }
 
-  var runs = scorer.runs(start)
+  start_runs = scorer.runs(start)
   var gains: [[Figure?; lineup_size]; lineup_size] = [[none; lineup_size]; lineup_size]
   for change in advice.first_tried {
-    gains[change.swap.early][change.swap.late] = rounded(change.runs - runs, error)
+    gains[change.swap.early][change.swap.late] = rounded(change.runs - start_runs, error)
   }
 
-  var steps = List<Step>()
-  for change in advice.changes {
-    gain = rounded(change.runs - runs, error)
-    steps.push(Step { swap: change.swap, gain, runs: rounded(change.runs, error) })
-    runs = change.runs
+  first = Runs { expected: rounded(start_runs, error), difference: 0 }
+  var steps = List<Step>(), runs = start_runs, expected = first.expected
+  for at, change in advice.changes {
+    invariant after(start, steps) == search.after(start, advice.changes[..at])
+    invariant identical(runs, scorer.worth(after(start, steps))) and runs >= start_runs
+    invariant stands_for(expected, runs) and expected >= first.expected
+    invariant if steps.last() is some(last) { last.runs == expected }
+
+    proof search.each_gains(advice.changes, scorer, start, at)
+    step = Step {
+      swap: change.swap,
+      gain: rounded(change.runs - runs, error),
+      runs: rounded(change.runs, error),
+    }
+
+    proof figure.keeps_order(expected, step.runs, runs, change.runs)
+    (runs, expected) = (change.runs, step.runs)
+    spec earlier = steps
+    steps.push(step)
+    prove identical(steps[..steps.size - 1], earlier)
+    prove after(start, steps) == after(start, earlier).swapped(change.swap)
   }
 
-  Recommendation { lineups: [start, advice.lineup], gains, steps }
+  best = Runs { expected, difference: rounded(runs - start_runs, error) }
+  proof figure.keeps_sign(best.difference, start_runs, runs)
+  Recommendation { lineups: [start, advice.lineup], gains, steps, runs: [first, best] }
 }

@@ -100,6 +100,19 @@ test "a recommendation with a figure that ends in just a half is left to the ful
   expect is_close_call(two_ends(homers(20), homers(250)), pins)
 }
 
+test "a recommendation whose starting runs end in just a half is left to the full scorer" {
+  expect is_close_call(two_ends(homers(250), homers(0)), [true; lineup_size])
+}
+
+// The two changes gain 1,010 and 540 in a million.
+test "a recommendation whose whole gain ends in just a half is left to the full scorer" {
+  pins = [false, false, true, true, true, true, true, false, false]
+  for (eighth, is_close) in [(560, true), (580, false)] {
+    roster = roster_of([homers(20)] + List.filled(6, homers(0)) + [homers(eighth), homers(1010)])
+    expect is_close_call(roster, pins) == is_close
+  }
+}
+
 // The last player is brought up first. Only then does it pay to put the eighth on base for him.
 test "a later change whose gain ends in just a half is left to the full scorer" {
   pins = [false, false, true, true, true, true, true, false, false]

@@ -31,8 +31,8 @@ fn print_improve(roster: Roster, length: Length, improve: Improve) {
   var pins = [false; lineup_size]
   for position in improve.pins { pins[position - 1] = true }
   found = findings.recommend(roster, length, start, pins)
-  compared = findings.compare(roster, length, found.lineups)
-  write(print => report.recommendation(roster, found, compared, print))
+  spreads = findings.spreads(roster, length, found.lineups)
+  write(print => report.recommendation(roster, found, spreads, print))
 }
 
 fn write(fill: fn(fn([u8]) fails io.Error) fails io.Error) {

@@ -15,34 +15,35 @@ pub fn comparison<E>(
   print: fn([u8]) fails E,
 ) {
   titles = List.filled_by(lineups.size, at => "Lineup {at + 1}")
-  side_by_side(roster, lineups, titles, found, print)
+  side_by_side(roster, lineups, titles, found.runs, found.spreads, print)
 }
 
 // Shows the value of each swap from the start, the changes to make, and the lineup that they give.
 pub fn recommendation<E>(
   roster: Roster,
   found: Recommendation,
-  compared: Comparison,
+  spreads: [Spread],
   print: fn([u8]) fails E,
 ) {
   swap_values(roster, found, print)
   print("\n")
   changes_to_make(roster, found, print)
   print("\n")
-  side_by_side(roster, found.lineups, ["Starting", "Recommended"], compared, print)
+  side_by_side(roster, found.lineups, ["Starting", "Recommended"], found.runs, spreads, print)
 }
 
 fn side_by_side<E>(
   roster: Roster,
   lineups: [Lineup],
   titles: [Text],
-  found: Comparison,
+  runs: [Runs],
+  spreads: [Spread],
   print: fn([u8]) fails E,
 ) {
-  orders(roster, lineups, titles, found.runs, print)
+  orders(roster, lineups, titles, runs, print)
   print("\n")
-  run_chances(titles, found.spreads, print)
-  if found.spreads.any(spread => spread.is_loss_noticeable) {
+  run_chances(titles, spreads, print)
+  if spreads.any(spread => spread.is_loss_noticeable) {
     print("\nEnough was cut off that the runs may be too low, and lineups misranked.")
     print("\nA higher --max-batters cuts off less.\n")
   }

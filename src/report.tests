@@ -68,8 +68,8 @@ test "improve prints what the plain version does" (team: Team, pins: Pins) {
   set_time_limit(120s)
   (roster, length, start) = (any_roster(team), any_length(), any_lineup())
   found = findings.recommend(roster, length, start, pins)
-  compared = findings.compare(roster, length, found.lineups)
+  spreads = findings.spreads(roster, length, found.lineups)
   var text = ""
-  recommendation(roster, found, compared, line => text.add(line.utf8_lossy()))
+  recommendation(roster, found, spreads, line => text.add(line.utf8_lossy()))
   expect text == plain.recommendation(roster, length, start, pins)
 }

@@ -31,11 +31,19 @@ const fewest_outs = 3.6
 pub type Scorer { roster: [Chances], length: Length, pub readonly method: Method }
 
 pub fn Scorer.new(roster: [Chances], length: Length) -> Scorer {
+  claim identical(result, Scorer.by(:full, roster, length))
+
   Scorer { roster, length, method: :full }
+}
+
+pub spec fn Scorer.by(method: Method, roster: [Chances], length: Length) -> Scorer {
+  Scorer { roster, length, method }
 }
 
 // Returns a scorer for these lineups and any other order of each, if it's accurate for them all.
 pub fn Scorer.quick(roster: [Chances], length: Length, lineups: [Lineup]) -> Scorer? {
+  claim if result is some(quick) { identical(quick, Scorer.by(:quick, roster, length)) }
+
   scorer = Scorer { roster, length, method: :quick }
   for lineup in lineups {
     team = scorer.team(lineup)

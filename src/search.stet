@@ -101,6 +101,17 @@ pub spec fn are_gains(changes: [Change], scorer: Scorer, start: Lineup) -> Bool 
     and is_gain(scorer.worth(after(start, earlier)), last.runs)
 }
 
+pub proof fn each_gains(changes: [Change], scorer: Scorer, start: Lineup, at: Int) {
+  require are_gains(changes, scorer, start), 0 <= at < changes.size
+
+  spec before = after(start, changes[..at])
+  claim after(start, changes[..at + 1]) == before.swapped(changes[at].swap)
+  claim identical(changes[at].runs, scorer.worth(before.swapped(changes[at].swap)))
+  claim is_gain(scorer.worth(before), changes[at].runs)
+
+  if at < changes.size - 1 { each_gains(changes[..changes.size - 1], scorer, start, at) }
+}
+
 // Each change raises the runs, so no order comes up twice and the search ends.
 pub fn improve(scorer: Scorer, start: Lineup, pins: Pins) -> Advice {
   claim is_permutation(result.lineup.players, start.players)

@@ -7,11 +7,23 @@ import io
 import system
 import ./findings
 import ./game { Length }
-import ./inning { lineup_size }
 import ./lineup { Lineup }
 import ./options { Improve, Options }
 import ./report
 import ./roster { Roster }
+
+// A recommendation that's printed starts from the lineup that was asked for, and keeps the rules
+// with the command line's pins.
+claim before report.recommendation(shown, found, _, _) {
+  last Roster.parse returned read
+    and identical(read, shown)
+    and last Options.parse returned options
+    and options.command is :improve(_, improve)
+    and last starting_lineup(from, list) returned start
+    and identical(from, read)
+    and list == improve.lineup
+    and found.keeps_rules(start, improve.pinned_slots())
+}
 
 data LostOutput { cause: io.Error }
 
@@ -26,11 +38,13 @@ fn print_score(roster: Roster, length: Length, lists: [Text]) {
   write(print => report.comparison(roster, lineups, found, print))
 }
 
+fn starting_lineup(roster: Roster, list: Text?) -> Lineup {
+  if list is some(names) { roster.lineup(names) } else { roster.first_nine() }
+}
+
 fn print_improve(roster: Roster, length: Length, improve: Improve) {
-  start = if improve.lineup is some(list) { roster.lineup(list) } else { roster.first_nine() }
-  var pins = [false; lineup_size]
-  for position in improve.pins { pins[position - 1] = true }
-  found = findings.recommend(roster, length, start, pins)
+  start = starting_lineup(roster, improve.lineup)
+  found = findings.recommend(roster, length, start, improve.pinned_slots())
   spreads = findings.spreads(roster, length, found.lineups)
   write(print => report.recommendation(roster, found, spreads, print))
 }

@@ -2,6 +2,7 @@
 import cli
 import ./game { Innings }
 import ./inning { MaxBatters, lineup_size }
+import ./search { Pins }
 
 const tool = "lineup"
 
@@ -48,6 +49,14 @@ pub fn Options.roster(self) -> Str {
   }
 }
 
+pub fn Improve.pinned_slots(self) -> Pins {
+  claim every slot in 0..lineup_size { result[slot] == @pins.has(slot + 1) }
+
+  var pins = [false; lineup_size]
+  for position in @pins { pins[position - 1] = true }
+  pins
+}
+
 fn any_options(words: [Str]) -> Options {
   options = cli.parse<Options>(tool, words) catch e {
     if e.reason is :bad_number | :invalid { refuse_dashed_roster(words) }
@@ -76,6 +85,13 @@ fn refuse_dashed_roster(words: [Str]) {
 // Reads a command, a roster, and then options that each have a value after them, in far less time
 // than the library takes. Returns none for any other line, including every one that has a mistake.
 fn usual_options(words: [Str]) -> Options? {
+  // Each pin that's asked for is kept, and no other is added.
+  claim if result is some(options) and options.command is :improve(_, improve) {
+    every position: Position {
+      improve.pins.has(position) == asks_for_pin(words, words.size, position)
+    }
+  }
+
   if words.size < 2 or words.size % 2 != 0 { return none }
   is_improve = words[0] == "improve"
   if not is_improve and words[0] != "score" { return none }
@@ -84,6 +100,8 @@ fn usual_options(words: [Str]) -> Options? {
   var options = Options { command: :score(words[1], Score { lineups: [] }) }
   var lineups = List<Text>(), pins = List<Position>()
   for at in 2..words.size by 2 {
+    invariant every position: Position { pins.has(position) == asks_for_pin(words, at, position) }
+
     value = words[at + 1]
     if value.starts_with("-") { return none }
     match words[at] {
@@ -102,4 +120,11 @@ fn usual_options(words: [Str]) -> Options? {
   }
 
   options
+}
+
+// Says whether one of the options before `end` pins this position.
+spec fn asks_for_pin(words: [Str], end: Int, position: Position) -> Bool {
+  4 <= end <= words.size
+    and (asks_for_pin(words, end - 2, position)
+      or (words[end - 2] is "-p" | "--pin" and words[end - 1].parse_digits(10) == position))
 }

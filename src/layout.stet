@@ -5,7 +5,12 @@ import ./figure { Figure, per_unit }
 const column_gap = 2
 
 // The cells of a line so far. `gap` is the spaces that are owed, since a line doesn't end in any.
-pub type Line { bytes: List<u8>, gap: Int = 0 }
+// `texts` has those that were added by `left`, for the claims about which names are printed.
+pub type Line {
+  bytes: List<u8>,
+  gap: Int = 0,
+  pub readonly texts: ProofOnly<List<Text>> = proof_only([]),
+}
 
 // Whether a figure that's above 0 has a plus sign.
 pub type Style = plain | signed
@@ -40,6 +45,8 @@ pub fn figure_width(figure: Figure, style: Style) -> Size {
 }
 
 pub fn Line.new() -> Line {
+  claim result.texts.is_empty()
+
   var bytes = List<u8>()
   bytes.reserve(128)
   Line { bytes }
@@ -47,8 +54,13 @@ pub fn Line.new() -> Line {
 
 // Adds a cell at the left of a column that has this width.
 pub fn Line.left(edit self, text: Str, width: Size) {
+  claim @texts == old @texts + [text]
+  claim (old @bytes).is_prefix_of(@bytes)
+  claim if latin_width(text) is not none { @bytes.ends_with(text) }
+
   @add(text)
   @gap += width - width_of(text) + column_gap
+  @texts = proof_only(@texts + [text])
 }
 
 pub fn Line.right(edit self, text: Str, width: Size) {
@@ -70,10 +82,13 @@ pub fn Line.right_figure(edit self, figure: Figure, style: Style, width: Size) {
 
 // Passes the line to `print`, and starts a new one.
 pub fn Line.end<E>(edit self, print: fn([u8]) fails E) {
+  claim if succeeds { @texts.is_empty() }
+
   @bytes.push('\n')
   print(@bytes)
   @bytes.clear()
   @gap = 0
+  @texts = proof_only([])
 }
 
 fn Line.add(edit self, text: Str) {

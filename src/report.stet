@@ -14,6 +14,12 @@ pub fn comparison<E>(
   found: Comparison,
   print: fn([u8]) fails E,
 ) {
+  claim before positions(names, listed, _, _, _, _) {
+    identical(names, roster) and listed == lineups
+  }
+
+  claim if succeeds { positions.calls.size == 1 }
+
   titles = List.filled_by(lineups.size, at => "Lineup {at + 1}")
   side_by_side(roster, lineups, titles, found.runs, found.spreads, print)
 }
@@ -25,6 +31,17 @@ pub fn recommendation<E>(
   spreads: [Spread],
   print: fn([u8]) fails E,
 ) {
+  // The names and the runs that are printed side by side are those that were found.
+  claim before orders(names, lineups, _, runs, _) {
+    identical(names, roster) and lineups == found.lineups and runs == found.runs
+  }
+
+  claim before positions(names, lineups, _, _, _, _) {
+    identical(names, roster) and lineups == found.lineups
+  }
+
+  claim if succeeds { positions.calls.size == 1 }
+
   swap_values(roster, found, print)
   print("\n")
   changes_to_make(roster, found, print)
@@ -138,12 +155,7 @@ fn orders<E>(
   line.left("Position", widest_label.size)
   for at, title in titles { line.left(title, widths[at]) }
   line.end(print)
-  for slot in 0..lineup_size {
-    line.left("{slot + 1}", widest_label.size)
-    for at, lineup in lineups { line.left(name_at(roster, lineup, slot), widths[at]) }
-    line.end(print)
-  }
-
+  positions(roster, lineups, widest_label.size, widths, edit line, print)
   line.left(widest_label, widest_label.size)
   for at, column in columns { line.left_figure(column.expected, :plain, widths[at]) }
   line.end(print)
@@ -156,6 +168,41 @@ fn orders<E>(
 
     line.end(print)
   }
+}
+
+fn positions<E>(
+  roster: Roster,
+  lineups: [Lineup],
+  label_width: Size,
+  widths: [Int],
+  edit line: Line,
+  print: fn([u8]) fails E,
+) {
+  proved require line.texts.is_empty()
+
+  // There's a line for each position in turn, with the name of each lineup's player there.
+  claim if succeeds { Line.end.calls.size == lineup_size }
+  claim before Line.end(ended, _) { is_row(ended.texts, roster, lineups, Line.end.calls.size) }
+
+  for slot in 0..lineup_size {
+    invariant line.texts.is_empty() and Line.end.calls.size == slot
+
+    line.left("{slot + 1}", label_width)
+    for at, lineup in lineups {
+      invariant is_row(line.texts, roster, lineups[..at], slot)
+
+      line.left(name_at(roster, lineup, slot), widths[at])
+    }
+
+    line.end(print)
+  }
+}
+
+spec fn is_row(texts: [Text], roster: Roster, lineups: [Lineup], slot: Int) -> Bool {
+  0 <= slot < lineup_size
+    and texts.size == 1 + lineups.size
+    and texts[0] == "{slot + 1}"
+    and every at, lineup in lineups { roster.names.get(lineup.players[slot]) == texts[1 + at] }
 }
 
 fn run_chances<E>(titles: [Text], columns: [Spread], print: fn([u8]) fails E) {

@@ -26,6 +26,10 @@ pub type Roster {
   pub readonly chances: List<Chances>,
   ids: Map<Text, PlayerId>,
 }
+  claim @chances.size == @names.size
+  // Each name finds its own player, so no two players' names match, and no other name finds one.
+  claim every id, name in @names { @ids.get(key_of(name)) == id }
+  claim every key, id in @ids { id < @names.size and key_of(@names[id]) == key }
 
 pub data BadLine { line: Size, problem: LineProblem }
 
@@ -80,6 +84,10 @@ fn read_any(text: Str) -> Roster {
 
 // Returns the lineup that a list such as "Ames, Boyd, Cruz" names.
 pub fn Roster.lineup(self, list: Str) -> Lineup {
+  claim if succeeds {
+    every player in result.players { player < @names.size }
+  }
+
   players = @players_in_simple(list) else @players_in_any(list)
   Lineup(players) catch problem {
     match problem {
@@ -92,17 +100,31 @@ pub fn Roster.lineup(self, list: Str) -> Lineup {
 fn Roster.players_in_any(self, list: Str) -> List<PlayerId> {
   rows = csv.rows(list, ',') catch _ { fail BadLineup.not_csv }
   [names] = rows else fail BadLineup.not_csv
-  names.map(name => @ids.get(key_of(name)) else fail BadLineup.unknown(unicode.trim(name)))
+  names.map(name => @find(name) else fail BadLineup.unknown(unicode.trim(name)))
 }
 
 // Returns none unless the list has just known names, and needs no CSV reader.
 fn Roster.players_in_simple(self, list: Str) -> List<PlayerId>? {
+  claim if result is some(players) {
+    players.size == list.parts(',').size
+      and every at, name in list.split(',') { @find(name) == players[at] }
+  }
+
   if list.starts_with("\u{feff}") or list.bytes.find_in(special) is not none { return none }
 
   var players = List<PlayerId>()
   players.reserve(lineup_size)
-  for name in list.split(',') { players.push(try @ids.get(key_of(name))) }
+  for name in list.split(',') { players.push(try @find(name)) }
   players
+}
+
+fn Roster.find(self, name: Str) -> PlayerId? {
+  claim if result is some(id) { id < @names.size and key_of(@names[id]) == key_of(name) }
+  claim if result is none {
+    every listed in @names { key_of(listed) != key_of(name) }
+  }
+
+  @ids.get(key_of(name))
 }
 
 // Returns the `unicode.name_key`. For ASCII and Latin-1's letters, apart from ß, that's just the
@@ -121,6 +143,9 @@ fn key_of(name: Str) -> Text {
 }
 
 pub fn Roster.first_nine(self) -> Lineup {
+  claim succeeds == (@names.size >= lineup_size)
+  claim if succeeds { result.players == [0, 1, 2, 3, 4, 5, 6, 7, 8] }
+
   if @names.size < lineup_size { fail BadLineup.short_roster(@names.size) }
   Lineup(List.filled_by(lineup_size, id => id)) catch _ { panic("these nine are all different") }
 }

@@ -6,7 +6,18 @@ pub type Innings = Int where 1 <= it <= 20
 pub data Length { innings: Innings, max_batters: MaxBatters }
 
 // `by_runs[n]` is the chance of finishing with exactly n runs, and `lost` that of being cut off.
-pub data Distribution { by_runs: List<F64>, lost: F64 }
+pub type Distribution { pub readonly by_runs: List<F64>, pub readonly lost: F64 }
+  // No probability vanishes unreported. This is checked as each distribution is made.
+  claim (@by_runs.sum() + @lost - 1.0).abs() <= 1e-10
+
+// The longest game has 6,000 batters, and rounding takes no more than 2e-15 at each.
+pub fn Distribution.new(take by_runs: List<F64>, lost: F64) -> Distribution {
+  claim identical(result.by_runs, old by_runs) and identical(result.lost, lost)
+
+  total = by_runs.sum() + lost
+  if not ((total - 1.0).abs() <= 1e-10) { panic("a distribution and its loss add up to 1") }
+  Distribution { by_runs, lost }
+}
 
 pub fn Distribution.exactly(self, runs: Size) -> F64 {
   if runs < @by_runs.size { @by_runs[runs] } else { 0.0 }
@@ -55,7 +66,7 @@ pub fn distribution(order: Order, length: Length) -> Distribution {
 
   var by_runs = List<F64>()
   for score in scores { add_shifted(edit by_runs, score, 0, 1.0) }
-  Distribution { by_runs, lost }
+  Distribution(by_runs, lost)
 }
 
 // Adds to `total` the scores that come from following `so_far` with `runs` more, at this chance.

@@ -139,19 +139,15 @@ fn Scorer.quick_distributions<rows>(self, lineups: [Lineup], rare: F64) -> List<
   distributions.reserve(lineups.size)
   for lineup in lineups {
     team = @team(lineup)
-    lower = spread.by_runs<rows>(team, @length.innings)
-    higher = 1.0 - lower.sum()
-    if not (higher < rare) { return none }
+    by_runs = spread.by_runs<rows>(team, @length.innings)
+    if not (by_runs[rows] < rare) { return none }
 
     var leadoffs = [0.0; lineup_size]
     for slot, count in batch.averages(team, [], @length.innings).leadoffs {
       leadoffs[slot] = count[0]
     }
 
-    distributions.push(Distribution {
-      by_runs: List.filled_by(rows + 1, runs => if runs < rows { lower[runs] } else { higher }),
-      lost: cutoff.lost(team, @length, leadoffs),
-    })
+    distributions.push(Distribution(copy by_runs[..], cutoff.lost(team, @length, leadoffs)))
   }
 
   distributions

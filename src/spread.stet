@@ -4,24 +4,33 @@
 import ./batch { Team }
 import ./game { Innings }
 import ./inning { Slot, lineup_size }
+import ./matrix { lanes }
 import ./plays { Outcome, outs_per_inning }
 import ./wide { ways_to_end, width }
 
-// The chance that an inning ends with each number left on base, for each leadoff.
-type Endings = [[F64; lineup_size]; ways_to_end]
+type ByLeadoff = [F64; lineup_size]
 
-// Returns the chance of each number of runs below `rows`. Only this function knows that size, since
-// the compiler would unroll the others' loops into more code than a short run repays.
-pub fn by_runs<rows>(team: Team, innings: Innings) -> [F64; rows] {
+// The chance that an inning ends with each number left on base.
+type Endings = [ByLeadoff; ways_to_end]
+
+// Returns the chance of each number of runs below `rows`, and last that of any more. The last isn't
+// just what the others leave over, so that their total is a check on them all.
+//
+// Only this function knows the size, since the compiler would unroll the others' loops into more
+// code than a short run repays.
+pub fn by_runs<rows>(team: Team, innings: Innings) -> [F64; rows + 1] {
   var endings = [[[0.0; lineup_size]; ways_to_end]; rows]
-  var scores = [0.0; lineup_size * (width + rows)], total = [0.0; rows]
-  play_innings(team, edit endings)
-  play_game(endings, innings, edit scores, edit total)
+  var scores = [0.0; lineup_size * (width + rows)], starts = [0.0; lineup_size * (width + rows)]
+  var total = [0.0; rows + 1]
+  too_many = play_innings(team, edit endings)
+  play_game(endings, innings, edit scores, edit starts, edit total[..rows])
+  total[rows] = chance_of_passing(endings, too_many, starts)
   total
 }
 
-// Fills in how an inning ends with each number of runs. Each lane has a different leadoff.
-simd fn play_innings(team: Team, edit endings: [Endings]) {
+// Fills in how an inning ends with each number of runs, and returns each leadoff's chance of more
+// runs than there's room for. Each lane has a different leadoff.
+simd fn play_innings(team: Team, edit endings: [Endings]) -> ByLeadoff {
   // The order is repeated, so that any slot has a vector's worth after it.
   var chances = [[0.0; lineup_size + width]; Outcome.all.size]
   for at in 0..lineup_size + width {
@@ -29,8 +38,9 @@ simd fn play_innings(team: Team, edit endings: [Endings]) {
   }
 
   // Nine leadoffs take two vectors, which overlap.
+  var too_many = [0.0; lineup_size]
   for first in 0..2 {
-    var situations = wide.no_situations()
+    var situations = wide.no_situations(), beyond = [0.0; width]
     situations[0][0] = [1.0; width]
     for before in 0..endings.size + outs_per_inning + ways_to_end - 2 {
       slot = inning.due_up(first, before)
@@ -42,11 +52,44 @@ simd fn play_innings(team: Team, edit endings: [Endings]) {
       ended = wide.bat(batters, edit situations)
       for left in 0..ways_to_end {
         runs = before + 1 - outs_per_inning - left
-        if not (0 <= runs < endings.size) { continue }
-        for k in 0..width { endings[runs][left][first + k] = ended[left][k] }
+        if runs >= endings.size {
+          for k in 0..width { beyond[k] += ended[left][k] }
+        } else if runs >= 0 {
+          for k in 0..width { endings[runs][left][first + k] = ended[left][k] }
+        }
       }
     }
+
+    // An inning that's still going has too many runs, even with two out and the bases loaded.
+    for outs in 0..outs_per_inning {
+      for bases in 0..lanes {
+        for k in 0..width { beyond[k] += situations[outs][bases][k] }
+      }
+    }
+
+    for k in 0..width { too_many[first + k] = beyond[k] }
   }
+
+  too_many
+}
+
+// Returns the chance that some inning takes the score past the last one that `endings` has.
+simd fn chance_of_passing(endings: [Endings], too_many: ByLeadoff, starts: [F64]) -> F64 {
+  require starts.size == lineup_size * (width + endings.size)
+
+  // This is an inning's chance of enough runs, which takes one fewer for each that's been scored.
+  var enough = copy too_many, passed = [0.0; lineup_size]
+  for so_far in 0..endings.size {
+    for leadoff in 0..lineup_size {
+      passed[leadoff] += starts[place(endings.size, leadoff, so_far)] * enough[leadoff]
+    }
+
+    for by_leadoff in endings[endings.size - 1 - so_far] {
+      for leadoff in 0..lineup_size { enough[leadoff] += by_leadoff[leadoff] }
+    }
+  }
+
+  passed.sum()
 }
 
 // Returns where `scores` has the chance that the coming inning has this leadoff, after these runs.
@@ -55,11 +98,19 @@ inline fn place(rows: Size, leadoff: Slot, runs: Int) -> Int {
   leadoff * (width + rows) + width + runs
 }
 
-simd fn play_game(endings: [Endings], innings: Innings, edit scores: [F64], edit total: [F64]) {
+// `starts` gets how many of a game's innings begin with each leadoff and score, on average.
+simd fn play_game(
+  endings: [Endings],
+  innings: Innings,
+  edit scores: [F64],
+  edit starts: [F64],
+  edit total: [F64],
+) {
   require endings.size % width == 0, total.size == endings.size
-  require scores.size == lineup_size * (width + endings.size)
+  require scores.size == lineup_size * (width + endings.size), starts.size == scores.size
 
   rows = endings.size
+  starts[place(rows, 0, 0)] = 1.0
   for runs, by_left in endings {
     for left in 0..ways_to_end {
       scores[place(rows, inning.due_up(0, outs_per_inning + runs + left), runs)] = by_left[left][0]
@@ -67,6 +118,8 @@ simd fn play_game(endings: [Endings], innings: Innings, edit scores: [F64], edit
   }
 
   for _ in 1..innings {
+    for at in 0..scores.size { starts[at] += scores[at] }
+
     // A score depends on the lower ones, so the highest are replaced first.
     for block in reverse 0..rows / width { add_inning(endings, edit scores, block * width) }
   }

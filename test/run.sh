@@ -40,6 +40,15 @@ roster_of 0,0,0,0,3,1 > giants.csv
 expect_exit 0 "$PROGRAM" improve giants.csv --innings 20 --max-batters 300
 expect_text out 'Expected runs  180.0000  180.0000'
 
+# The most rounding that a distribution can have, which the check that it adds up to 1 has to allow.
+# The losses come from the binomial chance of fewer than three outs in 300 batters.
+for outs_and_loss in 2:0.8752 4:0.03365 9:4.456e-07; do
+  roster_of "29,37,19,3,23,${outs_and_loss%:*}" > endless.csv
+  expect_exit 0 "$PROGRAM" score endless.csv --innings 20 --max-batters 300
+  grep 'Lost to cut-off' out > lost
+  expect_text lost " ${outs_and_loss#*:}"
+done
+
 expect_exit 2 "$PROGRAM" score missing.csv
 expect_text err 'no such file or folder'
 

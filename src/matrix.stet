@@ -62,6 +62,23 @@ pub spec fn chance_after(chances: Chances, before: Situations, outs: Int, to: La
   with_moves_from(lanes, by_an_out, chances, before[outs], to)
 }
 
+pub spec fn situations_after(chances: Chances, before: Situations) -> Situations {
+  opaque
+
+  claim every outs in 0..outs_per_inning {
+    every to in 0..lanes {
+      identical(result[outs][to], chance_after(chances, before, outs, to))
+    }
+  }
+
+  var after = before
+  for outs in 0..outs_per_inning {
+    for to in 0..lanes { after[outs][to] = chance_after(chances, before, outs, to) }
+  }
+
+  after
+}
+
 // Adds the chance of reaching a lane safely, from each of the first few lanes.
 pub spec fn with_moves_from(
   sources: Int,
@@ -157,12 +174,7 @@ pub fn Matrix.new(chances: Chances) -> Matrix {
 // Multiplies the situations by the matrix, and returns the row that has reached three outs. Call
 // it from a `simd fn`, where each loop over the lanes becomes vector instructions.
 pub inline fn Matrix.bat(self, edit situations: Situations) -> Row {
-  claim every outs in 0..outs_per_inning {
-    every to in 0..lanes {
-      identical(situations[outs][to], chance_after(@chances, old situations, outs, to))
-    }
-  }
-
+  claim identical(situations, situations_after(@chances, old situations))
   claim every lane in 0..lanes {
     identical(result[lane], chance_of_ending(@chances, old situations, lane))
   }

@@ -1,4 +1,6 @@
 // Works out how an inning ends, for each batter who might lead it off.
+part proofs/inning
+
 import ./matrix { Lane, Matrix, Row, Situations, lanes }
 import ./plays { outs_per_inning }
 
@@ -63,6 +65,30 @@ spec fn Inning.is_played(self, order: Order, batters: Int) -> Bool {
         )
       }
     }
+}
+
+spec fn are_batters(order: Order) -> Bool {
+  every batter in order { matrix.are_chances(batter.chances) }
+}
+
+// No probability vanishes from an inning, beyond the most that rounding could take.
+pub proof fn each_inning_adds_up(order: Order, max_batters: MaxBatters, leadoff: Slot) {
+  require are_batters(order)
+  claim if play_innings(order, max_batters) returns innings {
+    (innings[leadoff].ended(max_batters) + innings[leadoff].lost() - 1.0).abs() <= 2e-8
+  }
+
+  if play_innings(order, max_batters) returns innings {
+    adds_up_so_far(innings[leadoff], order, max_batters)
+    total_is_most(innings[leadoff].unfinished)
+    lost_is_total(innings[leadoff])
+    with_loss(
+      max_batters,
+      innings[leadoff].ended(max_batters),
+      matrix.total_of(innings[leadoff].unfinished),
+      innings[leadoff].lost(),
+    )
+  }
 }
 
 // Returns the inning for each leadoff slot.

@@ -10,6 +10,8 @@
 //     from 0 outs    safe    out * I
 //          1 out             safe     out * I
 //          2 outs                     safe     out * I
+part proofs/matrix
+
 import ./plays { Bases, Outcome, outs_per_inning }
 
 // There's a lane for each way that the bases can be occupied.

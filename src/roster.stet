@@ -280,7 +280,12 @@ fn cell(reader: csv.Reader, column: Str) -> Str {
 }
 
 // Whole numbers are counts. Any others are chances already, so a wrong total is a typo.
-fn chances_from(take amounts: [F64; Outcome.all.size]) -> Chances {
+fn chances_from(amounts: [F64; Outcome.all.size]) -> Chances {
+  // Rounding can only be followed for numbers of a reasonable size.
+  claim if succeeds and matrix.are_up_to(amounts, 1e50) and amounts.sum() >= 0.9 {
+    matrix.are_chances(result)
+  }
+
   total = amounts.sum()
   if total == 0.0 { fail LineProblem.no_appearances }
 
@@ -289,6 +294,13 @@ fn chances_from(take amounts: [F64; Outcome.all.size]) -> Chances {
     fail LineProblem.bad_total(total.round_to(9))
   }
 
-  for edit amount in amounts { amount /= total }
-  amounts
+  shares_of(amounts)
+}
+
+fn shares_of(amounts: [F64; Outcome.all.size]) -> Chances {
+  claim if matrix.are_up_to(amounts, 1e50) and amounts.sum() >= 0.9 { matrix.are_chances(result) }
+
+  [walk, single, double, triple, home_run, out] = amounts
+  total = amounts.sum()
+  [walk / total, single / total, double / total, triple / total, home_run / total, out / total]
 }

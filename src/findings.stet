@@ -1,6 +1,6 @@
 // Works out every figure in a report, rounded as it will be printed.
 import ./figure { Figure, TooClose, rounded, stands_for }
-import ./game { Length }
+import ./game { Distribution, Length }
 import ./inning { lineup_size }
 import ./lineup { Lineup, Swap }
 import ./roster { Roster }
@@ -121,19 +121,45 @@ fn runs_of(scorer: Scorer, lineups: [Lineup]) -> List<Runs> {
 }
 
 fn spreads_of(scorer: Scorer, lineups: [Lineup]) -> List<Spread> {
-  error = scorer.method.chance_error
   distributions = scorer.distributions(lineups, rare)
+  last_row = last_row_of(distributions, scorer.method.chance_error)
+  distributions.map(each => spread_of(each, last_row, scorer.method))
+}
+
+fn last_row_of(distributions: [Distribution], error: F64) -> Size {
+  // Each row is on its side of one in a thousand by more than the error could change.
+  claim if succeeds {
+    (every row in 0..result {
+      any each in distributions { each.at_least(row) >= 0.001 + error }
+    }) and not any each in distributions { each.at_least(result) >= 0.001 - error }
+  }
+
   var last_row = 0
   while distributions.any(each => each.at_least(last_row) >= rare + error) { last_row += 1 }
   if distributions.any(each => each.at_least(last_row) >= rare - error) { fail TooClose {} }
+  last_row
+}
 
-  distributions.map(each => Spread {
+fn spread_of(found: Distribution, last_row: Size, method: Method) -> Spread {
+  // The last row has all the scores that the others don't.
+  claim if succeeds {
+    result.chances.size == last_row + 1
+      and (every runs in 0..last_row { stands_for(result.chances[runs], found.exactly(runs)) })
+      and stands_for(result.chances[last_row], found.at_least(last_row))
+  }
+
+  claim if succeeds {
+    result.is_loss_noticeable == (found.lost > 1.0 / 1_000_000.0)
+  }
+
+  Spread {
     chances: List.filled_by(last_row + 1, runs => {
-      rounded(if runs < last_row { each.exactly(runs) } else { each.at_least(runs) }, error)
+      chance = if runs < last_row { found.exactly(runs) } else { found.at_least(runs) }
+      rounded(chance, method.chance_error)
     }),
-    lost: figure.significant(each.lost, scorer.method.loss_error),
-    is_loss_noticeable: each.lost > noticeable_loss,
-  })
+    lost: figure.significant(found.lost, method.loss_error),
+    is_loss_noticeable: found.lost > noticeable_loss,
+  }
 }
 
 fn recommend_with(scorer: Scorer, start: Lineup, pins: Pins) -> Recommendation {

@@ -24,6 +24,8 @@ pub fn Distribution.exactly(self, runs: Size) -> F64 {
 }
 
 pub fn Distribution.at_least(self, runs: Size) -> F64 {
+  claim never panics
+
   if runs < @by_runs.size { @by_runs[runs..].sum() } else { 0.0 }
 }
 

@@ -17,6 +17,15 @@ test "a figure is refused only if its error could change it" {
   expect rounded(-1e-15, 1e-7) == 0
 }
 
+test "the margin around a half is the whole error" {
+  expect rounded(each(0.123449901, 0.123450099), 1e-7) fails TooClose {}
+  expect rounded(each(0.123449899, 0.123450101), 1e-7) succeeds
+
+  // A small chance's error is relative, so here it's 9e-10 of the first digit's place.
+  expect significant(each(9.0004999992e-20, 9.0005000008e-20), 1e-10) fails TooClose {}
+  expect significant(each(9.000499999e-20, 9.000500001e-20), 1e-10) succeeds
+}
+
 test "a small chance is written as printf would" (digits: u16, zeros: u8) {
   for mantissa in [F64(digits) + 0.3, 9999.7, 1000.0, 1200.0, 1030.0] {
     chance = mantissa * 1e-10 * 0.1.powi(zeros)

@@ -27,7 +27,10 @@ test "a tie for the best swap is left to the full scorer" {
 
 // The first players have these counts, and the rest are always out.
 fn roster_of(counts: [Text]) -> Roster {
-  rows = List.filled_by(lineup_size, id => "P{id},{counts.get(id) else "0,0,0,0,0,1"}\n")
+  rows = List.filled_by(
+    max(counts.size, lineup_size),
+    id => "P{id},{counts.get(id) else "0,0,0,0,0,1"}\n",
+  )
   Roster.parse("name,walk,single,double,triple,home_run,out\n{rows.join("")}")
 }
 
@@ -62,6 +65,12 @@ test "a last row whose chance is one in a thousand is left to the full scorer" {
       expect compare(roster, one_inning, lineups).spreads[0].chances.size == rows
     }
   }
+}
+
+test "a last row that ends in just a half is left to the full scorer" {
+  expect spread_of(Distribution([0.50002, 0.49973, 0.00025], 0.0), 2, :quick) fails TooClose {}
+  expect spread_of(Distribution([0.50002, 0.49972, 0.00026], 0.0), 2, :quick).chances
+    == [5000, 4997, 3]
 }
 
 test "a loss whose fifth digit is just a half is left to the full scorer" {
@@ -122,5 +131,32 @@ test "a later change whose gain ends in just a half is left to the full scorer" 
     )
     expect is_close_call(roster, pins) == is_close
     expect recommend(roster, one_inning, as_listed(), pins).steps.size == 2
+  }
+}
+
+test "a tie for the best swap is a close call, even if no figure is" {
+  pins = [false, false, true, true, true, true, true, true, false]
+  for (second, is_close) in [(0, true), (20, false)] {
+    roster = roster_of([homers(0), homers(second)] + List.filled(6, homers(0)) + [homers(1000)])
+    expect is_close_call(roster, pins) == is_close
+  }
+}
+
+test "a swap is made only if its gain prints" {
+  pins = [false, true, true, true, true, true, true, true, false]
+  for (gain, gains) in [(49, List<Figure>()), (50, [1]), (51, [1])] {
+    found = recommend(two_ends(homers(0), homers(gain)), one_inning, as_listed(), pins)
+    expect found.steps.map(step => step.gain) == gains
+  }
+}
+
+test "one lineup that's often cut off is scored in full, wherever it's listed" {
+  roster = roster_of(List.filled(lineup_size, homers(0)) + List.filled(7, "1,0,0,0,0,1"))
+  (one_lap, walkers) =
+    (Length { innings: 1, max_batters: 9 }, Lineup([9, 10, 11, 12, 13, 14, 15, 0, 1]))
+  full = Scorer(roster.chances, one_lap)
+  for lineups in [[as_listed(), walkers], [walkers, as_listed()]] {
+    expect compare(roster, one_lap, lineups)
+      == Comparison { runs: runs_of(full, lineups), spreads: spreads_of(full, lineups) }
   }
 }

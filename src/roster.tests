@@ -33,6 +33,11 @@ test "rounded chances are scaled to add up to 1" {
   expect roster.players()[0].chances.sum().is_near(1.0, rounding)
 }
 
+test "chances that miss 1 by more than 0.01 are refused" {
+  text = "{header}Ames,.08,.15,.05,0,.03,{each(".6799", ".7001")}"
+  expect Roster.parse(text) fails BadLine { problem: :bad_total(_), .. }
+}
+
 test "a bad header is refused" {
   expect complaint("") == "line 1: there's no column called name"
   expect complaint("name,walk,single,double,home_run,out")

@@ -80,6 +80,25 @@ test "a tie for the best swap is the closest of calls" {
   expect improve(two_hitters(), in_roster_order(), pins).closest_call == min_gain
 }
 
+test "the closest call is the narrowest of all the search's choices" (
+  team: [Counts; lineup_size],
+  pins: Pins,
+) {
+  scorer = Scorer(team.map(chances_of), Length { innings: 2, max_batters: 5 })
+  var lineup = in_roster_order(), margins: List<F64> = [F64.infinity()]
+  loop {
+    ranked = try_swaps(scorer, lineup, pins).sorted_by(change => -change.runs)
+    best = ranked.first() else break
+    gain = best.runs - scorer.runs(lineup)
+    margins.push((gain - 0.00005).abs())
+    if gain < 0.00005 { break }
+    if ranked.get(1) is some(next) { margins.push(best.runs - next.runs) }
+    lineup = lineup.swapped(best.swap)
+  }
+
+  expect improve(scorer, in_roster_order(), pins).closest_call == margins.min()
+}
+
 test "the quick scorer gives the same advice, unless a call is close" (
   team: [Counts; lineup_size],
   pins: Pins,

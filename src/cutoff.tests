@@ -58,3 +58,12 @@ test "a loss that's too small for a float's full precision is refused, unless it
   expect lost([chances_of([1, 0, 0, 0, 0, 11]); lineup_size], length, [1.0; 9]) fails TooClose {}
   expect lost([always_has(:out); lineup_size], length, [1.0; 9]) == 0.0
 }
+
+test "a cut-off stops being negligible where it could cost 5e-12 runs" {
+  for (innings, max_batters) in [(1, 9), (2, 9), (20, 17)] {
+    length = Length { innings: Innings(innings), max_batters: inning.MaxBatters(max_batters) }
+    limit = 5e-12 / F64(innings * innings * max_batters)
+    expect is_negligible(samples.cut_off_in_a_lap(0.99 * limit), length)
+    expect not is_negligible(samples.cut_off_in_a_lap(1.01 * limit), length)
+  }
+}

@@ -19,6 +19,14 @@ pub fn always_has(outcome: Outcome) -> Chances {
   chances
 }
 
+// A lap has fewer than three outs just when the first seven all homer, which has this chance.
+pub fn cut_off_in_a_lap(chance: F64) -> [Chances; lineup_size] {
+  homer = chance.pow(1.0 / 7.0)
+  var team = [always_has(:out); lineup_size]
+  for slot in 0..7 { team[slot] = [0.0, 0.0, 0.0, 0.0, homer, 1.0 - homer] }
+  team
+}
+
 pub fn order_of(batters: [Chances]) -> Order {
   var order = [Matrix(batters[0]); lineup_size]
   for slot in 1..lineup_size { order[slot] = Matrix(batters[slot]) }

@@ -1,3 +1,4 @@
+import ./game { Innings }
 import ./samples { Counts, chances_of }
 
 fn in_roster_order() -> Lineup { Lineup([0, 1, 2, 3, 4, 5, 6, 7, 8]) }
@@ -19,18 +20,19 @@ test "a swap is worth just what its lineup is, in whichever lane it's scored" (
   }
 }
 
-fn expect_quick_is_near_full(roster: [Chances], length: Length) {
+// The differences have to be this many times smaller than the errors that are allowed for.
+fn expect_quick_is_near_full(roster: [Chances], length: Length, spare: F64 = 10.0) {
   start = in_roster_order()
   quick = Scorer.quick(roster, length, [start]) else panic("the cut-off is negligible")
   (full, errors) = (Scorer(roster, length), quick.method)
-  expect quick.runs(start).is_near(full.runs(start), errors.runs_error / 10.0)
+  expect quick.runs(start).is_near(full.runs(start), errors.runs_error / spare)
 
   // Taking any chance as rare keeps a high-scoring team from being refused.
   (found, wanted) = (quick.distributions([start], 2.0)[0], full.distributions([start], 2.0)[0])
-  expect found.lost.is_near(wanted.lost, wanted.lost * errors.loss_error / 10.0)
+  expect found.lost.is_near(wanted.lost, wanted.lost * errors.loss_error / spare)
   for runs in 0..usual_rows {
-    expect found.exactly(runs).is_near(wanted.exactly(runs), errors.chance_error / 10.0)
-    expect found.at_least(runs + 1).is_near(wanted.at_least(runs + 1), errors.chance_error / 10.0)
+    expect found.exactly(runs).is_near(wanted.exactly(runs), errors.chance_error / spare)
+    expect found.at_least(runs + 1).is_near(wanted.at_least(runs + 1), errors.chance_error / spare)
   }
 }
 
@@ -42,6 +44,30 @@ test "the quick method is well within its errors in the longest game, with the f
   set_time_limit(120s)
   roster = List.filled_by(lineup_size, id => chances_of([u8(20 + id), 37, 19, 3, 23, 73]))
   expect_quick_is_near_full(roster, Length { innings: 20, max_batters: 108 })
+}
+
+// Here the cut-off alone can take 5.6e-13 from a distribution, and 2e-12 is allowed for.
+test "the quick method is within its errors with the largest cut-off that it ignores" {
+  innings = Innings(each(1, 2, 9))
+  roster = samples.cut_off_in_a_lap(0.999 * cutoff.negligible_runs / F64(innings * innings * 9))
+  expect_quick_is_near_full(roster, Length { innings, max_batters: 9 }, 3.0)
+}
+
+test "the quick method is within its errors at the earliest cut-off that it takes" (
+  team: [Counts; lineup_size],
+) {
+  roster = team.map(ordinary)
+  var length = Length { innings: 2, max_batters: 3 }
+  while Scorer.quick(roster, length, [in_roster_order()]) is none { length.max_batters += 1 }
+  expect_quick_is_near_full(roster, length, 3.0)
+}
+
+test "the quick method needs 3.6 outs a lap" {
+  length = Length { innings: 1, max_batters: 300 }
+  for (outs, is_quick) in [(99, false), (101, true)] {
+    roster = [chances_of([150, 0, 0, 0, 0, u8(outs)]); lineup_size]
+    expect (Scorer.quick(roster, length, [in_roster_order()]) is not none) == is_quick
+  }
 }
 
 test "a team that's seldom out is left to the full method" {

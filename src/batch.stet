@@ -123,8 +123,6 @@ inline fn outs_in_lap(slots: Slots, safe: BySlot) -> ByOuts {
   var by_outs = [[0.0; width]; lineup_size + 1]
   by_outs[0] = [1.0; width]
   for slot in 0..lineup_size {
-    invariant are_outs_by(slots, slot, by_outs)
-
     for outs in reverse 0..lineup_size {
       invariant is_partway(slots, slot, outs, by_outs)
 
@@ -150,11 +148,7 @@ inline fn count_first_up(slots: Slots, safe: BySlot, innings: Innings) -> FirstU
   by_outs = outs_in_lap(slots, safe)
   var series = [0.0; width], lap = [[0.0; width]; lineup_size + 1]
   for k in 0..width { series[k] = 1.0 / (1.0 - by_outs[0][k]) }
-  for outs in 1..lineup_size + 1 {
-    invariant every n in 1..outs { identical(lap[n], product(by_outs[n], series)) }
-
-    lap[outs] = product(by_outs[outs], series)
-  }
+  for outs in 1..lineup_size + 1 { lap[outs] = product(by_outs[outs], series) }
 
   // Each pass makes the game an inning longer.
   var first_up = [[0.0; width]; outs_per_inning + lineup_size]

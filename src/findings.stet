@@ -181,7 +181,6 @@ fn recommend_with(scorer: Scorer, start: Lineup, pins: Pins) -> Recommendation {
     invariant after(start, steps) == search.after(start, advice.changes[..at])
     invariant identical(runs, scorer.worth(after(start, steps))) and runs >= start_runs
     invariant stands_for(expected, runs) and expected >= first.expected
-    invariant if steps.last() is some(last) { last.runs == expected }
 
     proof search.each_gains(advice.changes, scorer, start, at)
     step = Step {
@@ -192,10 +191,7 @@ fn recommend_with(scorer: Scorer, start: Lineup, pins: Pins) -> Recommendation {
 
     proof figure.keeps_order(expected, step.runs, runs, change.runs)
     (runs, expected) = (change.runs, step.runs)
-    spec earlier = steps
     steps.push(step)
-    prove identical(steps[..steps.size - 1], earlier)
-    prove after(start, steps) == after(start, earlier).swapped(change.swap)
   }
 
   best = Runs { expected, difference: rounded(runs - start_runs, error) }

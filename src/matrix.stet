@@ -143,12 +143,6 @@ pub fn Matrix.new(chances: Chances) -> Matrix {
 
   var safe = [[0.0; lanes]; lanes]
   for lane in 0..lanes {
-    invariant every from in 0..lanes {
-      every to in 0..lanes {
-        identical(safe[from][to], if from < lane { chance_of_move(chances, from, to) } else { 0.0 })
-      }
-    }
-
     for done, outcome in Outcome.all {
       invariant every from in 0..lanes {
         every to in 0..lanes {
@@ -184,15 +178,6 @@ pub inline fn Matrix.bat(self, edit situations: Situations) -> Row {
   spec before = situations
   var just_out = [0.0; lanes]
   for outs in 0..outs_per_inning {
-    invariant every row in 0..outs_per_inning {
-      every to in 0..lanes {
-        identical(
-          situations[row][to],
-          if row < outs { chance_after(@chances, before, row, to) } else { before[row][to] },
-        )
-      }
-    }
-
     invariant every row in outs..outs_per_inning { identical(situations[row], before[row]) }
     invariant every to in 0..lanes {
       identical(just_out[to], if outs == 0 { 0.0 } else { before[outs - 1][to] * @out })
@@ -206,13 +191,6 @@ pub inline fn Matrix.bat(self, edit situations: Situations) -> Row {
 
       chance = situations[outs][source]
       for lane in 0..lanes {
-        invariant every to in 0..lanes {
-          identical(
-            after[to],
-            with_moves_from(source + Int(to < lane), just_out[to], @chances, before[outs], to),
-          )
-        }
-
         after[lane] = chance.mul_add(@safe[source][lane], after[lane])
       }
     }

@@ -188,11 +188,7 @@ fn positions<E>(
     invariant line.texts.is_empty() and Line.end.calls.size == slot
 
     line.left("{slot + 1}", label_width)
-    for at, lineup in lineups {
-      invariant is_row(line.texts, roster, lineups[..at], slot)
-
-      line.left(name_at(roster, lineup, slot), widths[at])
-    }
+    for at, lineup in lineups { line.left(name_at(roster, lineup, slot), widths[at]) }
 
     line.end(print)
   }

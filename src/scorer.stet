@@ -77,10 +77,6 @@ spec fn Scorer.batters(self, lineup: Lineup) -> Team {
   team
 }
 
-proof fn Scorer.swaps_agree(self, lineup: Lineup, swap: Swap) {
-  claim identical(@batters(lineup.swapped(swap)), batch.swapped(@batters(lineup), swap))
-}
-
 spec fn Scorer.worth_of(self, team: Team) -> F64 {
   if @method is :full {
     game.expected_runs(order_of(team), @length)
@@ -103,18 +99,12 @@ pub fn Scorer.runs_after(self, lineup: Lineup, swaps: [Swap]) -> List<F64> {
   team = @team(lineup)
   prove every swap in swaps {
     identical(@worth(lineup.swapped(swap)), @worth_of(batch.swapped(team, swap)))
-  } by {
-    @swaps_agree(lineup, swap)
   }
 
   if @method is :full { return full_runs_after(team, swaps, @length) }
 
   var runs = List.filled(swaps.size, 0.0)
   for first in 0..swaps.size by wide.width {
-    invariant every at in 0..min(first, swaps.size) {
-      identical(runs[at], column.runs(batch.swapped(team, swaps[at]), @length.innings))
-    }
-
     end = min(first + wide.width, swaps.size)
     found = batch.averages(team, swaps[first..end], @length.innings)
     runs[first..end].copy_from(found.runs[..end - first])

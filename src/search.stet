@@ -51,9 +51,7 @@ pub fn try_swaps(scorer: Scorer, lineup: Lineup, pins: Pins) -> List<Change> {
 
   swaps = allowed_swaps(pins)
   runs = scorer.runs_after(lineup, swaps)
-  tried = List.filled_by(swaps.size, at => Change { swap: swaps[at], runs: runs[at] })
-  prove every at, swap in swaps { tried[at].swap == swap }
-  tried
+  List.filled_by(swaps.size, at => Change { swap: swaps[at], runs: runs[at] })
 }
 
 fn allowed_swaps(pins: Pins) -> List<Swap> {
@@ -68,12 +66,6 @@ fn allowed_swaps(pins: Pins) -> List<Swap> {
     }
 
     for late in early + 1..lineup_size {
-      invariant every swap: Swap {
-        swaps.has(swap)
-          == (is_allowed(swap, pins)
-            and (swap.early < early or (swap.early == early and swap.late < late)))
-      }
-
       if not pins[early] and not pins[late] { swaps.push(Swap { early, late }) }
     }
   }
@@ -132,9 +124,9 @@ pub fn improve(scorer: Scorer, start: Lineup, pins: Pins) -> Advice {
   var lineup = start, runs = scorer.runs(start), changes = List<Change>()
   var first_tried = List<Change>(), closest_call = F64.infinity()
   loop {
+    // The runs are always the lineup's own, and once there's a change they're above the start's.
     invariant lineup == after(start, changes) and identical(runs, scorer.worth(lineup))
     invariant changes.is_empty() or runs > scorer.worth(start)
-    invariant every change in changes { change.runs > scorer.worth(start) }
     invariant are_gains(changes, scorer, start)
     invariant if changes.is_empty() {
       first_tried.is_empty()

@@ -91,12 +91,10 @@ simd fn play_innings(team: Team, edit endings: [Endings]) -> ByLeadoff {
 type Repeated = [[F64; lineup_size + width]; Outcome.all.size]
 
 inline fn repeated(team: Team) -> Repeated {
-  claim is_repeated(result, team, lineup_size + width)
+  claim is_repeated(result, team)
 
   var order = [[0.0; lineup_size + width]; Outcome.all.size]
   for at in 0..lineup_size + width {
-    invariant is_repeated(order, team, at)
-
     for outcome in 0..Outcome.all.size { order[outcome][at] = team[at % lineup_size][outcome] }
   }
 
@@ -128,8 +126,6 @@ inline fn file_endings(
   claim is_filed(endings, old endings, ended, batters, first)
 
   for left in 0..ways_to_end {
-    invariant is_filed(endings, old endings, ended[..left], batters, first)
-
     runs = batters - outs_per_inning - left
     if runs >= endings.size {
       for k in 0..width { beyond[k] += ended[left][k] }
@@ -248,8 +244,6 @@ inline fn sums_for(endings: [Endings], scores: [F64], lowest: Size) -> [Wide; li
     }
 
     for leadoff in 0..lineup_size {
-      invariant block.has_sums(sums, runs, leadoff, 0)
-
       from = place(endings.size, leadoff, lowest - runs)
       var so_far = [0.0; width]
       for k in 0..width { so_far[k] = scores[from + k] }

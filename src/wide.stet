@@ -70,15 +70,6 @@ pub inline fn bat(batters: Batters, edit situations: Situations) -> [Wide; ways_
       )
     }
 
-    invariant every j in 0..k {
-      every left in 0..ways_to_end {
-        identical(
-          ended[left][j],
-          endings(batter_in(batters, j), situations_in(old situations, j))[left],
-        )
-      }
-    }
-
     (batter, before) = (batter_in(batters, k), situations_in(situations, k))
     ends = endings(batter, before)
     for left in 0..ways_to_end { ended[left][k] = ends[left] }

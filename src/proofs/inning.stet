@@ -19,10 +19,7 @@ proof fn adds_up_so_far(inning: Inning, order: Order, batters: Int) {
   claim (inning.ended(batters) + matrix.total_of(going) - 1.0).abs()
     <= 3.3e-11 * F64(batters) + 1e-14
 
-  unfold inning.ended(batters)
-  if batters == 0 {
-    starts_at_one()
-  } else {
+  if batters > 0 {
     before = still_going(order, inning.leadoff, batters - 1)
     ended = inning.endings[batters - 1]
     adds_up_so_far(inning, order, batters - 1)
@@ -38,15 +35,6 @@ proof fn adds_up_so_far(inning: Inning, order: Order, batters: Int) {
       matrix.total_of(going),
     )
   }
-}
-
-proof fn starts_at_one() {
-  spec start = matrix.start_of_inning()
-  claim matrix.are_rows(start, 1.01) and matrix.total_of(start) == 1.0
-
-  unfold matrix.across(start[0])
-  unfold matrix.across(start[1])
-  unfold matrix.across(start[2])
 }
 
 proof fn total_is_most(situations: Situations) {

@@ -57,7 +57,6 @@ pub proof fn turn_adds_up(chances: Chances, before: Situations, ended: Row) {
   row_adds_up(chances, before[0], none_out, after[0], one_out)
   row_adds_up(chances, before[1], one_out, after[1], two_out)
   row_adds_up(chances, before[2], two_out, after[2], ended)
-  prove across(none_out) == 0.0 by { unfold across(none_out) }
   rows_add_up(
     [across(before[0]), across(before[1]), across(before[2])],
     [across(after[0]), across(after[1]), across(after[2])],
@@ -227,9 +226,6 @@ proof fn source_adds_up(start: Row, most: F64, chance: F64, moves: Row, out: F64
 proof fn near_products(x: F64, a: F64, b: F64) {
   require 0.0 <= x <= 1.01, -1.0 <= a <= 9.0, -1.0 <= b <= 9.0, (a - b).abs() <= 5e-14
   claim (x * a - x * b).abs() <= 8e-14
-
-  prove (x * (a - b)).abs() <= 5.1e-14
-  prove (x * a - x * b - x * (a - b)).abs() <= 1.5e-14
 }
 
 spec fn moves_from(chances: Chances, from: Lane) -> Row {

@@ -27,8 +27,8 @@ spec fn has_endings(endings: [Endings], team: Team, leadoff: Slot, batters: Int)
   }
 }
 
-spec fn is_repeated(order: Repeated, team: Team, size: Int) -> Bool {
-  size <= lineup_size + width and every at in 0..size {
+spec fn is_repeated(order: Repeated, team: Team) -> Bool {
+  every at in 0..lineup_size + width {
     every outcome in 0..Outcome.all.size {
       identical(order[outcome][at], team[at % lineup_size][outcome])
     }

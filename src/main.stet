@@ -39,6 +39,12 @@ fn print_score(roster: Roster, length: Length, lists: [Text]) {
 }
 
 fn starting_lineup(roster: Roster, list: Text?) -> Lineup {
+  claim if succeeds and list is some(names) {
+    roster.lineup(names) returns chosen and result == chosen
+  }
+
+  claim if succeeds and list is none { result.players == [0, 1, 2, 3, 4, 5, 6, 7, 8] }
+
   if list is some(names) { roster.lineup(names) } else { roster.first_nine() }
 }
 

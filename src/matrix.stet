@@ -133,6 +133,12 @@ pub proof fn runs_are_implied(batters: u16, outs: u8, lane: Lane, outcome: Outco
 
 // The bases are empty, and nobody is out.
 pub fn start_of_inning() -> Situations {
+  claim every outs, row in result {
+    every lane, chance in row {
+      chance == if outs == 0 and lane == 0 { 1.0 } else { 0.0 }
+    }
+  }
+
   var situations = [[0.0; lanes]; outs_per_inning]
   situations[0][lane_of(Bases {})] = 1.0
   situations

@@ -88,6 +88,9 @@ pub fn Roster.lineup(self, list: Str) -> Lineup {
     every player in result.players { player < @names.size }
   }
 
+  // A list with no quotes gives just the players that it names, in its order.
+  claim if succeeds and @players_in_simple(list) is some(players) { result.players == players }
+
   players = @players_in_simple(list) else @players_in_any(list)
   Lineup(players) catch problem {
     match problem {
@@ -254,6 +257,11 @@ fn check_header(names: [Text]) {
 }
 
 fn Roster.add(edit self, take player: Player) {
+  claim if succeeds {
+    @names == old @names + [old player.name]
+      and identical(@chances, old @chances + [old player.chances])
+  }
+
   key = key_of(player.name)
   if @ids.has(key) { fail LineProblem.repeated_name(player.name) }
   @ids[key] = @names.size

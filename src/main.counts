@@ -12,45 +12,47 @@
 =routine_is_boundary_of_row#d3adf804 5eeb9c6b 262144 174f80b5b680fcdf75
 @./src/batch
 =averages#1d7aa671 f8ea1c00 32768 04ab80
-=count_turns#3c5c7982 4d1f4bfb 32768 0001801b74871b748d00018c1b74913f7e90bb348cbb34860001801b74871b748d54c88d1b74912aee9100018dbb34860001801b7486a0d086cb10861b748dbc938c1b7486bb34860001801b74871b748d37768d1b748af5788a00018600018800018acb10901b749693ad961b7490f0809000018abb34860001801b74873f7e861b74870001861b748d05f08c1b748d93a28c1b7491423190bb348cbb34861b74863f7e86000080
-=fill_lanes#f5da03cf 4d20afad 32768 0001801b74871b748c00018c1b7492bb3492bb348cbb34860001801b74850001851b748bbb348abb3485000080
-=runs_from#58531e1e ab668437 32768 0001801b74840001831b748a3f7e89bb3483bb34801b748810dd88953980988c881b748e37758e1b748c54c88b1b74901b7496bd7896bb349000018b1b7491a55d9100018b10dd88bb34870001881b748e76148ebb3488000080
+=count_turns#3c5c7982 838a32b3 32768 0001801b74871b748d43b08cbb34860001801b74871b748d54c88dbb348b1b749171729100018b1b7491bc939100018b00018dbb34860001801b7486a0d0861b74870001861b748dbc938cbb34860001801b74871b748d37768d1b748af5788a00018600018800018a1b74903776901b749671729600019000018abb3486585b801b74873f7e861b7487c9d0861b748dbc938c0001861b748d93a28cbb348a1b7491bc939000018a1b749171729000018abb348cbb34861b74863f7e86000080
+=fill_lanes#f5da03cf 4d20afad 32768 0001801b74871b748c00018c1b7492bb3492bb348cbb34860001801b74860001851b748bbb348abb3485000080
+=runs_from#58531e1e dcf62be6 32768 0001801b7484bb34831b74864e1d86bb34801b748810dd88953980988c881b748eb6dd8e1b7492bb349215e38e1b74921b7497bb3497bb3491bb348e10dd88bb34870001881b748e48c78e0001881b748e3f7e8ebb3488000080
 @./src/cutoff
 =combined#b6b084ec 550b7fad 262144 d0d580
 =is_negligible#cb4e29d3 af7e3e0d 4096 9e0e801b74843f7e839a4280
 =lost#3df37e9e 5a0b285f 2048 0001801b7487abc386bb3475bb3486985980000075585b801b74873691861b748cec8c8b0001861b748a3f7e89e961861b7480000001000080
-=outs_in_laps#e3ac260d 2748296c 8192 0001801b748721e4863a2f801b7486c64185000080
-=outs_of#18dce2be 7bfaba77 262144 0001801b74853f7e85000080
+=outs_in_laps#e3ac260d 2748296c 4096 0001801b748721e4863a2f801b7486c64185000080
+=outs_of#18dce2be 7bfaba77 131072 0001801b74853f7e85000080
 @./src/figure
 =rounded#e8f63f93 226fa55c 65536 abc380000080000001
 =scaled#ecaaa075 9aaade95 65536 7ee7801b7401186101cb10801b7480186180cb1080cb1080000180000101585b0110dd801fd38000000110dd8006d0017d978085a780871c7a000080000001
 =significant#a9b2fba5 0fd2044b 2048 10dd8000007510dd802a32721b748afdd189eba480cad980f08001e68a800001800001809725844579831b74800001010001802a3280000001
 @./src/findings
-=recommend_with#413aba8a bc9cd126 512 121680000001585b801b748a8ef68abb348a0000010001801b74858ef685abc385bb3485000001000001000080
-=runs_of#0cd53cca d0142499 512 0001801b7484c641830001801b7484abc3838ef68300018300010100010110dd83bb348300010100018010dd80000080000001
-=settle#84aa24cf 083c788c 512 abc380abc38000018000010110dd8000008000010182517300017300010110dd73000073000001
+=last_row_of#f20c72e6 081f73c4 512 0001800001881b7489cb1089a3e889000188bb3483000001000180000288bb34880001801b7484cb1083112a83000101bb3483000001000180000280000001cb1080b78280000001
+=recommend_with#413aba8a 52eecd42 512 121680000001585b801b748a8ef68abb348a000001abc3800001801b74858ef685abc385bb34850000010000018ef680000080000001000001
+=runs_of#0cd53cca d0142499 4 0001801b748fc6418f0001801b748fabc38f8ef68f00018f00010100010110dd8fbb348f00010100018010dd80000080000001
+=settle#7029bab9 083c788c 512 abc380abc38000018000010110dd8000008000010182517300017300010110dd73000073000001
 =settle#9304e154 083c788c 512 abc380abc38000018000010110dd8000008000010182517300017300010110dd73000073000001
-=settle#b371e3ae 083c788c 512 abc380abc38000018000010110dd8000008000010182517300017300010110dd73000073000001
-=spreads_of#9b7cb06f 54d802a1 512 abc3800001800001881b7489cb1089a3e889000188bb3483000001000180000288bb34880001801b7484cb1083112a83000101bb34830000010001800002800000010001801b7484bb34831b748c1b748c585b8b585b83abc38c00018c00010110dd8cbb348c00010100018310dd8310dd83cb10837d9783abc3837d978300010100000100010110dd83bb348300010100018010dd80000080000001000001
+=spread_of#9ec4e95f 0fd0a1d5 2048 bb34801b74891b7488585b88585b80abc38800018800010110dd88bb348800010100018010dd8010dd80cb10807d9780abc380c7c680000001000001000001
+=spreads_of#9b7cb06f 984735ad 512 abc380abc3800001801b7484abc38300018300010110dd83bb348300010100018010dd80000080000001000001000001
 @./src/game
 =Distribution_at_least#5d693b6c 2c9bdb19 16384 1b74800001801b74883f7e88000080000001
 =Distribution_exactly#204c7078 902ba414 32768 1b7480000080000001
+=Distribution_new#9f154be2 f4e53b4d 2048 0001801b748a3f7e89dcca80000080000001
 =add_shifted#6484a5bb 68da4f00 131072 345080725d75bb34801b748d71728d000080
-=distribution#40c47f78 4f5a05ac 16 585b801b74870001861b748d00018d1b74993f7e992fdd8d1b7495bb34951b749c10dd9bd15a9bf13e9bbb349b000001bb3495bb348dbb34860001801b7487c64186000080
-=expected_runs#e8b61828 1a7e2b6f 2048 585b801b7487c641860001801b74870001861b748d988c8d1b7493e96193bb348dbb3486000080
+=distribution#40c47f78 09e43666 16 585b801b74870001861b748d00018d1b74993f7e9985f38d1b74950001951b749c10dd9b77b79b04519bbb349b000001bb3495bb348dbb34860001801b7487c641862a3280
+=expected_runs#e8b61828 44d4618a 2048 585b801b7487c641860001801b74870001861b748d00018d1b7493e96193bb348dbb3486000080
 @./src/inning
 =Inning_lost#110ba057 dcee9bf9 1024 0001801b74840001831b748a3f7e893f7e83000080
-=Inning_summary#063379c7 47e734f9 16384 0001801b7489abcc891b748f1e568f585b891b748f3f7e8fbb34890001801b74840049831b748a1e5689bb34830001801b74870001861b748d3f7e8cbb34860001801b74863f7e86000080
+=Inning_summary#063379c7 8a3584a9 16384 0001801b74899963891b748f93ad8f9c27891b748f3f7e8fbb34890001801b7484d782831b748a93ad89bb34830001801b74870001861b748d3f7e8cbb34860001801b74863f7e86000080
 =due_up#eb7d9019 568d9412 1048576 e39380
 =play_innings#7bf470eb bd315238 2048 0001801b7487c641860001801b74890001891b748f585b8f1b74930001921b74980001981b749e71729ebb34981b7498bc9398bb3492bb348fbb3489000080
 @./src/layout
 =Line_add#de560f70 c18d7403 65536 abc38043af67585b80000080
 =Line_add_figure#48c09dde 35cbeed3 65536 12168000017b1b748010dd8000017c000180af2080f0807b000180cb10801b536790c580
 =Line_add_safe#c7dd282e d289a101 65536 10dd8000007c2a327f
-=Line_end#0058343b 19197e4e 32768 93a280abc36c00016c000101c6418010dd8000018000010110dd80000080000001
-=Line_left#88ad5724 b2a8cb75 65536 539480
+=Line_end#0058343b 0cea58ce 32768 93a280abc36c00016c000101c6418010dd8000018000010110dd802a3280000001
+=Line_left#88ad5724 d63ba93a 65536 a6e080
 =Line_left_figure#aacf3447 b2a8cb75 4096 539480
-=Line_new#88817cd8 00000000 2048 000080
+=Line_new#88817cd8 4f99c18e 2048 2a3280
 =Line_pad#3abd4793 10158797 131072 f2e780
 =Line_right#3d16bf12 b1a84b50 32768 a97080
 =Line_right_figure#cf96ec42 b1a84b50 65536 a97080
@@ -63,66 +65,72 @@
 =Lineup_swapped#fd8f9f58 a91ccddc 8192 cb108015d780c7c680000001000001
 @./src/main
 =main#8b6b0cab 8acf8022 512 43af801b7486bb3486abc3800001801b74823e8082000180bb348000010110dd80702780585b8082518000008010dd0130fd0110dd0130fd0110dd0130fd0110dd0130fd010000010000012a3201
-=print_improve#af7b9f5d f11658d4 512 10dd80abc380000180000001abc36c00016c0001801b748237767f451b80000080000001000001
+=print_improve#af7b9f5d c46110d2 512 abc3809a2880000080000001000001
 =print_score#c3436ad2 51939c6b 4 10dd80abc3010001010000010001801b748fabc38f00018f00010110dd8fbb348f00010100018010dd80000180825180000080000001000001
 =run#5db834ed 91b8a70d 512 abc380abc380000380abc371000171000201000101000101000001abc380000180000080000201000101000101000001000001000001000001
+=starting_lineup#d5ef9b62 25864f53 512 10dd80abc380000080000001abc36c00006c000001
 =write#cace7cc1 226fa55c 512 abc380000080000001
 @./src/matrix
-=Matrix_new#34021103 03f36ba3 1024 0001801b74861b748c82518bc6418bbb348bbb3486000080
-=bases_in#06082efd 6506c0a5 262144 38a480
-=lane_of#f89f76d6 204d236e 65536 8f7280
-=runs_so_far#ebfa7b9b 0fbba488 131072 f9c180
+=Matrix_new#34021103 756c05e6 1024 0001801b74861b748c82518bc6418bbb348bbb34862a3280
+=bases_in#06082efd 6506c0a5 524288 38a480
+=lane_of#f89f76d6 204d236e 32768 8f7280
+=runs_so_far#ebfa7b9b 0fbba488 524288 f9c180
 =start_of_inning#b72c420a 4f99c18e 16384 2a3280
 @./src/options
+=Improve_pinned_slots#64517b99 1a17fa7c 512 0001801b748237767f000080
 =Options_parse#77dec9ed 5d25c1ce 512 abc380000180abc371000171000080000001
 =Options_roster#1427853f 34271405 1024 10dd8000017110dd80000180000080000001
 =Position_where#c4990a7c ab021bcf 512 cb1080cdcb80000080
 =usual_options#abb9487d af6ebe13 512 1b74807ffe800000710002808e527100000110dd80cb10800001800002800000017479801b748393a28300018300028300000100028300028300018200027f00027f00027fabc37f3e807f00017f00010110dd7f00017f000001000001000273abc3713e807100017100010110dd71000171000001000001000271abc3713e807100017100010110dd7100017100017300017f54c883bb34820000010000010000010002801b7480f0808000016c000180000171000080
 @./src/plays
-=Bases_runners#1f0d366e 113c80cd 131072 97d280
+=Bases_runners#1f0d366e 113c80cd 524288 97d280
 =play#47eda719 d7a619a4 32768 00078000027b00027b00027900017900027b0002793f527bc9b97bc9b97b2a327b97cd7b00007b000001
 @./src/report
 =changes_to_make#e2681725 9728fa4a 512 10dd8093a26cabc301000101000101c6416c10dd6c00016c00010110dd6c00006c000001988c801b748594408515dc800001801b74859a2885bb3485000001000080000001
 =comparison#89dcf069 18d7fdc4 4 0001801b748fbcc38fabc380000080000001
 =name_at#b15f9a61 2c9a54af 65536 6ff380
-=orders#8cfdf7bb 720278eb 512 0001801b748444e8831b748affd7898da78343af801b748410df83abc3800001801b74879cdf861b748a873e89abc386bb3486000001585b801b7484c64183abc3801b748043af801b7483c64182abc380000180000001000080000001000001
+=orders#8cfdf7bb 62946ece 512 0001801b748444e8831b748affd7898da78343af801b748410df83abc380abc380585b801b7484c64183abc3801b748043af801b7483c64182abc380000180000001000080000001000001000001
+=positions#aa35748a 8b6c9ad5 512 0001801b74879cdf861b748a824c895e0789000001abc386bb3486000001000080
 =recommendation#86c863af 6a692a65 512 abc38093a280abc301000101000101c6418010dd8000018000010110dd80abc38093a280abc301000101000101c6418010dd8000018000010110dd80abc380000080000001000001000001000001000001
 =run_chances#28dadc91 5358121e 512 0001801b7484ad448343af801b748410df83abc3803e9b80cb10881b7488585b88585b80585b881b748c10df8cabc3881b7488bb3488000001585b801b7484c64183abc380000080000001000001
 =side_by_side#b1d85678 30948776 512 abc38093a280abc301000101000101c6418010dd8000018000010110dd80abc3800001801b7484000283000171bb348300018000028093a271abc301000101000101c6417110dd7100017100010110dd7193a271abc301000101000101c6417110dd7100017100010110dd71000171000001000001000080000001000001000001
 =swap_values#2cc04920 a8b86bef 512 0001801b74865b12860001801b74864b97861b748d10dd8c4b978abb348cbb348693a280abc301000101000101c6418010dd8000018000010110dd8043af801b7486327a86abc3800001801b7486585b861b748c00038c585b8a1b748a00018500018a585b8abb348c000001abc386bb3486000001000080000001000001
 @./src/roster
 =Roster_add#a2b3220b bc043d81 16384 8251800000012a3280
+=Roster_find#c9c86d89 ff1e7174 16384 825180000180000101000080
 =Roster_lineup#807848c9 0e2b56b1 1024 abc380000180abc301000101abc380000080000301000001cacd01000001000001
 =Roster_parse#8d0e829f 5d25c1ce 512 abc380000180abc36c00016c000080000001
-=Roster_players_in_simple#9625a3c2 a2070beb 1024 cb1080000180000280abc380000001000180000287000180abc386bb348600018010dd8600018600018000018610dd87825186000186000001000080
+=Roster_players_in_simple#9625a3c2 1dbcbe3e 1024 cb1080000180000280abc380000001000180000287000180abc386bb348600018010dd8600018600018000018610dd87abc386000186000001000080
 =after_comma#9f46c287 6159d595 65536 cb108010dd80000080000001
 =after_line#06530819 c12385c8 32768 10dd80000001cb108010dd8000007ecb107e10dd7e10dd0100000100007e
 =amount_in#daa18bb1 ede729f0 65536 abc3803f5280abc3010e7501cb1001000001000001000001
 =cell#80b98fc1 f4bb296b 8192 abc3801b74801b74801b747a54c87a1b747a00017a585b80000080000001
-=chances_from#c787a2ed cd787483 16384 0001801b74863f7e8510dd800000010e7580585b80000280ab3f792a32011b7486e5a685000080
+=chances_from#c787a2ed b1ca71db 16384 0001801b74863f7e8510dd800000010e7580585b80000280ab3f792a32012a3280
 =key_of#530f3d0c 7c5a735a 32768 1b74801b74801b748054c8801b7480000180585b010001801b7485cb1085cb1085cb1084cb107bcb1084cb107bbb3480cb1084cb108410dd7bcb107acb107abb34852a3277abc38000010100018010dd80000080000001
 =outcome_of_each_column#55546763 69850b5e 512 000180000286000180abc386bb348500018010dd8600018500018000018610dd8610dd860000018e52860001851b7489000289000185bb348800010110dd8500018500010110dd8500018500000110dd86bb3485bb34861b7480585b805c2501000280000001000080
 =player_in#27515610 4785839d 1024 abc3800000010001801b74868251850e75851b7485bb3485000001000001abc380000080000001
 =read_rows#838c3ddf 55055dbb 1 abc380abc380abc380585b80abc396000296abc396abc396000196000101000101000001000080000001000001000001000001
 =read_simple#6a099778 35056543 512 abc38000006cabc380bb3480000101cb1080f08080000280c06d011b7401cb10012e1601253e01000201f0800100018010dd80000101000180abc380abc380585b8010dd89000080abc3890001010001891b748f00018e1b749210dd9210dd9110dd91bb3491842b8e1b7401cb10012e1601253e013e808e1b7401cb10012e1601253e011b748e1b748e1b748e54c88e1b748e00018e585b0110dd8eabc38e00018e0000010001891b748e585b8e585b8910dd8ebb348e00000110dd89000001abc389abc389000189000189000101000101000001000001000001
+=shares_of#8308df62 53f6f1ea 16384 0001801b74863f7e859dfa80
 @./src/scorer
 =Scorer_distributions#2144f5ca 7a4b623d 512 10dd800001731b747621e475000073abc38010dd80000180abc37110dd71000171000080000001000001000001
-=Scorer_quick#6b7def86 e0da9645 2048 0001801b7483585b821b74893f7e891b74820000013e8082bb3482000073000080
-=Scorer_quick_distributions#807a6aca ccfc3a8c 4 0001801b748343af821b748e3f7e8e54c882585b821b7489bb3488bb34821b748e1b748e00018e000182bb348eabc382bb3482000001000001000080
-=Scorer_quick_distributions#cd0caf15 ccfc3a8c 512 0001801b748443af831b748c3f7e8c54c883585b831b748abb3489bb34831b748d1b748c00018c000183bb348cabc383bb3483000001000071000080
-=Scorer_runs#eb3b2c09 4f99c18e 4096 2a3280
+=Scorer_quick#6b7def86 e0da9645 1024 0001801b7484585b831b74893f7e891b74830000013e8083bb3483000073000080
+=Scorer_quick_distributions#cd0caf15 cef1023c 512 0001801b7484702783585b831b748abb3489abc383c64183000001000071000080
+=Scorer_runs#eb3b2c09 4f99c18e 2048 2a3280
 =Scorer_runs_after#e1ad507d 96ed00c2 8192 abc3802a32730001801b7483577c83bb3482000080
 =Scorer_team#0623497f 9e354e64 16384 2b0b801b7486da2586000080
 =full_runs_after#3505815c 30ee5a9c 64 585b801b7489c64189000080
-=order_of#3830db44 30ee5a9c 128 585b801b7486c64186000080
+=order_of#3830db44 30ee5a9c 64 585b801b7486c64186000080
 @./src/search
+=allowed_swaps#4d331b5b 6c382ece 4096 0001801b7487bb34861b748b00028a00028a00018abb348abb3486000080
 =improve#3ba8c69a 42814428 512 16ba80abc3850001010001851b748f00028fcdcb8f7d97018e528f00028fcdcb017d978f00028f00028fcdcb8f7d97018e528fbb348f00018510dd8510dd8500018042128570f685a75985000180000101000080
 =lead_of#793b0836 ce5d2f49 4096 dbd3801b748a3e808a00d18abb348a000080
-=try_swaps#88028a68 8538d0ef 4096 0001801b7487bb34861b748b00028a00028a00018abb348abb3486585b801b748abb348a000080
+=try_swaps#88028a68 880fdd0d 4096 43af801b748abb348a000080
 @./src/spread
-=by_runs#71629c30 62aef67a 2048 30fd80
-=play_game#68ecf5cc b9cfd845 2048 0001801b74890001891b748e1b5f8dbb34891b7486dbd3861b748abd78891b7491f080911b7498c9d0981b74987cf2981b749e3f7e9e1b749cc9d09c1b74a27172a2bb349cbb34981b74909c4e901b74963f7e96bb3490000189bb34861b74871b749093b190bb3486000080
-=play_innings#cfba83a3 c39004c1 2048 0001801b74881b748ecc4e8dbb34881b74834cfb821b748c585b8c1b74911b74973f7e97bb349100018c1b74923775921b749054c88f1b74941b749abd789abb349400018f1b7495a55d9500018f00018c1b74906124901b748f1b74963f7e95bb3490bb348cbb3482000080
+=by_runs#71629c30 f8ea1c00 2048 04ab80
+=chance_of_passing#4e669a46 2c9f119f 2048 0001801b74891b7490678d90c5ef891b748e00018d1b74943f7e94bb348dbb34890001801b74873f7e86000080
+=play_game#68ecf5cc cc886074 2048 f356801b74890001891b748e1b5f8dbb34891b74860001861b74963f7e96dbd3861b748abd78891b7491f080911b7498c9d0981b74987cf2981b749e3f7e9e1b749cc9d09c1b74a27172a2bb349cbb34980001891b74909c4e901b74963f7e96bb3490000189bb34861b74871b749093b190bb3486000080
+=play_innings#cfba83a3 3f296918 2048 0001801b74881b748ecc4e8dbb34880001801b74834cfb821b748c585b8c1b74911b74973f7e97bb349100018c1b7492b6dd921b7496bb349615e3921b74961b749bbb349bbb3495bb3492bb348c1b7490f11f901b748e3f7e8dcb109000018f1b74963f7e95000190bb3490bb348c1b74861b748c1b74923f7e91bb348bbb34851b74883f7e88bb3482000080
 @csv/csv
 =Reader_get#a7a57957 9acffadb 8192 0001801b74840002841b7480000080bb3483000001
 =Reader_next#86a305b6 15a813bc 1024 cb108010dd8010dd8010dd8010dd801b7480cb10801b7480a3b8800001011b7480000101abc380a3b8801b7401000101cb10800001800002803e80801b7401cb10012e1601253e0100028000018000010110dd80000180cb10010001010002013e80011b7401cb10012e1601253e0100020100010100010110dd010001018b2c8000010100010100016a00028010dd73000101abc37300017300010110dd73000173000080000001
@@ -404,8 +412,8 @@
 =List_room_for#8549be0a 84030138 1024 dd7180
 =Map_find#3d92ce70 8c3a0502 8192 1b74800001801b748300028200017abb348200017f00008078a57a10dd7a585b7a43af0100017aabc301585b0143af0178a501abc30100010100010100000124e77ad2606dc93b6d000101a3b87a00016a00017a00047a00006d00007a82516a00010100016a00006a000001
 =Map_find#45acec47 8c3a0502 4096 1b748000017f1b7483000282000177bb348200017f00007f78a57c10dd7c585b7c43af0100017cabc301585b0143af0178a501abc30100010100010100000124e77cd2607ac93b7a000101a3b87a00016b00017a00047c00007a00007a82516b00010100016b00006b000001
-=Map_find#50ea694c 8c3a0502 8192 1b748000017f1b748300028200017dbb348200017d00007f78a57c10dd7c585b7c43af0100017cabc301585b0143af0178a501abc30100010100010100000124e77cd2607ac93b7a000101a3b87800016a00017800047c00007a00007882516a00010100016a00006a000001
-=Map_find#b965e8a3 8c3a0502 32768 1b74800001681b746c00026c000101bb346c00016800006878a58010dd80585b8043af01000180abc301585b0143af0178a501abc30100010100010100000124e780d2607ec93b7e000101a3b87e00016c00017e00048000007e00007e82516c00016700016c00006c000001
+=Map_find#50ea694c 8c3a0502 8192 1b748000017f1b748300028200017dbb348200017d00007f78a57c10dd7c585b7c43af0100017cabc301585b0143af0178a501abc30100010100010100000124e77cd2607ac93b7a000101a3b87800016a00017800047c00007a00007882516a00016500016a00006a000001
+=Map_find#b965e8a3 8c3a0502 32768 1b74800001681b746c00026c000101bb346c00016800006878a58010dd80585b8043af01000180abc301585b0143af0178a501abc30100010100010100000124e780d2607ec93b7e000101a3b87e00016c00017e00048000007e00007e82516c00016700016b00006c000001
 =Map_keys#5da305e7 320fb825 512 0001801b7486bb3485000080
 =Map_new#344ac95b 00000000 1024 000080
 =Map_new#37903a3a 00000000 4096 000080
@@ -414,7 +422,7 @@
 =Map_put#7bd3560f ab9f33e2 4096 cb10802a32011b74800001801b7483000282000101bb348200018010dd800001011b748000018078a57b10dd7b585b7b43af0124e77bd26001c93b01000101a3b87b00016c00017b10dd7b00010110dd7b1b747b000201c4537b64520100027b00017aa38f710001010001710005800001018cf57a00bd71000180000080000001000001
 =Map_put#f6a83158 ab9f33e2 4096 cb10802a32011b74800001801b7483000282000101bb348200018010dd800001011b748000018078a57b10dd7b585b7b43af0124e77bd26001c93b01000101a3b87b00016c00017b10dd7b00010110dd7b1b747b000201c4537b64520100027b00017aa38f710001010001710005800001018cf57a00bd71000180000080000001000001
 =Map_reserve#885d68ce 84cc1651 512 cb1080000001993a80cb10800e6f80000201c453806452010002801b74801b74802a3280228801000001
-=Map_set#6c84a518 ab9f33e2 16384 cb10802a32011b74800001691b746e00026d000101bb346d00016910dd690001011b746900016978a58010dd80585b8043af0124e780d26001c93b01000101a3b88000016e00018010dd8000010110dd801b7480000201c45380645201000280000180a38f6e00010100016e0005800001018cf58000bd6e000180000080000001000001
+=Map_set#6c84a518 ab9f33e2 16384 cb10802a32011b74800001691b746e00026d000101bb346d00016910dd690001011b746900016978a58010dd80585b8043af0124e780d26001c93b01000101a3b88000016d00018010dd8000010110dd801b7480000201c45380645201000280000180a38f6e00010100016e0005800001018cf58000bd6e000180000080000001000001
 =Parts_list#ed1352f8 ebdb8ffd 4096 000280000001abc380bb340100018010dd80000101000080
 =Set_add#571e4d41 28170a05 8192 abc3800000012a3280
 =Set_add#a946ac48 28170a05 4096 abc38000007b2a327f
@@ -441,20 +449,23 @@
 =Text_add_int#b94fedba f617a545 65536 cb10801b7480271f80585b01000080
 =Text_push_char#36f18d59 bf7107e5 65536 af20803f527f9e7b7cff737b1b7478ff7378609c0100017800007c
 =WordParts_list#fbe7c2b9 1abea02a 64 0001800001831b748310dd8210dd8110dd8110dd81253e81000282bb347f10dd8300018054c881bb34801b748410dd8410dd8410dd8410dd84253e8400028400017cbb348400017fbb347f8644805a647fbb347d9def7d10dd0110dd0110dd01253e0100027d00017dbb340100017dabc37dbb340100017d00018110dd83000181000080
-=add_cell#e222fd5b f94887c0 4096 00bd8046ba8018868082516b2a326b000001
+=add_cell#e222fd5b f94887c0 4096 00bd8046ba801886808251662a3266000001
 =ascii_prefix_size#0c0b6378 aeaa3175 32768 cb108030fd771b74801b748010dd78000101ee00787fbb7f0001801b7488cb108838b97de04088cad98000017fa8bc7871fc74ae9278000180bb347c1b7485cb108438b979e040845f7b7c310577f5787c000178bc7f7b70270100010100010110dd80000179000180000080
 =build_table#1e2fcf0d 59939b62 512 43af801b748010dd8010dd8000010110dd801b7472585b801b748010dd72585b7243af01bb3472585b801b748312e3823f7e8210dd80f43580bb34012a3201
 =build_table#5b814db2 59939b62 32 43af801b748010dd8010dd8000010110dd801b747f585b7c1b748310dd82585b8243af01bb3482585b801b748b12e38b3f7e8b10dd80f43580bb34012a3201
 =build_table#9743e002 59939b62 64 43af801b748010dd8010dd8000010110dd801b747f585b7c1b748310dd82585b8243af01bb3482585b801b748b12e38b3f7e8b10dd80f43580bb34012a3201
 =build_table#dfb6d506 59939b62 32 43af801b748010dd8010dd8000010110dd801b747f585b7c1b748310dd82585b8243af01bb3482585b801b748b12e38b3f7e8b10dd80f43580bb34012a3201
 =cells_for#2e12c130 18dfdc31 1024 585b801b74821b7482000201c45382645201000282bc9380000080
+=empty_proof_only#0bdd1144 00000000 32768 000080
+=empty_proof_only#325d12a9 00000000 1024 000080
+=empty_proof_only#6338990a 00000000 65536 000080
 =empty_proof_only#7eaa2e8e 00000000 4096 000080
 =empty_table#c4ae253a cb5e209e 1024 702780000179000080
 =first_candidates#16b904da 85d58736 512 312a803450829c27801b748c92fc8c38b901e0408ca3b880000101bb3480000180a3b880000001ae92801b748a92fc8a38b901e0408af080801b748a92fc8a38b980e0408a520480
 =first_index_in_long#efe429f4 64989482 512 f080801b7484bb34831b748db1178d000283000101bb3483bb34801b748ab1178a00028000010100018010dd80000080bb34011b740110dd0138b901e040015f7b01d5e601f57801000001319901
 =first_index_in_long#f26f7ff3 7cfafb2c 2048 f080801b7482bb34811b748b74618b00028100017ebb3480bb347e1b748874618800027e00017800017e10dd8000007ebb34831b748baf208b38b980e0408b5f7b83d5e67ef57882000001319982
 =four_digits_to_ascii#121f4ab4 35a24ced 65536 71f8801b7485719c84000080
-=next_lead#27c4a160 08711906 128 e17b8000010110308010dd800002803bab0120c180000180e76b0199c701fc4701bb3401345001bb34013c8001000101000101cb1d010001801b7484a3b884e8658300028399c701fc4783bb348234507ebb347e3c807700017e0001837a02831b74804e7480000280137576000080
+=next_lead#27c4a160 08711906 128 e17b8000010110308010dd800002803bab0120c180000180e76b0199c701fc4701bb3401345001bb34013c8001000101000101cb1d010001801b7484a3b884e8658300028399c701fc4783bb348234507ebb347e3c807800017e0001837a02831b74804e7480000280137577000080
 =plan_table#f67f095b 57e6c10a 1024 98d48000000100000178a58000018058f580253e80000080000001
 =quick_hash_native#52bdaf92 941ad7cc 32768 b3148065e501320d80ee007c1b747da47c7b65e57bbb347b6d3f7c65e57c00017ccb107fd2e87f65e57f00017f1b7478d5ee7865e57800017855c50165e50100010100017800017fdf6680cb1001c99c017c998065e5011cd380000080
 =quick_hash_native#e74528df 941ad7cc 4096 b3148065e501320d80ee00801b7484a47c8365e583bb34836d3f8065e580000180cb1071d2e86f65e56f00016f1b746ed5ee6e65e56e00016e55c50165e50100010100016e000171df6680cb1001c99c017c998065e5011cd380000080

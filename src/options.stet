@@ -41,7 +41,11 @@ Options is cli.Cli { command as "COMMAND" }
 Score is cli.Cli { lineups as "-l --lineup NAMES" }
 Improve is cli.Cli { lineup as "-l --lineup NAMES", pins as "-p --pin POSITION" }
 
-pub fn Options.parse(words: [Str]) -> Options { usual_options(words) else any_options(words) }
+pub fn Options.parse(words: [Str]) -> Options {
+  claim if usual_options(words) returns some(usual) { succeeds and result == usual }
+
+  usual_options(words) else any_options(words)
+}
 
 pub fn Options.roster(self) -> Str {
   match @command {

@@ -142,6 +142,14 @@ test "a tie for the best swap is a close call, even if no figure is" {
   }
 }
 
+test "a tie for the second change is a close call too" {
+  pins = [false, false, false, true, true, true, true, false, false]
+  for (third, is_close) in [(20, true), (40, false)] {
+    roster = roster_of([0, 20, third, 0, 0, 0, 0, 500, 1000].map(homers))
+    expect is_close_call(roster, pins) == is_close
+  }
+}
+
 test "a swap is made only if its gain prints" {
   pins = [false, true, true, true, true, true, true, true, false]
   for (gain, gains) in [(49, List<Figure>()), (50, [1]), (51, [1])] {

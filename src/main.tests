@@ -101,6 +101,16 @@ test "the warning starts just above one game in a million, for any lineup" with 
   })
 }
 
+// Swapping W up to the top would gain two runs, but S would then be the fourth batter.
+test "improve warns if only a swap that it tried is cut off" with scenarios {
+  with_tool(() => {
+    command = "improve sure.csv --innings 1 -l A,B,C,S,D,E,F,G,W -p 4"
+    expect run_command(command).stdout.contains("\nSwap 1 and 9: A and W      +2.0000  2.0000\n")
+    expect run_command("{command} --max-batters 3").stdout
+      .ends_with("\nA higher --max-batters cuts off less.\n")
+  })
+}
+
 test "improve prints each swap's value, the changes and the result" with scenarios {
   expected = """
     Runs gained by each single swap in the starting lineup

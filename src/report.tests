@@ -1,6 +1,8 @@
-// These tests compare whole reports with the plain version's.
+// These tests compare whole reports with the plain version's, and check when they warn.
+import random
 import sim
 import ./game { Length }
+import ./model
 import ./plain
 import ./search { Pins }
 
@@ -72,4 +74,49 @@ test "improve prints what the plain version does" (team: Team, pins: Pins) {
   var text = ""
   recommendation(roster, found, spreads, line => text.add(line.utf8_lossy()))
   expect text == plain.recommendation(roster, length, start, pins)
+}
+
+// Two of these are always safe, two are safe half the time, and the others are always out.
+fn streaky_roster() -> Roster {
+  hitters = ["0,0,0,0,1,0", "1,0,0,0,0,0", "0,0,0,0,1,1", "1,0,0,0,0,1"]
+  rows = List.filled_by(names.size, id => "P{id},{hitters.get(id) else "0,0,0,0,0,1"}\n")
+  Roster.parse("name,walk,single,double,triple,home_run,out\n{rows.join("")}")
+}
+
+fn with_each_swap(lineup: Lineup, pins: Pins) -> List<Lineup> {
+  var lineups: List<Lineup> = [lineup]
+  for early in 0..lineup_size {
+    for late in early + 1..lineup_size {
+      if not pins[early] and not pins[late] { lineups.push(lineup.swapped(Swap { early, late })) }
+    }
+  }
+
+  lineups
+}
+
+// These games are so short that any loss at all is over one in a million.
+test "improve warns just when some lineup that its advice rests on can be cut off" {
+  set_time_limit(120s)
+  var rng = random.new(u64(each(0..500))), players = List.filled_by(names.size, id => Size(id))
+  rng.shuffle(edit players)
+  var pins = [false; lineup_size]
+  for _ in 0..rng.below(5) { pins[rng.below(lineup_size)] = true }
+  (roster, start) = (streaky_roster(), Lineup(players[..lineup_size]))
+  length = Length { innings: 1 + rng.below(2), max_batters: 4 + rng.below(3) }
+
+  found = findings.recommend(roster, length, start, pins)
+  spreads = findings.spreads(roster, length, found.lineups)
+  var text = ""
+  recommendation(roster, found, spreads, line => text.add(line.utf8_lossy()))
+
+  var lineup = start, scored = with_each_swap(start, pins)
+  for step in found.steps {
+    lineup = lineup.swapped(step.swap)
+    scored += with_each_swap(lineup, pins)
+  }
+
+  expect text.contains("A higher --max-batters") == scored.any(each => {
+    batters = each.players.map(player => roster.chances[player])
+    model.game(batters, length.innings, length.max_batters).any((end, _) => end.next is none)
+  })
 }

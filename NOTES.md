@@ -28,6 +28,6 @@
   CSV, in `--lineup` too, with no space before the quote.
 - `--innings` is from 1 to 20, and `--max-batters` from 3 to 300, so a run takes a second or two at
   most. An inning whose last allowed batter makes the third out isn't cut off.
-- If more than one game in a million is cut off, the report ends with a warning. A loss too small for
-  a 64-bit float prints as 0.
+- If more than one game in a million is cut off, for a lineup that's printed or any that the search
+  tried, the report ends with a warning. A loss too small for a 64-bit float prints as 0.
 - High scores share a distribution's last row, once their total chance is under 0.001 for each lineup.

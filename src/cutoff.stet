@@ -10,6 +10,9 @@ import ./plays { Outcome, outs_per_inning }
 // takes no more than a ninth of this from a distribution.
 pub const negligible_runs = 5e-12
 
+// Losing more probability than this can change the last place of the expected runs.
+pub const noticeable_loss = 1e-6
+
 // Floats lose precision not far below this, and each method would lose it differently.
 const least_accurate = 1e-280
 
@@ -34,12 +37,16 @@ fn outs_in_laps(team: Team, length: Length) -> Outs {
   laps
 }
 
+// No order of the team has a greater chance than this that a game is cut off.
+pub fn most_lost(team: Team, length: Length) -> F64 {
+  F64(length.innings) * outs_in_laps(team, length).sum()
+}
+
 // The answer holds for every order of the team.
 pub fn is_negligible(team: Team, length: Length) -> Bool {
   // Any inning might be cut off. The rest of the game would then have had at most all of its
   // innings, with no more runs in each, on average, than the batters that the cut-off allows.
-  chance = F64(length.innings) * outs_in_laps(team, length).sum()
-  chance * F64(length.innings * length.max_batters) <= negligible_runs
+  most_lost(team, length) * F64(length.innings * length.max_batters) <= negligible_runs
 }
 
 // Returns the chance that a game is cut off. It's only accurate if the cut-off is negligible.

@@ -28,6 +28,19 @@ test "a negligible cut-off changes no order's runs" (
   expect game.expected_runs(order_of(team), length).is_near(uncut, negligible_runs + rounding)
 }
 
+test "no order loses more than the most that its team can" (
+  counts: [Counts; lineup_size],
+  innings: Innings,
+  max_batters: SomeBatters,
+  moved: inning.Slot,
+) {
+  var team = weak_team(counts)
+  length = Length { innings, max_batters }
+  most = most_lost(team, length)
+  team.swap(0, moved)
+  expect game.lost(order_of(team), length) <= most * (1.0 + rounding)
+}
+
 test "the usual cut-off is negligible for real teams, but not for any team" {
   usual = Length { innings: 9, max_batters: 60 }
   great = [chances_of([13, 17, 6, 1, 6, 57]); lineup_size]

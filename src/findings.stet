@@ -1,4 +1,5 @@
 // Works out every figure in a report, rounded as it will be printed.
+import ./cutoff { noticeable_loss }
 import ./figure { Figure, TooClose, rounded, stands_for }
 import ./game { Distribution, Length }
 import ./inning { lineup_size }
@@ -9,9 +10,6 @@ import ./search { Pins }
 
 // High scores share the last row of a distribution, once together they're less likely than this.
 const rare = 0.001
-
-// Losing more probability than this can change the last place of the expected runs.
-const noticeable_loss = 1e-6
 
 // A lineup's expected runs, and how many more those are than the first lineup's.
 pub data Runs { expected: Figure, difference: Figure }
@@ -37,6 +35,8 @@ pub data Recommendation {
   steps: List<Step>,
   // The runs of those two lineups. They're the search's own, so they can't disagree with it.
   runs: List<Runs>,
+  // Whether the search tried a swap that's often cut off, even if neither of those lineups is.
+  is_loss_noticeable: Bool,
 }
 
 // Each step's swap is made in turn.
@@ -196,5 +196,11 @@ fn recommend_with(scorer: Scorer, start: Lineup, pins: Pins) -> Recommendation {
 
   best = Runs { expected, difference: rounded(runs - start_runs, error) }
   proof figure.keeps_sign(best.difference, start_runs, runs)
-  Recommendation { lineups: [start, advice.lineup], gains, steps, runs: [first, best] }
+  Recommendation {
+    lineups: [start, advice.lineup],
+    gains,
+    steps,
+    runs: [first, best],
+    is_loss_noticeable: advice.is_loss_noticeable,
+  }
 }

@@ -1,5 +1,5 @@
 // Chains innings into a game, carrying the next batter from each into the one that follows.
-import ./inning { Inning, MaxBatters, Order, lineup_size }
+import ./inning { Inning, MaxBatters, Order, Slot, Summary, lineup_size }
 
 pub type Innings = Int where 1 <= it <= 20
 
@@ -36,13 +36,29 @@ pub fn expected_runs(order: Order, length: Length) -> F64 {
   claim terminates
 
   summaries = inning.play_innings(order, length.max_batters).map(each => each.summary())
+  game_total(summaries, length.innings, leadoff => summaries[leadoff].runs)
+}
 
-  // This works backward from the end. For each leadoff, it holds the runs that are still to come.
+// Returns the chance that a game is cut off, in far less time than its `distribution` takes.
+pub fn lost(order: Order, length: Length) -> F64 {
+  innings = inning.play_innings(order, length.max_batters)
+  game_total(
+    innings.map(each => each.summary()),
+    length.innings,
+    leadoff => innings[leadoff].lost(),
+  )
+}
+
+// Returns a game's average total of something, given an inning's average for each leadoff.
+inline fn game_total(summaries: [Summary], innings: Innings, per_inning: fn(Slot) -> F64) -> F64 {
+  require summaries.size == lineup_size
+
+  // This works backward from the end. For each leadoff, it holds what's still to come.
   var to_come = [0.0; lineup_size]
-  for _ in 0..length.innings {
+  for _ in 0..innings {
     later = to_come
     for leadoff, summary in summaries {
-      to_come[leadoff] = summary.runs
+      to_come[leadoff] = per_inning(leadoff)
       for next, chance in summary.next_leadoff { to_come[leadoff] += chance * later[next] }
     }
   }

@@ -12,16 +12,17 @@ test "a game agrees with the plain model" (
   max_batters: FewBatters,
 ) {
   batters = team.map(chances_of)
-  var by_runs = List.filled(innings * max_batters, 0.0), lost = 0.0, runs = 0.0
+  var by_runs = List.filled(innings * max_batters, 0.0), cut_off = 0.0, runs = 0.0
   for end, chance in model.game(batters, innings, max_batters) {
     runs += chance * F64(end.runs)
-    if end.next is none { lost += chance } else { by_runs[end.runs] += chance }
+    if end.next is none { cut_off += chance } else { by_runs[end.runs] += chance }
   }
 
   length = Length { innings, max_batters }
   found = distribution(order_of(batters), length)
   expect expected_runs(order_of(batters), length).is_near(runs, rounding)
-  expect found.lost.is_near(lost, rounding)
+  expect found.lost.is_near(cut_off, rounding)
+  expect lost(order_of(batters), length).is_near(cut_off, rounding)
   expect (found.by_runs.sum() + found.lost).is_near(1.0, rounding)
   for n, chance in by_runs { expect found.exactly(n).is_near(chance, rounding) }
 }

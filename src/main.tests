@@ -111,6 +111,17 @@ test "improve warns if only a swap that it tried is cut off" with scenarios {
   })
 }
 
+// The one swap that's allowed brings up the last player, who is cut off just when he walks.
+test "the warning for a swap starts just above one game in a million too" with scenarios {
+  pins = "-p 2 -p 3 -p 4 -p 5 -p 6 -p 7 -p 8"
+  with_tool(() => {
+    for (last, is_warned) in [("Million", false), ("Oftener", true)] {
+      command = "improve sure.csv --innings 1 --max-batters 3 -l A,B,C,D,E,F,G,S,{last} {pins}"
+      expect run_command(command).stdout.contains("cut off from a swap") == is_warned
+    }
+  })
+}
+
 test "improve prints each swap's value, the changes and the result" with scenarios {
   expected = """
     Runs gained by each single swap in the starting lineup

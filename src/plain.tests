@@ -18,17 +18,20 @@ fn runs_of(roster: Roster, length: Length, lineup: Lineup) -> F64 {
   game.expected_runs(order_of(roster, lineup), length)
 }
 
-fn try_swaps(roster: Roster, length: Length, lineup: Lineup, pins: [Bool]) -> List<Change> {
-  var changes = List<Change>()
+fn allowed_swaps(pins: [Bool]) -> List<Swap> {
+  var swaps = List<Swap>()
   for early in 0..lineup_size {
     for late in early + 1..lineup_size {
-      if pins[early] or pins[late] { continue }
-      swap = Swap { early, late }
-      changes.push(Change { swap, runs: runs_of(roster, length, lineup.swapped(swap)) })
+      if not pins[early] and not pins[late] { swaps.push(Swap { early, late }) }
     }
   }
 
-  changes
+  swaps
+}
+
+fn try_swaps(roster: Roster, length: Length, lineup: Lineup, pins: [Bool]) -> List<Change> {
+  allowed_swaps(pins)
+    .map(swap => Change { swap, runs: runs_of(roster, length, lineup.swapped(swap)) })
 }
 
 fn improve(roster: Roster, length: Length, start: Lineup, pins: [Bool]) -> (Lineup, List<Change>) {
@@ -53,6 +56,8 @@ const rare = 0.001
 // Losing more probability than this can change the last place of the expected runs.
 const noticeable_loss = 1e-6
 
+const remedy = "\nA higher --max-batters cuts off less.\n"
+
 // A lineup, and the heading of its column.
 data Column { title: Text, lineup: Lineup }
 
@@ -70,7 +75,7 @@ fn comparison(roster: Roster, length: Length, columns: [Column]) -> Text {
   var text = "{lineups(roster, length, columns)}\n{run_chances(columns, distributions)}"
   if distributions.any(each => each.lost > noticeable_loss) {
     text.add("\nEnough was cut off that the runs may be too low, and lineups misranked.")
-    text.add("\nA higher --max-batters cuts off less.\n")
+    text.add(remedy)
   }
 
   text
@@ -91,7 +96,26 @@ pub fn recommendation(roster: Roster, length: Length, start: Lineup, pins: [Bool
     comparison(roster, length, columns),
   ]
 
-  sections.join("\n")
+  text = sections.join("\n")
+  if text.ends_with(remedy) or not tried_a_loss(roster, length, start, changes, pins) {
+    return text
+  }
+
+  "{text}\nEnough was cut off from a swap that was tried that its gain may be too low.{remedy}"
+}
+
+fn tried_a_loss(
+  roster: Roster,
+  length: Length,
+  start: Lineup,
+  changes: [Change],
+  pins: [Bool],
+) -> Bool {
+  var reached: List<Lineup> = [start]
+  for at, change in changes { reached.push(reached[at].swapped(change.swap)) }
+  reached.any(lineup => allowed_swaps(pins).any(swap => {
+    game.lost(order_of(roster, lineup.swapped(swap)), length) > noticeable_loss
+  }))
 }
 
 // Makes a grid with a row for the earlier position of each swap, and a column for the later one.

@@ -22,6 +22,7 @@ pub fn comparison<E>(
 
   titles = List.filled_by(lineups.size, at => "Lineup {at + 1}")
   side_by_side(roster, lineups, titles, found.runs, found.spreads, print)
+  warn_of_loss(found.spreads, is_swap_cut_off: false, print)
 }
 
 // Shows the value of each swap from the start, the changes to make, and the lineup that they give.
@@ -47,6 +48,7 @@ pub fn recommendation<E>(
   changes_to_make(roster, found, print)
   print("\n")
   side_by_side(roster, found.lineups, ["Starting", "Recommended"], found.runs, spreads, print)
+  warn_of_loss(spreads, found.is_loss_noticeable, print)
 }
 
 fn side_by_side<E>(
@@ -60,10 +62,18 @@ fn side_by_side<E>(
   orders(roster, lineups, titles, runs, print)
   print("\n")
   run_chances(titles, spreads, print)
+}
+
+fn warn_of_loss<E>(spreads: [Spread], is_swap_cut_off: Bool, print: fn([u8]) fails E) {
   if spreads.any(spread => spread.is_loss_noticeable) {
     print("\nEnough was cut off that the runs may be too low, and lineups misranked.")
-    print("\nA higher --max-batters cuts off less.\n")
+  } else if is_swap_cut_off {
+    print("\nEnough was cut off from a swap that was tried that its gain may be too low.")
+  } else {
+    return
   }
+
+  print("\nA higher --max-batters cuts off less.\n")
 }
 
 // Prints a grid with a row for the earlier position of each swap, and a column for the later one.

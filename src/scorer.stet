@@ -1,7 +1,7 @@
 // Scores lineups that are drawn from one roster.
 import ./batch { Team }
 import ./column
-import ./cutoff
+import ./cutoff { noticeable_loss }
 import ./figure { TooClose }
 import ./game { Distribution, Length }
 import ./inning { Order, lineup_size }
@@ -111,6 +111,14 @@ pub fn Scorer.runs_after(self, lineup: Lineup, swaps: [Swap]) -> List<F64> {
   }
 
   runs
+}
+
+// Says whether any of the swaps, if it were the only one made, would lose a noticeable amount.
+pub fn Scorer.is_any_loss_noticeable(self, lineup: Lineup, swaps: [Swap]) -> Bool {
+  cutoff.most_lost(@team(lineup), @length) > noticeable_loss
+    and swaps.any(
+      swap => game.lost(order_of(@team(lineup.swapped(swap))), @length) > noticeable_loss
+    )
 }
 
 // The last item of a distribution may stand for all higher scores, but then it's less than `rare`.

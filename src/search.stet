@@ -18,6 +18,8 @@ pub data Advice {
   changes: List<Change>,
   // Each swap that the pins allow in the starting lineup.
   first_tried: List<Change>,
+  // Whether a swap that was tried, at any step, is cut off often enough to be undervalued.
+  is_loss_noticeable: Bool,
   // The fewest runs by which any choice was made. A larger error in the scores could change it.
   closest_call: F64,
 }
@@ -122,7 +124,8 @@ pub fn improve(scorer: Scorer, start: Lineup, pins: Pins) -> Advice {
   claim are_all_swaps(result.first_tried, scorer, start, pins)
 
   var lineup = start, runs = scorer.runs(start), changes = List<Change>()
-  var first_tried = List<Change>(), closest_call = F64.infinity()
+  var first_tried = List<Change>(), closest_call = F64.infinity(), is_loss_noticeable = false
+  swaps = allowed_swaps(pins)
   loop {
     // The runs are always the lineup's own, and once there's a change they're above the start's.
     invariant lineup == after(start, changes) and identical(runs, scorer.worth(lineup))
@@ -135,6 +138,7 @@ pub fn improve(scorer: Scorer, start: Lineup, pins: Pins) -> Advice {
     }
 
     tried = try_swaps(scorer, lineup, pins)
+    is_loss_noticeable = is_loss_noticeable or scorer.is_any_loss_noticeable(lineup, swaps)
     best = tried.max_by(change => change.runs) else break
     if changes.is_empty() { first_tried = tried }
     closest_call = min(closest_call, (best.runs - runs - min_gain).abs())
@@ -148,5 +152,5 @@ pub fn improve(scorer: Scorer, start: Lineup, pins: Pins) -> Advice {
     prove lineup == after(start, changes)
   }
 
-  Advice { lineup, changes, first_tried, closest_call }
+  Advice { lineup, changes, first_tried, is_loss_noticeable, closest_call }
 }

@@ -150,6 +150,13 @@ test "a tie for the second change is a close call too" {
   }
 }
 
+// Once the sure home run is among the first three, all four bat, so their order doesn't matter.
+test "a tie goes to the earliest positions, even if its sums are rounded differently" {
+  roster = roster_of(["0,0,0,0,1,9", "0,0,0,0,1,2", "0,0,0,0,1,9", "0,0,0,0,1,0"])
+  found = recommend(roster, one_inning, as_listed(), [false; lineup_size])
+  expect found.steps.map(step => step.swap) == [Swap { early: 0, late: 3 }]
+}
+
 test "a swap is made only if its gain prints" {
   pins = [false, true, true, true, true, true, true, true, false]
   for (gain, gains) in [(49, List<Figure>()), (50, [1]), (51, [1])] {

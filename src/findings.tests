@@ -1,3 +1,6 @@
+import random
+import ./model
+
 const one_inning = Length { innings: 1, max_batters: 60 }
 
 // The first five players homer half the time, and the others are always out.
@@ -155,6 +158,44 @@ test "a tie goes to the earliest positions, even if its sums are rounded differe
   roster = roster_of(["0,0,0,0,1,9", "0,0,0,0,1,2", "0,0,0,0,1,9", "0,0,0,0,1,0"])
   found = recommend(roster, one_inning, as_listed(), [false; lineup_size])
   expect found.steps.map(step => step.swap) == [Swap { early: 0, late: 3 }]
+}
+
+// With chances in thirds and at most nine batters, the runs are a whole number of these parts.
+const parts_of_a_run = 3.pow(9)
+
+fn exact_runs(roster: Roster, lineup: Lineup) -> Int {
+  var runs = 0.0
+  for end, chance in model.inning(lineup.players.map(player => roster.chances[player]), 0, 9) {
+    runs += chance * F64(end.runs)
+  }
+
+  (runs * F64(parts_of_a_run)).round().to_int() else panic("runs are finite")
+}
+
+// One part is enough of a gain. The last three are always out, so no inning outlasts a lap.
+test "each change is the earliest of the best swaps, by exact arithmetic" {
+  set_time_limit(120s)
+  var rng = random.new(u64(each(0..200)))
+  kinds = ["0,0,0,0,0,3", "0,0,0,0,1,2", "0,0,0,0,2,1", "0,0,0,0,3,0", "1,0,0,0,0,2", "0,2,0,0,0,1"]
+  roster = roster_of(List.filled_by(lineup_size - 3, _ => "{kinds[rng.below(kinds.size)]}"))
+
+  var lineup = as_listed(), wanted = List<Swap>()
+  loop {
+    var best: Swap? = none, most = exact_runs(roster, lineup)
+    for early in 0..lineup_size {
+      for late in early + 1..lineup_size {
+        runs = exact_runs(roster, lineup.swapped(Swap { early, late }))
+        if runs > most { (best, most) = (Swap { early, late }, runs) }
+      }
+    }
+
+    swap = best else break
+    wanted.push(swap)
+    lineup = lineup.swapped(swap)
+  }
+
+  found = recommend(roster, one_inning, as_listed(), [false; lineup_size])
+  expect found.steps.map(step => step.swap) == wanted
 }
 
 test "a swap is made only if its gain prints" {

@@ -21,7 +21,8 @@
 
 ## Other rules
 - A lineup has nine players. The search reorders them, and never brings in one from the bench.
-- A swap has to gain 0.00005 runs a game, so that its gain prints. Ties go to the earliest positions.
+- A swap has to gain 0.00005 runs a game, so that its gain prints. Swaps within 1e-8 runs of the best
+  are tied, and ties go to the earliest positions.
 - A player's chances may miss 1 by up to 0.01, and are scaled to add up to it.
 - A roster with an unknown column is refused, since one such as `strikeout` would hold missing outs.
 - Names match whatever their case and the spaces around them. A name with a comma is quoted as in

@@ -160,6 +160,16 @@ test "a tie goes to the earliest positions, even if its sums are rounded differe
   expect found.steps.map(step => step.swap) == [Swap { early: 0, late: 3 }]
 }
 
+// The last player replaces the first or the second, and the first is a little the better of them.
+test "swaps within 1e-8 runs are tied, but one is still made only if its gain prints" {
+  pins = [false, false, true, true, true, true, true, true, false]
+  for (first, last, early) in [(5, 1_000_000, 0), (15, 1_000_000, 1), (5, 50_002, 1)] {
+    counts = [first, 0, 0, 0, 0, 0, 0, 0, last].map(n => "0,0,0,0,{n},{1_000_000_000 - n}")
+    found = recommend(roster_of(counts), one_inning, as_listed(), pins)
+    expect found.steps.map(step => step.swap) == [Swap { early, late: 8 }]
+  }
+}
+
 // With chances in thirds and at most nine batters, the runs are a whole number of these parts.
 const parts_of_a_run = 3.pow(9)
 

@@ -37,8 +37,9 @@ fn try_swaps(roster: Roster, length: Length, lineup: Lineup, pins: [Bool]) -> Li
 fn improve(roster: Roster, length: Length, start: Lineup, pins: [Bool]) -> (Lineup, List<Change>) {
   var lineup = start, runs = runs_of(roster, length, start), changes = List<Change>()
   loop {
-    best = try_swaps(roster, length, lineup, pins).max_by(change => change.runs) else break
-    if best.runs - runs < 0.00005 { break }
+    gains = try_swaps(roster, length, lineup, pins).filter(change => change.runs - runs >= 0.00005)
+    best =
+      gains.first_where(change => gains.all(other => other.runs - change.runs < 1e-8)) else break
     lineup = lineup.swapped(best.swap)
     runs = best.runs
     changes.push(best)

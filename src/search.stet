@@ -6,6 +6,10 @@ import ./scorer { Scorer }
 // A swap has to gain this many runs a game, since less would print as 0.0000.
 pub const min_gain = 0.00005
 
+// Swaps are tied if their runs are closer than this. Two orders that score the same add up their
+// runs differently, so rounding can part them, though by less than this in the longest game.
+const tie = 1e-8
+
 // Whether each slot has to keep the player who starts there.
 pub type Pins = [Bool; lineup_size]
 
@@ -75,14 +79,18 @@ fn allowed_swaps(pins: Pins) -> List<Swap> {
   swaps
 }
 
-// Returns how many more runs the best change gives than any other.
+// Returns how far the best change is from a tie with any other, which is 0 if it's in one.
 fn lead_of(best: Change, tried: [Change]) -> F64 {
   var lead = F64.infinity()
   for other in tried {
     if other.swap != best.swap { lead = min(lead, best.runs - other.runs) }
   }
 
-  lead
+  max(lead - tie, 0.0)
+}
+
+fn is_worth_making(change: Change, runs: F64) -> Bool {
+  change.runs > runs and change.runs - runs >= min_gain
 }
 
 pub spec fn is_gain(before: F64, now: F64) -> Bool { now > before and now - before >= min_gain }
@@ -139,11 +147,14 @@ pub fn improve(scorer: Scorer, start: Lineup, pins: Pins) -> Advice {
 
     tried = try_swaps(scorer, lineup, pins)
     is_loss_noticeable = is_loss_noticeable or scorer.is_any_loss_noticeable(lineup, swaps)
-    best = tried.max_by(change => change.runs) else break
+    top = tried.max_by(change => change.runs) else break
     if changes.is_empty() { first_tried = tried }
-    closest_call = min(closest_call, (best.runs - runs - min_gain).abs())
-    if not (best.runs > runs and best.runs - runs >= min_gain) { break }
-    closest_call = min(closest_call, lead_of(best, tried))
+    closest_call = min(closest_call, (top.runs - runs - min_gain).abs())
+    if not is_worth_making(top, runs) { break }
+    closest_call = min(closest_call, lead_of(top, tried))
+    best = tried.first_where(
+      change => top.runs - change.runs < tie and is_worth_making(change, runs)
+    ) else panic("the top change is tied with itself")
     spec earlier = changes
     lineup = lineup.swapped(best.swap)
     runs = best.runs

@@ -92,7 +92,7 @@ test "the closest call is the narrowest of all the search's choices" (
     gain = best.runs - scorer.runs(lineup)
     margins.push((gain - 0.00005).abs())
     if gain < 0.00005 { break }
-    if ranked.get(1) is some(next) { margins.push(best.runs - next.runs) }
+    if ranked.get(1) is some(next) { margins.push(max(best.runs - next.runs - 1e-8, 0.0)) }
     lineup = lineup.swapped(best.swap)
   }
 

@@ -54,3 +54,9 @@ expect_text err 'no such file or folder'
 
 expect_exit 0 "$PROGRAM" --help
 expect_text out usage
+
+# Whatever was to be printed, a full disk gives exit code 3.
+for command in --help help "improve -h" "score sluggers.csv" "improve sluggers.csv"; do
+  expect_exit 3 sh -c "\"\$PROGRAM\" $command > /dev/full"
+  expect_text err 'the output is incomplete'
+done

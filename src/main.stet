@@ -25,6 +25,9 @@ claim before report.recommendation(shown, found, _, _) {
     and found.keeps_rules(start, improve.pinned_slots())
 }
 
+// All output goes through `write`, which is what notices that some was lost.
+claim never uses Stdout except [write]
+
 data LostOutput { cause: io.Error }
 
 fn print_score(roster: Roster, length: Length, lists: [Text]) {

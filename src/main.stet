@@ -75,13 +75,23 @@ fn complain(exit_code: u8, message: Str) -> u8 {
   io.report(exit_code, "lineup: {system.unquoted_line(message)}")
 }
 
-fn main() -> u8 {
+fn obey_command_line() {
   arguments = Env.args()
-  options = Options.parse(arguments.map(argument => argument[..])) catch e { return cli.report(e) }
+  options = Options.parse(arguments.map(argument => argument[..])) catch e {
+    if e.reason is not :help { fail e }
+    write(print => for line in e.help { print("{line}\n") })
+    return
+  }
+
   file = arguments.first_where(argument => argument == options.roster())
     else panic("the roster is an argument")
-  run(options, "{file}") catch e {
+  run(options, "{file}")
+}
+
+fn main() -> u8 {
+  obey_command_line() catch e {
     return match e {
+      cli.Error(problem) => io.report(2, "lineup: {problem} (see --help)")
       roster.BadLine(problem) => complain(1, "{problem}")
       roster.BadLineup(problem) => complain(1, "{problem}")
       io.Error(problem) => complain(2, "{problem}")

@@ -96,6 +96,15 @@ fn usual_options(words: [Str]) -> Options? {
     }
   }
 
+  // `score` gets each lineup that was typed, in order, and `improve` the last of them.
+  claim if result is some(options) {
+    typed = lineups_typed(words, words.size)
+    match options.command {
+      :score(_, score) => score.lineups == typed
+      :improve(_, improve) => improve.lineup == typed.last()
+    }
+  }
+
   if words.size < 2 or words.size % 2 != 0 { return none }
   is_improve = words[0] == "improve"
   if not is_improve and words[0] != "score" { return none }
@@ -105,6 +114,7 @@ fn usual_options(words: [Str]) -> Options? {
   var lineups = List<Text>(), pins = List<Position>()
   for at in 2..words.size by 2 {
     invariant every position: Position { pins.has(position) == asks_for_pin(words, at, position) }
+    invariant lineups == lineups_typed(words, at)
 
     value = words[at + 1]
     if value.starts_with("-") { return none }
@@ -131,4 +141,11 @@ spec fn asks_for_pin(words: [Str], end: Int, position: Position) -> Bool {
   4 <= end <= words.size
     and (asks_for_pin(words, end - 2, position)
       or (words[end - 2] is "-p" | "--pin" and words[end - 1].parse_digits(10) == position))
+}
+
+// Returns the value of each `--lineup` among the options before `end`.
+spec fn lineups_typed(words: [Str], end: Int) -> List<Text> {
+  if not (4 <= end <= words.size) { return [] }
+  earlier = lineups_typed(words, end - 2)
+  if words[end - 2] is "-l" | "--lineup" { earlier + [words[end - 1]] } else { earlier }
 }

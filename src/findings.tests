@@ -39,6 +39,8 @@ fn roster_of(counts: [Text]) -> Roster {
 
 fn homers(per_million: Int) -> Text { "0,0,0,0,{per_million},{1_000_000 - per_million}" }
 
+fn per_billion(home_runs: Int) -> Text { "0,0,0,0,{home_runs},{1_000_000_000 - home_runs}" }
+
 // Only the first and the last player can score. In one inning, only the one who leads off bats.
 fn two_ends(first: Text, last: Text) -> Roster {
   roster_of([first] + List.filled(lineup_size - 2, homers(0)) + [last])
@@ -164,9 +166,17 @@ test "a tie goes to the earliest positions, even if its sums are rounded differe
 test "swaps within 1e-8 runs are tied, but one is still made only if its gain prints" {
   pins = [false, false, true, true, true, true, true, true, false]
   for (first, last, early) in [(5, 1_000_000, 0), (15, 1_000_000, 1), (5, 50_002, 1)] {
-    counts = [first, 0, 0, 0, 0, 0, 0, 0, last].map(n => "0,0,0,0,{n},{1_000_000_000 - n}")
+    counts = [first, 0, 0, 0, 0, 0, 0, 0, last].map(per_billion)
     found = recommend(roster_of(counts), one_inning, as_listed(), pins)
     expect found.steps.map(step => step.swap) == [Swap { early, late: 8 }]
+  }
+}
+
+test "a lead at the edge of a tie is a close call" {
+  pins = [false, false, true, true, true, true, true, true, false]
+  for (first, is_close) in [(10, true), (11, false)] {
+    counts = [first, 0, 0, 0, 0, 0, 0, 0, 1_000_000].map(per_billion)
+    expect is_close_call(roster_of(counts), pins) == is_close
   }
 }
 

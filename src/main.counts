@@ -17,10 +17,11 @@
 =runs_from#58531e1e dcf62be6 32768 0001801b7484bb34831b74864e1d86bb34801b748810dd88953980988c881b748eb6dd8e1b7492bb349215e38e1b74921b7497bb3497bb3491bb348e10dd88bb34870001881b748e48c78e0001881b748e3f7e8ebb3488000080
 @./src/cutoff
 =combined#b6b084ec 550b7fad 262144 d0d580
-=is_negligible#cb4e29d3 af7e3e0d 4096 9e0e801b74843f7e839a4280
+=is_negligible#cb4e29d3 6c740bf5 4096 8bea80
 =lost#3df37e9e 5a0b285f 2048 0001801b7487abc386bb3475bb3486985980000075585b801b74873691861b748cec8c8b0001861b748a3f7e89e961861b7480000001000080
-=outs_in_laps#e3ac260d 2748296c 4096 0001801b748721e4863a2f801b7486c64185000080
-=outs_of#18dce2be 7bfaba77 131072 0001801b74853f7e85000080
+=most_lost#5e8e4a0f d4534ad7 8192 9e0e801b74843f7e835c5180
+=outs_in_laps#e3ac260d 2748296c 8192 0001801b748721e4863a2f801b7486c64185000080
+=outs_of#18dce2be 7bfaba77 262144 0001801b74853f7e85000080
 @./src/figure
 =rounded#e8f63f93 226fa55c 65536 abc380000080000001
 =scaled#ecaaa075 9aaade95 65536 7ee7801b7401186101cb10801b7480186180cb1080cb1080000180000101585b0110dd801fd38000000110dd8006d0017d978085a780871c7a000080000001
@@ -40,6 +41,7 @@
 =add_shifted#6484a5bb 68da4f00 131072 345080725d75bb34801b748d71728d000080
 =distribution#40c47f78 09e43666 16 585b801b74870001861b748d00018d1b74993f7e9985f38d1b74950001951b749c10dd9b77b79b04519bbb349b000001bb3495bb348dbb34860001801b7487c641862a3280
 =expected_runs#e8b61828 44d4618a 2048 585b801b7487c641860001801b74870001861b748d00018d1b7493e96193bb348dbb3486000080
+=lost#1ec73d2f 59fcb312 4 585b801b7487c641860001801b74870001861b748d585b8d1b7493e96193bb348dbb3486000080
 @./src/inning
 =Inning_lost#110ba057 dcee9bf9 1024 0001801b74840001831b748a3f7e893f7e83000080
 =Inning_summary#063379c7 8a3584a9 16384 0001801b74899963891b748f93ad8f9c27891b748f3f7e8fbb34890001801b7484d782831b748a93ad89bb34830001801b74870001861b748d3f7e8cbb34860001801b74863f7e86000080
@@ -64,7 +66,8 @@
 =Lineup_new#d6104597 08bd6918 1024 a3b8800000010001801b74871b7486585b865c2501000286000001bb3486000080
 =Lineup_swapped#fd8f9f58 a91ccddc 8192 cb108015d780c7c680000001000001
 @./src/main
-=main#8b6b0cab 8acf8022 512 43af801b7486bb3486abc3800001801b74823e8082000180bb348000010110dd80702780585b8082518000008010dd0130fd0110dd0130fd0110dd0130fd0110dd0130fd010000010000012a3201
+=main#8b6b0cab b9ecdee2 512 82518000008010dd01af2001000201585b01585b010001012a320110dd0130fd0110dd0130fd0110dd0130fd0110dd0130fd01000001
+=obey_command_line#85280f8f b61a7fdb 512 585b801b7486bb3486abc3800001801b74823e8082000180bb348000010110dd80702780585b8082518000008000040100010100010100010100010100000100000110dd01abc301000001000001000001
 =print_improve#af7b9f5d c46110d2 512 abc3809a2880000080000001000001
 =print_score#c3436ad2 51939c6b 4 10dd80abc3010001010000010001801b748fabc38f00018f00010110dd8fbb348f00010100018010dd80000180825180000080000001000001
 =run#5db834ed 91b8a70d 512 abc380abc380000380abc371000171000201000101000101000001abc380000180000080000201000101000101000001000001000001000001
@@ -73,7 +76,7 @@
 @./src/matrix
 =Matrix_new#34021103 756c05e6 1024 0001801b74861b748c82518bc6418bbb348bbb34862a3280
 =bases_in#06082efd 6506c0a5 524288 38a480
-=lane_of#f89f76d6 204d236e 32768 8f7280
+=lane_of#f89f76d6 204d236e 65536 8f7280
 =runs_so_far#ebfa7b9b 0fbba488 524288 f9c180
 =start_of_inning#b72c420a 4f99c18e 16384 2a3280
 @./src/options
@@ -87,14 +90,15 @@
 =play#47eda719 d7a619a4 32768 00078000027b00027b00027900017900027b0002793f527bc9b97bc9b97b2a327b97cd7b00007b000001
 @./src/report
 =changes_to_make#e2681725 9728fa4a 512 10dd8093a26cabc301000101000101c6416c10dd6c00016c00010110dd6c00006c000001988c801b748594408515dc800001801b74859a2885bb3485000001000080000001
-=comparison#89dcf069 18d7fdc4 4 0001801b748fbcc38fabc380000080000001
+=comparison#89dcf069 e9529beb 4 0001801b748fbcc38fabc380abc380000080000001000001
 =name_at#b15f9a61 2c9a54af 65536 6ff380
 =orders#8cfdf7bb 62946ece 512 0001801b748444e8831b748affd7898da78343af801b748410df83abc380abc380585b801b7484c64183abc3801b748043af801b7483c64182abc380000180000001000080000001000001000001
 =positions#aa35748a 8b6c9ad5 512 0001801b74879cdf861b748a824c895e0789000001abc386bb3486000001000080
-=recommendation#86c863af 6a692a65 512 abc38093a280abc301000101000101c6418010dd8000018000010110dd80abc38093a280abc301000101000101c6418010dd8000018000010110dd80abc380000080000001000001000001000001000001
+=recommendation#86c863af 6eb97dd3 512 abc38093a280abc301000101000101c6418010dd8000018000010110dd80abc38093a280abc301000101000101c6418010dd8000018000010110dd80abc380abc380000080000001000001000001000001000001000001
 =run_chances#28dadc91 5358121e 512 0001801b7484ad448343af801b748410df83abc3803e9b80cb10881b7488585b88585b80585b881b748c10df8cabc3881b7488bb3488000001585b801b7484c64183abc380000080000001000001
-=side_by_side#b1d85678 30948776 512 abc38093a280abc301000101000101c6418010dd8000018000010110dd80abc3800001801b7484000283000171bb348300018000028093a271abc301000101000101c6417110dd7100017100010110dd7193a271abc301000101000101c6417110dd7100017100010110dd71000171000001000001000080000001000001000001
+=side_by_side#b1d85678 33d22b05 512 abc38093a280abc301000101000101c6418010dd8000018000010110dd80abc380000080000001000001000001
 =swap_values#2cc04920 a8b86bef 512 0001801b74865b12860001801b74864b97861b748d10dd8c4b978abb348cbb348693a280abc301000101000101c6418010dd8000018000010110dd8043af801b7486327a86abc3800001801b7486585b861b748c00038c585b8a1b748a00018500018a585b8abb348c000001abc386bb3486000001000080000001000001
+=warn_of_loss#09f47291 8653a935 512 0001801b7484000283000171bb348300018000028093a271abc301000101000101c6417110dd7100017100010110dd7100017100000100028093a201abc301000101000101c6410110dd0100010100010110dd0100010193a271abc301000101000101c6417110dd7100017100010110dd71000071000001000001000080
 @./src/roster
 =Roster_add#a2b3220b bc043d81 16384 8251800000012a3280
 =Roster_find#c9c86d89 ff1e7174 16384 825180000180000101000080
@@ -114,6 +118,7 @@
 =shares_of#8308df62 53f6f1ea 16384 0001801b74863f7e859dfa80
 @./src/scorer
 =Scorer_distributions#2144f5ca 7a4b623d 512 10dd800001731b747621e475000073abc38010dd80000180abc37110dd71000171000080000001000001000001
+=Scorer_is_any_loss_noticeable#3ff8a5ba 92096957 4096 7027802a326b000080
 =Scorer_quick#6b7def86 e0da9645 1024 0001801b7484585b831b74893f7e891b74830000013e8083bb3483000073000080
 =Scorer_quick_distributions#cd0caf15 cef1023c 512 0001801b7484702783585b831b748abb3489abc383c64183000001000071000080
 =Scorer_runs#eb3b2c09 4f99c18e 2048 2a3280
@@ -123,8 +128,9 @@
 =order_of#3830db44 30ee5a9c 64 585b801b7486c64186000080
 @./src/search
 =allowed_swaps#4d331b5b 6c382ece 4096 0001801b7487bb34861b748b00028a00028a00018abb348abb3486000080
-=improve#3ba8c69a 42814428 512 16ba80abc3850001010001851b748f00028fcdcb8f7d97018e528f00028fcdcb017d978f00028f00028fcdcb8f7d97018e528fbb348f00018510dd8510dd8500018042128570f685a75985000180000101000080
-=lead_of#793b0836 ce5d2f49 4096 dbd3801b748a3e808a00d18abb348a000080
+=improve#3ba8c69a ab8ef287 512 1b53803e8085585b8510dd850001010001851b748f00028fcdcb8f7d97018e528f00028fcdcb017d978f00028f00028fcdcb8f7d97018e528fbb348f00018510dd8510dd85000180467f85dd65851b748d54c88d585b8500018d00028d000185bb348d00010110dd85585b85000001000180000101000080
+=is_worth_making#bae6d391 ba670436 8192 1b7480fc9880000079
+=lead_of#793b0836 5b416692 4096 dbd3801b748a3e808a00d18abb348abf7d80
 =try_swaps#88028a68 880fdd0d 4096 43af801b748abb348a000080
 @./src/spread
 =by_runs#71629c30 f8ea1c00 2048 04ab80
@@ -410,19 +416,19 @@
 =F64_trunc#08b90c58 c06aa799 1024 d98480000001000080
 =List_followed_by#e21de4d0 00000000 512 000080
 =List_room_for#8549be0a 84030138 1024 dd7180
-=Map_find#3d92ce70 8c3a0502 8192 1b74800001801b748300028200017abb348200017f00008078a57a10dd7a585b7a43af0100017aabc301585b0143af0178a501abc30100010100010100000124e77ad2606dc93b6d000101a3b87a00016a00017a00047a00006d00007a82516a00010100016a00006a000001
-=Map_find#45acec47 8c3a0502 4096 1b748000017f1b7483000282000177bb348200017f00007f78a57c10dd7c585b7c43af0100017cabc301585b0143af0178a501abc30100010100010100000124e77cd2607ac93b7a000101a3b87a00016b00017a00047c00007a00007a82516b00010100016b00006b000001
-=Map_find#50ea694c 8c3a0502 8192 1b748000017f1b748300028200017dbb348200017d00007f78a57c10dd7c585b7c43af0100017cabc301585b0143af0178a501abc30100010100010100000124e77cd2607ac93b7a000101a3b87800016a00017800047c00007a00007882516a00016500016a00006a000001
-=Map_find#b965e8a3 8c3a0502 32768 1b74800001681b746c00026c000101bb346c00016800006878a58010dd80585b8043af01000180abc301585b0143af0178a501abc30100010100010100000124e780d2607ec93b7e000101a3b87e00016c00017e00048000007e00007e82516c00016700016b00006c000001
+=Map_find#3d92ce70 8c3a0502 8192 1b74800001801b748300028200017abb348200017f00008078a57a10dd7a585b7a43af0100017aabc301585b0143af0178a501abc30100010100010100000124e77ad2606dc93b6d000101a3b87a00016800017a00047a00006d00007a825168000101000168000068000001
+=Map_find#45acec47 8c3a0502 4096 1b748000017f1b7483000282000177bb348200017f00007f78a57c10dd7c585b7c43af0100017cabc301585b0143af0178a501abc30100010100010100000124e77cd2607ac93b7a000101a3b87a00016a00017a00047c00007a00007a82516a00010100016a00006a000001
+=Map_find#50ea694c 8c3a0502 8192 1b748000017f1b748300028200017dbb348200017d00007f78a57c10dd7c585b7c43af0100017cabc301585b0143af0178a501abc30100010100010100000124e77cd2607ac93b7a000101a3b87800016900017800047c00007a000078825169000165000169000069000001
+=Map_find#b965e8a3 8c3a0502 32768 1b74800001681b746c00026c000101bb346c00016800006878a58010dd80585b8043af01000180abc301585b0143af0178a501abc30100010100010100000124e780d2607ec93b7e000101a3b87e00016d00017e00048000007e00007e82516d00016700016c00006d000001
 =Map_keys#5da305e7 320fb825 512 0001801b7486bb3485000080
 =Map_new#344ac95b 00000000 1024 000080
 =Map_new#37903a3a 00000000 4096 000080
 =Map_position_or_insert#28119f93 3e30ce52 4096 abc38000007b733c7f
-=Map_put#24983d20 ab9f33e2 8192 cb10802a32011b74800001801b7483000282000101bb348200018010dd800001011b748000018078a57b10dd7b585b7b43af0124e77bd26001c93b01000101a3b87b00016a00017b10dd7b00010110dd7b1b747b000201c4537b64520100027b00017aa38f710001010001710005800001018cf57a00bd71000180000080000001000001
-=Map_put#7bd3560f ab9f33e2 4096 cb10802a32011b74800001801b7483000282000101bb348200018010dd800001011b748000018078a57b10dd7b585b7b43af0124e77bd26001c93b01000101a3b87b00016c00017b10dd7b00010110dd7b1b747b000201c4537b64520100027b00017aa38f710001010001710005800001018cf57a00bd71000180000080000001000001
-=Map_put#f6a83158 ab9f33e2 4096 cb10802a32011b74800001801b7483000282000101bb348200018010dd800001011b748000018078a57b10dd7b585b7b43af0124e77bd26001c93b01000101a3b87b00016c00017b10dd7b00010110dd7b1b747b000201c4537b64520100027b00017aa38f710001010001710005800001018cf57a00bd71000180000080000001000001
+=Map_put#24983d20 ab9f33e2 8192 cb10802a32011b74800001801b7483000282000101bb348200018010dd800001011b748000018078a57b10dd7b585b7b43af0124e77bd26001c93b01000101a3b87b00016900017b10dd7b00010110dd7b1b747b000201c4537b64520100027b00017aa38f710001010001710005800001018cf57a00bd71000180000080000001000001
+=Map_put#7bd3560f ab9f33e2 4096 cb10802a32011b74800001801b7483000282000101bb348200018010dd800001011b748000018078a57b10dd7b585b7b43af0124e77bd26001c93b01000101a3b87b00016b00017b10dd7b00010110dd7b1b747b000201c4537b64520100027b00017aa38f710001010001710005800001018cf57a00bd71000180000080000001000001
+=Map_put#f6a83158 ab9f33e2 4096 cb10802a32011b74800001801b7483000282000101bb348200018010dd800001011b748000018078a57b10dd7b585b7b43af0124e77bd26001c93b01000101a3b87b00016b00017b10dd7b00010110dd7b1b747b000201c4537b64520100027b00017aa38f710001010001710005800001018cf57a00bd71000180000080000001000001
 =Map_reserve#885d68ce 84cc1651 512 cb1080000001993a80cb10800e6f80000201c453806452010002801b74801b74802a3280228801000001
-=Map_set#6c84a518 ab9f33e2 16384 cb10802a32011b74800001691b746e00026d000101bb346d00016910dd690001011b746900016978a58010dd80585b8043af0124e780d26001c93b01000101a3b88000016d00018010dd8000010110dd801b7480000201c45380645201000280000180a38f6e00010100016e0005800001018cf58000bd6e000180000080000001000001
+=Map_set#6c84a518 ab9f33e2 16384 cb10802a32011b74800001691b746e00026d000101bb346d00016910dd690001011b746900016978a58010dd80585b8043af0124e780d26001c93b01000101a3b88000016e00018010dd8000010110dd801b7480000201c45380645201000280000180a38f6e00010100016e0005800001018cf58000bd6e000180000080000001000001
 =Parts_list#ed1352f8 ebdb8ffd 4096 000280000001abc380bb340100018010dd80000101000080
 =Set_add#571e4d41 28170a05 8192 abc3800000012a3280
 =Set_add#a946ac48 28170a05 4096 abc38000007b2a327f
@@ -449,7 +455,7 @@
 =Text_add_int#b94fedba f617a545 65536 cb10801b7480271f80585b01000080
 =Text_push_char#36f18d59 bf7107e5 65536 af20803f527f9e7b7cff737b1b7478ff7378609c0100017800007c
 =WordParts_list#fbe7c2b9 1abea02a 64 0001800001831b748310dd8210dd8110dd8110dd81253e81000282bb347f10dd8300018054c881bb34801b748410dd8410dd8410dd8410dd84253e8400028400017cbb348400017fbb347f8644805a647fbb347d9def7d10dd0110dd0110dd01253e0100027d00017dbb340100017dabc37dbb340100017d00018110dd83000181000080
-=add_cell#e222fd5b f94887c0 4096 00bd8046ba801886808251662a3266000001
+=add_cell#e222fd5b f94887c0 4096 00bd8046ba801886808251012a3201000001
 =ascii_prefix_size#0c0b6378 aeaa3175 32768 cb108030fd771b74801b748010dd78000101ee00787fbb7f0001801b7488cb108838b97de04088cad98000017fa8bc7871fc74ae9278000180bb347c1b7485cb108438b979e040845f7b7c310577f5787c000178bc7f7b70270100010100010110dd80000179000180000080
 =build_table#1e2fcf0d 59939b62 512 43af801b748010dd8010dd8000010110dd801b7472585b801b748010dd72585b7243af01bb3472585b801b748312e3823f7e8210dd80f43580bb34012a3201
 =build_table#5b814db2 59939b62 32 43af801b748010dd8010dd8000010110dd801b747f585b7c1b748310dd82585b8243af01bb3482585b801b748b12e38b3f7e8b10dd80f43580bb34012a3201
@@ -465,7 +471,7 @@
 =first_index_in_long#efe429f4 64989482 512 f080801b7484bb34831b748db1178d000283000101bb3483bb34801b748ab1178a00028000010100018010dd80000080bb34011b740110dd0138b901e040015f7b01d5e601f57801000001319901
 =first_index_in_long#f26f7ff3 7cfafb2c 2048 f080801b7482bb34811b748b74618b00028100017ebb3480bb347e1b748874618800027e00017800017e10dd8000007ebb34831b748baf208b38b980e0408b5f7b83d5e67ef57882000001319982
 =four_digits_to_ascii#121f4ab4 35a24ced 65536 71f8801b7485719c84000080
-=next_lead#27c4a160 08711906 128 e17b8000010110308010dd800002803bab0120c180000180e76b0199c701fc4701bb3401345001bb34013c8001000101000101cb1d010001801b7484a3b884e8658300028399c701fc4783bb348234507ebb347e3c807800017e0001837a02831b74804e7480000280137577000080
+=next_lead#27c4a160 08711906 128 e17b8000010110308010dd800002803bab0120c180000180e76b0199c701fc4701bb3401345001bb34013c8001000101000101cb1d010001801b7484a3b884e8658300028399c701fc4783bb348234507ebb347e3c807700017e0001837a02831b74804e7480000280137576000080
 =plan_table#f67f095b 57e6c10a 1024 98d48000000100000178a58000018058f580253e80000080000001
 =quick_hash_native#52bdaf92 941ad7cc 32768 b3148065e501320d80ee007c1b747da47c7b65e57bbb347b6d3f7c65e57c00017ccb107fd2e87f65e57f00017f1b7478d5ee7865e57800017855c50165e50100010100017800017fdf6680cb1001c99c017c998065e5011cd380000080
 =quick_hash_native#e74528df 941ad7cc 4096 b3148065e501320d80ee00801b7484a47c8365e583bb34836d3f8065e580000180cb1071d2e86f65e56f00016f1b746ed5ee6e65e56e00016e55c50165e50100010100016e000171df6680cb1001c99c017c998065e5011cd380000080

@@ -158,6 +158,7 @@ inline fn count_first_up(slots: Slots, safe: BySlot, innings: Innings) -> FirstU
     spec last_out = outs_per_inning * (done + 1)
     for n in reverse 0..lineup_size { first_up[n + outs_per_inning] = first_up[n] }
     for n in reverse 0..outs_per_inning {
+      // The items above n are already those of the longer game.
       invariant is_first_up(slots, last_out, first_up, n)
 
       // The game's start is the one time that he comes up without a lap before it.

@@ -67,6 +67,7 @@ fn allowed_swaps(pins: Pins) -> List<Swap> {
   var swaps = List<Swap>()
   swaps.reserve(lineup_size * (lineup_size - 1) / 2)
   for early in 0..lineup_size {
+    // So far there are just the allowed swaps that begin at an earlier slot.
     invariant every swap: Swap {
       swaps.has(swap) == (is_allowed(swap, pins) and swap.early < early)
     }

@@ -1,43 +1,48 @@
 # Notes
 
 ## Open questions about the spec
-- **How far do runners go on a hit?** The spec doesn't say. We use D'Esopo and Lefkowitz's rules,
-  which are the usual ones for this kind of model: a single scores a runner from second, a double
-  takes one from first to third, and nobody moves on an out.
-- **What if a pin disagrees with the starting lineup?** Obeying it might cost runs, and then two of
-  the spec's rules would clash. So a pin names a position, and keeps whoever starts there.
-- **Do the runs of a game that's cut off count?** Those scored before the cut count toward expected
-  runs, or a lineup that never makes an out would be worth nothing. The game is in no row of the run
-  distribution, since its final score isn't known.
-- **Should `improve` recommend anything when much is cut off?** It ranks lineups by their runs before
-  the cut-off, and warns. With `--max-batters` under 10, it can turn an order into one that scores
-  less in a real game, by up to 0.1 runs in our trials. It could refuse to recommend.
-- **How hard should the search look?** It stops when no single swap helps. For examples/otters.csv
-  that gives 4.0428 runs, and the best of all orders gives 4.0603. Trying every order would take
-  seconds, and its changes wouldn't each be a gain.
-- **What if `improve` is given several lineups?** It takes the last without a word, as with any
-  repeated option, though `score` compares them all. It could refuse them.
+None.
 
 ## Rules that must always hold
 1. After every play, the batter and each runner is on base, is out or has scored.
-2. A lineup has each of my chosen players exactly once.
-3. A player in a pinned position is never moved.
+2. Nobody bats twice. Without `--bench`, a lineup has each of my chosen players exactly once.
+3. A player in a pinned position never moves or leaves, and a kept player never leaves.
 4. The recommendation never scores less than the lineup that I started with.
 5. No probability vanishes unreported: a distribution and what was cut off add up to 1.
 6. Each inning is led off by the batter after the one who made the last out.
 7. A report is the same whichever method scored it.
+8. With `--bench`, the lineup covers the field after every listed change, and the fielding table
+   gives each of its nine exactly one place, which he can play.
 
 ## Other rules
-- A lineup has nine players. The search reorders them, and never brings in one from the bench.
-- A swap has to gain 0.00005 runs a game, so that its gain prints. Swaps within 1e-8 runs of the best
-  are tied, and ties go to the earliest positions.
+- A lineup has nine players. Only `improve --bench` brings in others, and anyone outside the present
+  nine may come in, even a player who was taken out earlier.
+- A pin names a batting position, and keeps whoever starts there. It fixes no fielding place. A kept
+  player can still be swapped.
+- A change has to gain 0.00005 runs a game, so that its gain prints, and the search stops when no
+  single change does. Changes within 1e-8 runs of the best are tied. A tie goes to the swap at the
+  earliest positions, then to the substitution at the earliest position, and then to the player
+  who is earliest in the roster.
+- The table of substitutions has a row for each bench player in roster order, and is left out if
+  there are none. A cell has the gain, or the first that applies of `pinned`, `kept` and `field`.
+- The fielding table has as many players as possible at their usual place. Of the ways to do that,
+  it takes the one whose C is earliest in the roster, then whose 1B is, and so on.
+- `--bench` is refused if the roster has no `fielding` column, if a kept player doesn't start, or if
+  the starters can't cover the field. The last names the first place that can't be filled along
+  with those before it. `--keep` and `--no-dh` are wrong options without `--bench`.
+- Fielding codes match whatever their case and the spaces around them. Either command refuses an
+  unknown or repeated code, or a stray slash, and names the line and the cell.
 - A player's chances may miss 1 by up to 0.01, and are scaled to add up to it.
 - A roster with an unknown column is refused, since one such as `strikeout` would hold missing outs.
 - Names match whatever their case and the spaces around them. A name with a comma is quoted as in
-  CSV, in `--lineup` too, with no space before the quote.
+  CSV, in `--lineup` too, with no space before the quote. A `--keep` is one name, so there the
+  quotes may be left off.
 - `--innings` is from 1 to 20, and `--max-batters` from 3 to 300, so `improve` takes a second or two
-  at most, and `score` up to a second for each lineup. An inning whose last allowed batter makes the
-  third out isn't cut off.
+  at most, and `score` up to a second for each lineup. `--bench` adds time for each bench player,
+  and has to take under a second for a 40-man roster with the default options.
+- An inning whose last allowed batter makes the third out isn't cut off. A game that is cut off
+  counts toward expected runs with those that it had by then, and is in no row of the distribution.
 - If more than one game in a million is cut off, for a lineup that's printed or any that the search
-  tried, the report ends with a warning. A loss too small for a 64-bit float prints as 0.
+  tried by a swap or a substitution, the report ends with a warning. `improve` still recommends,
+  however much is cut off. A loss too small for a 64-bit float prints as 0.
 - High scores share a distribution's last row, once their total chance is under 0.001 for each lineup.

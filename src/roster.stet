@@ -4,6 +4,7 @@ import unicode
 import ./inning { lineup_size }
 import ./lineup { Lineup, PlayerId }
 import ./matrix { Chances }
+import ./place { Places }
 import ./plays { Outcome }
 
 // Published rates are rounded, so a player's chances may miss 1 by this much.
@@ -17,13 +18,17 @@ const usual_players = 26
 
 const column_count = 1 + Outcome.all.size
 
+// A roster may have this column too.
+const fielding_column = "fielding"
+
 data Player { name: Text, chances: Chances }
 
-// A player has the same place in both lists. `ids` finds a player by the `unicode.name_key` of his
-// name.
+// A player has the same index in each list, though `fielding` is empty if there's no such column.
+// `ids` finds a player by the `unicode.name_key` of his name.
 pub type Roster {
   pub readonly names: List<Text>,
   pub readonly chances: List<Chances>,
+  pub readonly fielding: List<Places> = [],
   ids: Map<Text, PlayerId>,
 }
   claim @chances.size == @names.size
@@ -42,6 +47,7 @@ pub type LineProblem =
   | bad_number(Outcome)
   | no_appearances
   | bad_total(F64)
+  | bad_fielding(Text, place.Mistake)
 
 pub type BadLineup = not_csv | wrong_size(Int) | unknown(Text) | repeated(Text) | short_roster(Size)
 
@@ -56,6 +62,7 @@ pub BadLine is Shown {
       :bad_number(outcome) => "{outcome.name} has to be a number that isn't negative"
       :no_appearances => "a player needs at least one plate appearance"
       :bad_total(total) => "chances have to add up to 1, but these add up to {total}"
+      :bad_fielding(written, mistake) => "in the fielding \"{written}\", {mistake}"
     }
 
     "line {@line}: {reason}"
@@ -153,7 +160,9 @@ pub fn Roster.first_nine(self) -> Lineup {
   Lineup(List.filled_by(lineup_size, id => id)) catch _ { panic("these nine are all different") }
 }
 
-fn columns() -> List<Text> { ["name"] + Outcome.all.map(outcome => "{outcome.name}") }
+fn needed_columns() -> List<Text> { ["name"] + Outcome.all.map(outcome => "{outcome.name}") }
+
+fn columns() -> List<Text> { needed_columns() + [fielding_column] }
 
 fn read_rows(text: Str) -> Roster {
   var reader = csv.named_reader(text, ',')
@@ -162,14 +171,19 @@ fn read_rows(text: Str) -> Roster {
 
   var roster = Roster { names: [], chances: [], ids: Map() }
   while reader.next() {
-    roster.add(player_in(reader)) catch problem { fail BadLine { line: reader.line, problem } }
+    {
+      roster.add(player_in(reader))
+      if reader.get(fielding_column) is some(written) { roster.fielding.push(places_in(written)) }
+    } catch problem {
+      fail BadLine { line: reader.line, problem }
+    }
   }
 
   roster
 }
 
-// Reads a roster that has plain headings, no quotes and no mistakes, in a fraction of the time that
-// `read_any` takes. Returns none for any other.
+// Reads a roster that has just the needed headings, no quotes and no mistakes, in a fraction of the
+// time that `read_any` takes. Returns none for any other.
 fn read_simple(text: Str) -> Roster? {
   if text.has('"') { return none }
 
@@ -247,7 +261,7 @@ fn amount_in(cell: Str) -> F64? {
 
 // An unknown column might be an outcome, such as strikeouts, and ignoring it would skew the rest.
 fn check_header(names: [Text]) {
-  for name in columns() {
+  for name in needed_columns() {
     if not names.has(name) { fail LineProblem.missing_column(name) }
   }
 
@@ -281,6 +295,10 @@ fn player_in(reader: csv.Reader) -> Player {
   }
 
   Player { name, chances: chances_from(amounts) }
+}
+
+fn places_in(written: Str) -> Places {
+  place.parse(written) catch mistake { fail LineProblem.bad_fielding(written, mistake) }
 }
 
 fn cell(reader: csv.Reader, column: Str) -> Str {

@@ -65,6 +65,24 @@ test "a bad player is refused, with his line" {
   expect Roster.parse("{header}Ames,1,1") fails BadLine { line: 2, problem: :not_csv(_) }
 }
 
+test "a roster may say where each player can field" {
+  roster = Roster.parse(" Fielding,{header}ss/2B,Ames,1,1,1,1,1,5\n,Boyd,1,1,1,1,1,5")
+  expect roster.fielding == [[:shortstop, :second_base], [:designated_hitter]]
+  expect roster.players() == Roster.parse("{header}Ames,1,1,1,1,1,5\nBoyd,1,1,1,1,1,5").players()
+  expect ten_players().fielding.is_empty()
+}
+
+test "a bad fielding cell is refused, with its line" {
+  for (cell, reason) in [
+    ("LF/OF", "OF isn't one of C, 1B, 2B, 3B, SS, LF, CF, RF, DH, P"),
+    ("c / C", "C is there twice"),
+    ("SS/", "a slash needs a place on each side"),
+  ] {
+    expect complaint("fielding,{header}C,Ames,1,1,1,1,1,5\n\n{cell},Boyd,1,1,1,1,1,5")
+      == "line 4: in the fielding \"{cell}\", {reason}"
+  }
+}
+
 test "a damaged roster is refused, or still has chances that add up to 1" (at: u16, byte: u8?) {
   var bytes = copy "{header}Ames,50,100,30,3,20,400\n\"B, C\",.1,.15,.05,0,3e-2,.67\n".bytes
   index = Int(at) % bytes.size

@@ -1,6 +1,8 @@
 // Batters for the tests of several modules.
+import random
 import ./inning { Order, lineup_size }
 import ./matrix { Chances, Matrix }
+import ./place { Place, Places }
 import ./plays { Outcome }
 
 // How often a batter had each outcome. Tests take these as generated parameters.
@@ -31,6 +33,13 @@ pub fn order_of(batters: [Chances]) -> Order {
   var order = [Matrix(batters[0]); lineup_size]
   for slot in 1..lineup_size { order[slot] = Matrix(batters[slot]) }
   order
+}
+
+// Nine players with these cover the field about half the time.
+pub fn any_places(edit rng: random.Rng) -> Places {
+  var places = copy Place.all[..]
+  rng.shuffle(edit places)
+  copy places[..1 + rng.below(5)]
 }
 
 // Two answers that differ by no more than this differ only in how they were rounded.

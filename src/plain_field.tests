@@ -1,0 +1,38 @@
+// Who fields where, by listing every way to fill the places. It calls none of field.stet's code.
+import ./field { Field }
+import ./lineup { Lineup, PlayerId }
+
+pub fn codes(field: Field) -> List<Text> {
+  ["C", "1B", "2B", "3B", "SS", "LF", "CF", "RF", if field.has_dh { "DH" } else { "P" }]
+}
+
+fn ways_to_fill(field: Field, lineup: Lineup, places: [Text]) -> List<List<PlayerId>> {
+  var ways: List<List<PlayerId>> = [[]]
+  for code in places {
+    able = lineup.players.filter(
+      player => code == "DH" or field.players[player].any(place => place.code == code)
+    )
+    ways =
+      ways.flat_map(way => able.filter(player => not way.has(player)).map(next => way + [next]))
+  }
+
+  ways
+}
+
+pub fn fielders(field: Field, lineup: Lineup) -> List<PlayerId>? {
+  places = codes(field)
+  ways_to_fill(field, lineup, places).min_by(way => {
+    var moved = 0
+    for at, player in way { moved += Int(field.players[player][0].code != places[at]) }
+    (moved, copy way)
+  })
+}
+
+pub fn first_gap(field: Field, lineup: Lineup) -> Text? {
+  places = codes(field)
+  for at, code in places {
+    if ways_to_fill(field, lineup, places[..at + 1]).is_empty() { return code }
+  }
+
+  none
+}

@@ -3,10 +3,10 @@ import ./cutoff { noticeable_loss }
 import ./figure { Figure, TooClose, rounded, stands_for }
 import ./game { Distribution, Length }
 import ./inning { lineup_size }
-import ./lineup { Lineup, Swap }
+import ./lineup { Lineup, Pins, Swap }
 import ./roster { Roster }
 import ./scorer { Method, Scorer }
-import ./search { Pins }
+import ./search
 
 // High scores share the last row of a distribution, once together they're less likely than this.
 const rare = 0.001

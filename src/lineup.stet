@@ -1,4 +1,4 @@
-// A batting order, which can only be made from nine different players and only changed by swaps.
+// A batting order, which always has nine different players.
 import ./inning { Slot, lineup_size }
 
 // A player's position in the roster.
@@ -8,6 +8,12 @@ pub type Lineup { pub readonly players: List<PlayerId> }
   claim @players.size == lineup_size and has_no_repeats(@players)
 
 pub data Swap { early: Slot, late: Slot }
+
+// The player takes this slot, and whoever had it leaves.
+pub data Substitution { slot: Slot, player: PlayerId }
+
+// Whether each slot has to keep the player who starts there.
+pub type Pins = [Bool; lineup_size]
 
 pub type Problem = wrong_size(Int) | repeated(PlayerId)
 
@@ -39,5 +45,14 @@ pub fn Lineup.swapped(self, swap: Swap) -> Lineup {
 
   var players = copy @players
   players.swap(swap.early, swap.late)
+  Lineup { players }
+}
+
+pub fn Lineup.substituted(self, sub: Substitution) -> Lineup {
+  require not @players.has(sub.player)
+  claim result.players == @players.with_item_at(sub.slot, sub.player)
+
+  var players = copy @players
+  players[sub.slot] = sub.player
   Lineup { players }
 }

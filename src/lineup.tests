@@ -9,3 +9,9 @@ test "a swap exchanges two players" {
   lineup = Lineup([0, 1, 2, 3, 4, 5, 6, 7, 8])
   expect lineup.swapped(Swap { early: 0, late: 8 }).players == [8, 1, 2, 3, 4, 5, 6, 7, 0]
 }
+
+test "a substitute takes the slot of the player who leaves" {
+  lineup = Lineup([0, 1, 2, 3, 4, 5, 6, 7, 8])
+  expect lineup.substituted(Substitution { slot: 2, player: 20 }).players
+    == [0, 1, 20, 3, 4, 5, 6, 7, 8]
+}

@@ -2,7 +2,7 @@
 import cli
 import ./game { Innings }
 import ./inning { MaxBatters, lineup_size }
-import ./search { Pins }
+import ./lineup { Pins }
 
 const tool = "lineup"
 

@@ -2,9 +2,9 @@
 import random
 import sim
 import ./game { Length }
+import ./lineup { Pins }
 import ./model
 import ./plain
-import ./search { Pins }
 
 // Besides ordinary names, these have accents, wide letters, and what a table must not print.
 const names = [

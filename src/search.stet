@@ -1,6 +1,6 @@
 // Looks for a better batting order, by making the best swap until none helps.
 import ./inning { lineup_size }
-import ./lineup { Lineup, Swap }
+import ./lineup { Lineup, Pins, Swap }
 import ./scorer { Scorer }
 
 // A swap has to gain this many runs a game, since less would print as 0.0000.
@@ -9,9 +9,6 @@ pub const min_gain = 0.00005
 // Swaps are tied if their runs are closer than this. Two orders that score the same add up their
 // runs differently, so rounding can part them, though by less than this in the longest game.
 const tie = 1e-8
-
-// Whether each slot has to keep the player who starts there.
-pub type Pins = [Bool; lineup_size]
 
 // A swap, and the expected runs once it's made.
 pub data Change { swap: Swap, runs: F64 }

@@ -1,0 +1,41 @@
+import ./place
+
+// The first nine have a place each. The shortstop can catch too, and the DH can play shortstop.
+fn bench_of(cells: Str, kept: List<PlayerId> = []) -> Bench {
+  players = "C,1B,2B,3B,SS/C,LF,CF,RF,DH/SS,{cells}".split(',').map(place.parse)
+  Bench { field: Field { players, has_dh: true }, kept }
+}
+
+fn starters() -> Lineup { Lineup([0, 1, 2, 3, 4, 5, 6, 7, 8]) }
+
+const no_pins = [false; lineup_size]
+
+test "the bench is everyone outside the nine, in roster order" {
+  expect bench_of("C,C").players(Lineup([10, 1, 2, 3, 4, 5, 6, 7, 0])) == [8, 9]
+}
+
+test "a substitution is allowed if the others can move to cover the field" {
+  subs = bench_of("DH,LF").substitutions(starters(), no_pins)
+  expect subs.map(sub => (sub.slot, sub.player))
+    == [(0, 9), (0, 10), (4, 9), (4, 10), (5, 10), (8, 9), (8, 10)]
+}
+
+test "a pin fixes no fielding place, and nor does keeping a player" {
+  var pins = [true; lineup_size]
+  pins[0] = false
+  expect bench_of("DH", kept: [4, 8]).substitutions(starters(), pins)
+    == [Substitution { slot: 0, player: 9 }]
+}
+
+test "the obstacle is the first that applies of pinned, kept and field" {
+  (sub, pins) = (Substitution { slot: 1, player: 9 }, [true; lineup_size])
+  expect bench_of("DH", kept: [1]).obstacle(starters(), pins, sub) == :pinned
+  expect bench_of("DH", kept: [1]).obstacle(starters(), no_pins, sub) == :kept
+  expect bench_of("DH").obstacle(starters(), no_pins, sub) == :field
+  expect bench_of("1B").obstacle(starters(), no_pins, sub) is none
+}
+
+test "a kept player is kept wherever he bats" {
+  subs = bench_of("DH", kept: [0]).substitutions(Lineup([8, 1, 2, 3, 4, 5, 6, 7, 0]), no_pins)
+  expect subs.map(sub => sub.slot) == [0, 4]
+}

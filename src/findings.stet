@@ -1,9 +1,10 @@
 // Works out every figure in a report, rounded as it will be printed.
+import ./bench { Bench }
 import ./cutoff { noticeable_loss }
 import ./figure { Figure, TooClose, rounded, stands_for }
 import ./game { Distribution, Length }
 import ./inning { lineup_size }
-import ./lineup { Lineup, Pins, Swap }
+import ./lineup { Lineup, Move, Pins }
 import ./roster { Roster }
 import ./scorer { Method, Scorer }
 import ./search
@@ -25,7 +26,7 @@ pub data Spread {
 // Each list has an item for each lineup, and all the spreads have the same number of chances.
 pub data Comparison { runs: List<Runs>, spreads: List<Spread> }
 
-pub data Step { swap: Swap, gain: Figure, runs: Figure }
+pub data Step { move: Move, gain: Figure, runs: Figure }
 
 pub data Recommendation {
   // The starting lineup, and the recommended one.
@@ -35,25 +36,27 @@ pub data Recommendation {
   steps: List<Step>,
   // The runs of those two lineups. They're the search's own, so they can't disagree with it.
   runs: List<Runs>,
-  // Whether the search tried a swap that's often cut off, even if neither of those lineups is.
+  // Whether the search tried a change that's often cut off, even if neither of those lineups is.
   is_loss_noticeable: Bool,
 }
 
-// Each step's swap is made in turn.
+// Each step's move is made in turn.
 pub spec fn after(start: Lineup, steps: [Step]) -> Lineup {
   last = steps.last() else return start
-  after(start, steps[..steps.size - 1]).swapped(last.swap)
+  before = after(start, steps[..steps.size - 1])
+  if before.can_make(last.move) { before.after(last.move) } else { before }
 }
 
 // The spec's rules for a recommendation, in terms of what's printed.
-pub spec fn Recommendation.keeps_rules(self, start: Lineup, pins: Pins) -> Bool {
+pub spec fn Recommendation.keeps_rules(self, start: Lineup, pins: Pins, bench: Bench?) -> Bool {
   [first, best] = @lineups else return false
   [first_runs, best_runs] = @runs else return false
   first == start
     and best == after(start, @steps)
-    and is_permutation(best.players, start.players)
-    and (every slot in 0..lineup_size {
-      if pins[slot] { best.players[slot] == start.players[slot] }
+    and search.is_legal(best, start, pins, bench)
+    and (every made, step in @steps {
+      before = after(start, @steps[..made])
+      search.is_legal(before, start, pins, bench) and before.can_make(step.move)
     })
     and best_runs.expected >= first_runs.expected
     and best_runs.difference >= 0
@@ -88,9 +91,21 @@ pub fn spreads(roster: Roster, length: Length, lineups: [Lineup]) -> List<Spread
   settle(roster, length, lineups, scorer => spreads_of(scorer, lineups))
 }
 
-pub fn recommend(roster: Roster, length: Length, start: Lineup, pins: Pins) -> Recommendation {
-  claim result.keeps_rules(start, pins)
+pub fn recommend(
+  roster: Roster,
+  length: Length,
+  start: Lineup,
+  pins: Pins,
+  bench: Bench? = none,
+) -> Recommendation {
+  proved require if bench is some(rules) { rules.is_met_by(start) }
+  claim result.keeps_rules(start, pins, bench)
   claim any method: Method { result.is_by(Scorer.by(method, roster.chances, length)) }
+
+  // A substitute could make the cut-off matter, and then the quick method would be wrong.
+  if bench is not none {
+    return in_full(roster, length, scorer => recommend_with(scorer, start, pins, bench))
+  }
 
   settle(roster, length, [start], scorer => recommend_with(scorer, start, pins))
 }
@@ -106,6 +121,10 @@ fn settle<T: Owned>(
     { return find(quick) } catch TooClose(_) {}
   }
 
+  in_full(roster, length, find)
+}
+
+fn in_full<T: Owned>(roster: Roster, length: Length, find: fn(Scorer) -> T fails TooClose) -> T {
   find(Scorer(roster.chances, length)) catch TooClose(_) { panic("the full scorer has no error") }
 }
 
@@ -162,17 +181,27 @@ fn spread_of(found: Distribution, last_row: Size, method: Method) -> Spread {
   }
 }
 
-fn recommend_with(scorer: Scorer, start: Lineup, pins: Pins) -> Recommendation {
-  claim if succeeds { result.keeps_rules(start, pins) and result.is_by(scorer) }
+fn recommend_with(
+  scorer: Scorer,
+  start: Lineup,
+  pins: Pins,
+  bench: Bench? = none,
+) -> Recommendation {
+  proved require if bench is some(rules) { rules.is_met_by(start) }
+  claim if succeeds {
+    result.keeps_rules(start, pins, bench) and result.is_by(scorer)
+  }
 
-  advice = search.improve(scorer, start, pins)
+  advice = search.improve(scorer, start, pins, bench)
   error = scorer.method.runs_error
   if advice.closest_call < error { fail TooClose {} }
 
   start_runs = scorer.runs(start)
   var gains: [[Figure?; lineup_size]; lineup_size] = [[none; lineup_size]; lineup_size]
   for change in advice.first_tried {
-    gains[change.swap.early][change.swap.late] = rounded(change.runs - start_runs, error)
+    if change.move is :swap(swap) {
+      gains[swap.early][swap.late] = rounded(change.runs - start_runs, error)
+    }
   }
 
   first = Runs { expected: rounded(start_runs, error), difference: 0 }
@@ -184,7 +213,7 @@ fn recommend_with(scorer: Scorer, start: Lineup, pins: Pins) -> Recommendation {
 
     proof search.each_gains(advice.changes, scorer, start, at)
     step = Step {
-      swap: change.swap,
+      move: change.move,
       gain: rounded(change.runs - runs, error),
       runs: rounded(change.runs, error),
     }

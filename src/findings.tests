@@ -1,4 +1,5 @@
 import random
+import ./lineup { Swap }
 import ./model
 
 const one_inning = Length { innings: 1, max_batters: 60 }
@@ -159,7 +160,7 @@ test "a tie for the second change is a close call too" {
 test "a tie goes to the earliest positions, even if its sums are rounded differently" {
   roster = roster_of(["0,0,0,0,1,9", "0,0,0,0,1,2", "0,0,0,0,1,9", "0,0,0,0,1,0"])
   found = recommend(roster, one_inning, as_listed(), [false; lineup_size])
-  expect found.steps.map(step => step.swap) == [Swap { early: 0, late: 3 }]
+  expect found.steps.map(step => step.move) == [:swap(Swap { early: 0, late: 3 })]
 }
 
 // The last player replaces the first or the second, and the first is a little the better of them.
@@ -168,7 +169,7 @@ test "swaps within 1e-8 runs are tied, but one is still made only if its gain pr
   for (first, last, early) in [(5, 1_000_000, 0), (15, 1_000_000, 1), (5, 50_002, 1)] {
     counts = [first, 0, 0, 0, 0, 0, 0, 0, last].map(per_billion)
     found = recommend(roster_of(counts), one_inning, as_listed(), pins)
-    expect found.steps.map(step => step.swap) == [Swap { early, late: 8 }]
+    expect found.steps.map(step => step.move) == [:swap(Swap { early, late: 8 })]
   }
 }
 
@@ -199,7 +200,7 @@ test "each change is the earliest of the best swaps, by exact arithmetic" {
   kinds = ["0,0,0,0,0,3", "0,0,0,0,1,2", "0,0,0,0,2,1", "0,0,0,0,3,0", "1,0,0,0,0,2", "0,2,0,0,0,1"]
   roster = roster_of(List.filled_by(lineup_size - 3, _ => "{kinds[rng.below(kinds.size)]}"))
 
-  var lineup = as_listed(), wanted = List<Swap>()
+  var lineup = as_listed(), wanted = List<Move>()
   loop {
     var best: Swap? = none, most = exact_runs(roster, lineup)
     for early in 0..lineup_size {
@@ -210,12 +211,12 @@ test "each change is the earliest of the best swaps, by exact arithmetic" {
     }
 
     swap = best else break
-    wanted.push(swap)
+    wanted.push(:swap(swap))
     lineup = lineup.swapped(swap)
   }
 
   found = recommend(roster, one_inning, as_listed(), [false; lineup_size])
-  expect found.steps.map(step => step.swap) == wanted
+  expect found.steps.map(step => step.move) == wanted
 }
 
 test "a swap is made only if its gain prints" {

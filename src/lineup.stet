@@ -12,6 +12,8 @@ pub data Swap { early: Slot, late: Slot }
 // The player takes this slot, and whoever had it leaves.
 pub data Substitution { slot: Slot, player: PlayerId }
 
+pub type Move = swap(Swap) | sub(Substitution)
+
 // Whether each slot has to keep the player who starts there.
 pub type Pins = [Bool; lineup_size]
 
@@ -55,4 +57,18 @@ pub fn Lineup.substituted(self, sub: Substitution) -> Lineup {
   var players = copy @players
   players[sub.slot] = sub.player
   Lineup { players }
+}
+
+// Only a player who isn't batting can come in.
+pub fn Lineup.can_make(self, move: Move) -> Bool {
+  not (move is :sub(sub) and @players.has(sub.player))
+}
+
+pub fn Lineup.after(self, move: Move) -> Lineup {
+  require @can_make(move)
+
+  match move {
+    :swap(swap) => @swapped(swap)
+    :sub(sub) => @substituted(sub)
+  }
 }

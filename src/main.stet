@@ -22,7 +22,7 @@ claim before report.recommendation(shown, found, _, _) {
     and last starting_lineup(from, list) returned start
     and identical(from, read)
     and list == improve.lineup
-    and found.keeps_rules(start, improve.pinned_slots())
+    and found.keeps_rules(start, improve.pinned_slots(), none)
 }
 
 // All output goes through `write`, which is what notices that some was lost.

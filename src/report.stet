@@ -2,7 +2,7 @@
 import ./findings { Comparison, Recommendation, Runs, Spread }
 import ./inning { Slot, lineup_size }
 import ./layout { Line, figure_width, width_of }
-import ./lineup { Lineup, Swap }
+import ./lineup { Lineup, Move, Swap }
 import ./roster { Roster }
 
 const pinned = "pinned"
@@ -121,14 +121,12 @@ fn changes_to_make<E>(roster: Roster, found: Recommendation, print: fn([u8]) fai
   var labels = List<Text>(), lineup = found.lineups[0]
   var label_width = heading.size, gain_width = 0, runs_width = 0
   for step in found.steps {
-    Swap { early, late } = step.swap
-    (first, second) = (name_at(roster, lineup, early), name_at(roster, lineup, late))
-    label = "Swap {early + 1} and {late + 1}: {first} and {second}"
+    label = label_of(roster, lineup, step.move)
     label_width = max(label_width, width_of(label))
     gain_width = max(gain_width, figure_width(step.gain, :signed))
     runs_width = max(runs_width, figure_width(step.runs, :plain))
     labels.push(label)
-    lineup = lineup.swapped(step.swap)
+    lineup = lineup.after(step.move)
   }
 
   var line = Line()
@@ -141,6 +139,19 @@ fn changes_to_make<E>(roster: Roster, found: Recommendation, print: fn([u8]) fai
     line.right_figure(step.gain, :signed, gain_width)
     line.right_figure(step.runs, :plain, runs_width)
     line.end(print)
+  }
+}
+
+fn label_of(roster: Roster, before: Lineup, move: Move) -> Text {
+  match move {
+    :swap(Swap { early, late }) => {
+      (first, second) = (name_at(roster, before, early), name_at(roster, before, late))
+      "Swap {early + 1} and {late + 1}: {first} and {second}"
+    }
+    :sub(sub) => {
+      (entering, leaving) = (roster.names[sub.player], name_at(roster, before, sub.slot))
+      "Sub at {sub.slot + 1}: {entering} for {leaving}"
+    }
   }
 }
 

@@ -111,7 +111,7 @@ test "improve warns just when some lineup that its advice rests on can be cut of
 
   var lineup = start, scored = with_each_swap(start, pins)
   for step in found.steps {
-    lineup = lineup.swapped(step.swap)
+    lineup = lineup.after(step.move)
     scored += with_each_swap(lineup, pins)
   }
 

@@ -28,6 +28,8 @@ const most_rows = 64
 // Rounding errors grow with a game's batters, so the quick method needs this many outs a lap.
 const fewest_outs = 3.6
 
+const no_swap = Swap { early: 0, late: 0 }
+
 pub type Scorer { roster: [Chances], length: Length, pub readonly method: Method }
 
 pub fn Scorer.new(roster: [Chances], length: Length) -> Scorer {
@@ -88,7 +90,7 @@ spec fn Scorer.worth_of(self, team: Team) -> F64 {
 pub fn Scorer.runs(self, lineup: Lineup) -> F64 {
   claim identical(result, @worth(lineup))
 
-  @runs_after(lineup, [Swap { early: 0, late: 0 }])[0]
+  @runs_after(lineup, [no_swap])[0]
 }
 
 // Returns the expected runs after each of the swaps, if it were the only one made.
@@ -119,6 +121,10 @@ pub fn Scorer.is_any_loss_noticeable(self, lineup: Lineup, swaps: [Swap]) -> Boo
     and swaps.any(
       swap => game.lost(order_of(@team(lineup.swapped(swap))), @length) > noticeable_loss
     )
+}
+
+pub fn Scorer.is_loss_noticeable(self, lineup: Lineup) -> Bool {
+  @is_any_loss_noticeable(lineup, [no_swap])
 }
 
 // The last item of a distribution may stand for all higher scores, but then it's less than `rare`.

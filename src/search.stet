@@ -1,25 +1,27 @@
-// Looks for a better batting order, by making the best swap until none helps.
+// Looks for a better lineup, by making the best change until none helps. A change is a swap, or
+// if there's a bench, a substitution.
+import ./bench { Bench }
 import ./inning { lineup_size }
-import ./lineup { Lineup, Pins, Swap }
+import ./lineup { Lineup, Move, Pins, Swap }
 import ./scorer { Scorer }
 
-// A swap has to gain this many runs a game, since less would print as 0.0000.
+// A change has to gain this many runs a game, since less would print as 0.0000.
 pub const min_gain = 0.00005
 
-// Swaps are tied if their runs are closer than this. Two orders that score the same add up their
+// Changes are tied if their runs are closer than this. Two orders that score the same add up their
 // runs differently, so rounding can part them, though by less than this in the longest game.
 const tie = 1e-8
 
-// A swap, and the expected runs once it's made.
-pub data Change { swap: Swap, runs: F64 }
+// A move, and the expected runs once it's made.
+pub data Change { move: Move, runs: F64 }
 
 // The recommended lineup, and the changes that lead to it from the starting one.
 pub data Advice {
   lineup: Lineup,
   changes: List<Change>,
-  // Each swap that the pins allow in the starting lineup.
+  // Each change that's allowed in the starting lineup.
   first_tried: List<Change>,
-  // Whether a swap that was tried, at any step, is cut off often enough to be undervalued.
+  // Whether a change that was tried, at any step, is cut off often enough to be undervalued.
   is_loss_noticeable: Bool,
   // The fewest runs by which any choice was made. A larger error in the scores could change it.
   closest_call: F64,
@@ -28,33 +30,70 @@ pub data Advice {
 // The lineup that comes of making these changes in turn.
 pub spec fn after(start: Lineup, changes: [Change]) -> Lineup {
   last = changes.last() else return start
-  after(start, changes[..changes.size - 1]).swapped(last.swap)
+  before = after(start, changes[..changes.size - 1])
+  if before.can_make(last.move) { before.after(last.move) } else { before }
+}
+
+// What has to hold of the lineup after every change.
+pub spec fn is_legal(lineup: Lineup, start: Lineup, pins: Pins, bench: Bench?) -> Bool {
+  (every slot in 0..lineup_size {
+    if pins[slot] { lineup.players[slot] == start.players[slot] }
+  })
+    and match bench {
+      some(rules) => rules.is_met_by(lineup)
+      none => is_permutation(lineup.players, start.players)
+    }
 }
 
 pub spec fn is_allowed(swap: Swap, pins: Pins) -> Bool {
   swap.early < swap.late and not pins[swap.early] and not pins[swap.late]
 }
 
-// Each swap that the pins allow is there, and no other, with the runs of the lineup that it makes.
-pub spec fn are_all_swaps(tried: [Change], scorer: Scorer, lineup: Lineup, pins: Pins) -> Bool {
+pub spec fn is_allowed_in(lineup: Lineup, move: Move, pins: Pins, bench: Bench?) -> Bool {
+  match move {
+    :swap(swap) => is_allowed(swap, pins)
+    :sub(sub) => bench is some(rules) and rules.allows(lineup, pins, sub)
+  }
+}
+
+// Each change is allowed, and has the runs of the lineup that it makes. No allowed swap is missing.
+pub spec fn are_tried(
+  tried: [Change],
+  scorer: Scorer,
+  lineup: Lineup,
+  pins: Pins,
+  bench: Bench?,
+) -> Bool {
   (every change in tried {
-    is_allowed(change.swap, pins)
-      and identical(change.runs, scorer.worth(lineup.swapped(change.swap)))
+    is_allowed_in(lineup, change.move, pins, bench)
+      and identical(change.runs, scorer.worth(lineup.after(change.move)))
   })
     and every swap: Swap {
       if is_allowed(swap, pins) {
-        any change in tried { change.swap == swap }
+        any change in tried { change.move == :swap(swap) }
       }
     }
 }
 
-// Returns each swap that the pins allow, in order of its slots.
-pub fn try_swaps(scorer: Scorer, lineup: Lineup, pins: Pins) -> List<Change> {
-  claim are_all_swaps(result, scorer, lineup, pins)
+// Returns each change that's allowed, in the order that settles a tie, which has the swaps first.
+pub fn try_changes(
+  scorer: Scorer,
+  lineup: Lineup,
+  pins: Pins,
+  bench: Bench? = none,
+) -> List<Change> {
+  claim are_tried(result, scorer, lineup, pins, bench)
 
   swaps = allowed_swaps(pins)
   runs = scorer.runs_after(lineup, swaps)
-  List.filled_by(swaps.size, at => Change { swap: swaps[at], runs: runs[at] })
+  var tried = List.filled_by(swaps.size, at => Change { move: :swap(swaps[at]), runs: runs[at] })
+  if bench is some(rules) {
+    for sub in rules.substitutions(lineup, pins) {
+      tried.push(Change { move: :sub(sub), runs: scorer.runs(lineup.substituted(sub)) })
+    }
+  }
+
+  tried
 }
 
 fn allowed_swaps(pins: Pins) -> List<Swap> {
@@ -81,7 +120,7 @@ fn allowed_swaps(pins: Pins) -> List<Swap> {
 fn lead_of(best: Change, tried: [Change]) -> F64 {
   var lead = F64.infinity()
   for other in tried {
-    if other.swap != best.swap { lead = min(lead, best.runs - other.runs) }
+    if other.move != best.move { lead = min(lead, best.runs - other.runs) }
   }
 
   max(lead - tie, 0.0)
@@ -97,6 +136,7 @@ pub spec fn are_gains(changes: [Change], scorer: Scorer, start: Lineup) -> Bool 
   last = changes.last() else return true
   earlier = changes[..changes.size - 1]
   are_gains(earlier, scorer, start)
+    and after(start, earlier).can_make(last.move)
     and identical(last.runs, scorer.worth(after(start, changes)))
     and is_gain(scorer.worth(after(start, earlier)), last.runs)
 }
@@ -105,18 +145,21 @@ pub proof fn each_gains(changes: [Change], scorer: Scorer, start: Lineup, at: In
   require are_gains(changes, scorer, start), 0 <= at < changes.size
 
   spec before = after(start, changes[..at])
-  claim after(start, changes[..at + 1]) == before.swapped(changes[at].swap)
-  claim identical(changes[at].runs, scorer.worth(before.swapped(changes[at].swap)))
+  claim before.can_make(changes[at].move)
+    and after(start, changes[..at + 1]) == before.after(changes[at].move)
+  claim identical(changes[at].runs, scorer.worth(after(start, changes[..at + 1])))
   claim is_gain(scorer.worth(before), changes[at].runs)
 
   if at < changes.size - 1 { each_gains(changes[..changes.size - 1], scorer, start, at) }
 }
 
-// Each change raises the runs, so no order comes up twice and the search ends.
-pub fn improve(scorer: Scorer, start: Lineup, pins: Pins) -> Advice {
-  claim is_permutation(result.lineup.players, start.players)
-  claim every slot in 0..lineup_size {
-    if pins[slot] { result.lineup.players[slot] == start.players[slot] }
+// Each change raises the runs, so no lineup comes up twice and the search ends.
+pub fn improve(scorer: Scorer, start: Lineup, pins: Pins, bench: Bench? = none) -> Advice {
+  // The quick method is only known to be accurate for the nine who start.
+  require bench is none or scorer.method is :full
+  proved require if bench is some(rules) { rules.is_met_by(start) }
+  claim every made in 0..=result.changes.size {
+    is_legal(after(start, result.changes[..made]), start, pins, bench)
   }
 
   // Nobody is told to change to a lineup that doesn't score more.
@@ -127,7 +170,7 @@ pub fn improve(scorer: Scorer, start: Lineup, pins: Pins) -> Advice {
   // The changes lead to the recommendation, and each gains what it says.
   claim result.lineup == after(start, result.changes)
   claim are_gains(result.changes, scorer, start)
-  claim are_all_swaps(result.first_tried, scorer, start, pins)
+  claim are_tried(result.first_tried, scorer, start, pins, bench)
 
   var lineup = start, runs = scorer.runs(start), changes = List<Change>()
   var first_tried = List<Change>(), closest_call = F64.infinity(), is_loss_noticeable = false
@@ -140,11 +183,15 @@ pub fn improve(scorer: Scorer, start: Lineup, pins: Pins) -> Advice {
     invariant if changes.is_empty() {
       first_tried.is_empty()
     } else {
-      are_all_swaps(first_tried, scorer, start, pins)
+      are_tried(first_tried, scorer, start, pins, bench)
     }
 
-    tried = try_swaps(scorer, lineup, pins)
-    is_loss_noticeable = is_loss_noticeable or scorer.is_any_loss_noticeable(lineup, swaps)
+    tried = try_changes(scorer, lineup, pins, bench)
+    is_loss_noticeable = is_loss_noticeable
+      or scorer.is_any_loss_noticeable(lineup, swaps)
+      or tried.any(
+        change => change.move is :sub(sub) and scorer.is_loss_noticeable(lineup.substituted(sub))
+      )
     top = tried.max_by(change => change.runs) else break
     if changes.is_empty() { first_tried = tried }
     closest_call = min(closest_call, (top.runs - runs - min_gain).abs())
@@ -154,7 +201,7 @@ pub fn improve(scorer: Scorer, start: Lineup, pins: Pins) -> Advice {
       change => top.runs - change.runs < tie and is_worth_making(change, runs)
     ) else panic("the top change is tied with itself")
     spec earlier = changes
-    lineup = lineup.swapped(best.swap)
+    lineup = lineup.after(best.move)
     runs = best.runs
     changes.push(best)
     prove identical(changes[..changes.size - 1], earlier)

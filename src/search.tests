@@ -1,4 +1,8 @@
+import ./field { Field }
 import ./game { Length }
+import ./lineup { Substitution }
+import ./matrix { Chances }
+import ./place { Place }
 import ./samples { Counts, always_has, chances_of }
 
 const no_pins = [false; lineup_size]
@@ -19,14 +23,14 @@ fn two_hitters() -> Scorer {
 
 test "the search puts a runner on for the slugger" {
   advice = improve(two_hitters(), Lineup([0, 8, 1, 2, 3, 4, 5, 6, 7]), no_pins)
-  expect advice.changes == [Change { swap: Swap { early: 0, late: 7 }, runs: 2.0 }]
+  expect advice.changes == [Change { move: :swap(Swap { early: 0, late: 7 }), runs: 2.0 }]
 }
 
 // Of the three swaps that bring the slugger up, the first is taken. Then it would need two more at
 // once to put the runner ahead of him.
 test "ties go to the earliest slots, and the search can stop short of the best order" {
   advice = improve(two_hitters(), in_roster_order(), no_pins)
-  expect advice.changes == [Change { swap: Swap { early: 0, late: 8 }, runs: 1.0 }]
+  expect advice.changes == [Change { move: :swap(Swap { early: 0, late: 8 }), runs: 1.0 }]
 }
 
 test "a pin holds even when moving would help" {
@@ -34,13 +38,13 @@ test "a pin holds even when moving would help" {
   pins[0] = true
   pins[6] = true
   advice = improve(two_hitters(), in_roster_order(), pins)
-  expect advice.changes == [Change { swap: Swap { early: 1, late: 8 }, runs: 1.0 }]
+  expect advice.changes == [Change { move: :swap(Swap { early: 1, late: 8 }), runs: 1.0 }]
 }
 
 test "with eight slots pinned there's nothing to try" {
   var pins = [true; lineup_size]
   pins[4] = false
-  expect try_swaps(two_hitters(), in_roster_order(), pins).is_empty()
+  expect try_changes(two_hitters(), in_roster_order(), pins).is_empty()
   expect improve(two_hitters(), in_roster_order(), pins).lineup == in_roster_order()
 }
 
@@ -59,7 +63,7 @@ test "the changes lead to the recommendation, which no allowed swap improves" (
   var lineup = in_roster_order()
   for change in advice.changes {
     expect change.runs - scorer.runs(lineup) >= min_gain
-    lineup = lineup.swapped(change.swap)
+    lineup = lineup.after(change.move)
     expect change.runs == scorer.runs(lineup)
   }
 
@@ -87,13 +91,13 @@ test "the closest call is the narrowest of all the search's choices" (
   scorer = Scorer(team.map(chances_of), Length { innings: 2, max_batters: 5 })
   var lineup = in_roster_order(), margins: List<F64> = [F64.infinity()]
   loop {
-    ranked = try_swaps(scorer, lineup, pins).sorted_by(change => -change.runs)
+    ranked = try_changes(scorer, lineup, pins).sorted_by(change => -change.runs)
     best = ranked.first() else break
     gain = best.runs - scorer.runs(lineup)
     margins.push((gain - 0.00005).abs())
     if gain < 0.00005 { break }
     if ranked.get(1) is some(next) { margins.push(max(best.runs - next.runs - 1e-8, 0.0)) }
-    lineup = lineup.swapped(best.swap)
+    lineup = lineup.after(best.move)
   }
 
   expect improve(scorer, in_roster_order(), pins).closest_call == margins.min()
@@ -111,5 +115,56 @@ test "the quick scorer gives the same advice, unless a call is close" (
   if advice.closest_call < quick.method.runs_error { return }
 
   full = improve(Scorer(roster, length), in_roster_order(), pins)
-  expect advice.changes.map(change => change.swap) == full.changes.map(change => change.swap)
+  expect advice.changes.map(change => change.move) == full.changes.map(change => change.move)
+}
+
+// The players homer this many times in a billion, and are otherwise out.
+fn sluggers(per_billion: [Int]) -> List<Chances> {
+  per_billion.map(count => [0.0, 0.0, 0.0, 0.0, F64(count) / 1e9, 1.0 - F64(count) / 1e9])
+}
+
+// Everyone can play anywhere, and only the first three bat.
+fn moves_from_bench(per_billion: [Int], pins: Pins, kept: List<Size> = []) -> List<Move> {
+  roster = sluggers(per_billion)
+  bench = Bench {
+    field: Field { players: roster.map(_ => copy Place.all[..]), has_dh: true },
+    kept,
+  }
+
+  scorer = Scorer(roster, Length { innings: 1, max_batters: 3 })
+  improve(scorer, in_roster_order(), pins, bench).changes.map(change => change.move)
+}
+
+fn only_free(slots: [Int]) -> Pins {
+  var pins = [true; lineup_size]
+  for slot in slots { pins[slot] = false }
+  pins
+}
+
+fn sub_at(slot: inning.Slot, player: Size) -> Move { :sub(Substitution { slot, player }) }
+
+test "a substitution has to gain as much as a swap does" {
+  expect moves_from_bench([0, 0, 0, 0, 0, 0, 0, 0, 0, 49_999], only_free([0])).is_empty()
+  expect moves_from_bench([0, 0, 0, 0, 0, 0, 0, 0, 0, 50_001], only_free([0])) == [sub_at(0, 9)]
+}
+
+test "in a tie a swap goes first, even if it's up to 1e-8 runs behind" {
+  for (lead, move) in [(5, Move.swap(Swap { early: 0, late: 8 })), (15, sub_at(0, 9))] {
+    roster = [0, 0, 0, 0, 0, 0, 0, 0, 1_000_000, 1_000_000 + lead]
+    expect moves_from_bench(roster, only_free([0, 8])) == [move]
+  }
+}
+
+// The first substitute at the first position is 1.2e-8 runs behind the best, so he isn't tied.
+test "tied substitutions go to the earliest position, and then to the earliest player" {
+  roster = [6, 0, 0, 0, 0, 0, 0, 0, 0, 1_000_000, 1_000_006]
+  expect moves_from_bench(roster, only_free([0, 1])) == [sub_at(0, 10), sub_at(1, 9)]
+  expect moves_from_bench(roster, only_free([1])) == [sub_at(1, 9)]
+}
+
+test "a kept player can be swapped, but doesn't leave" {
+  roster = [0, 0, 0, 0, 0, 0, 0, 0, 1_000_000, 2_000_000]
+  expect moves_from_bench(roster, only_free([0, 8])) == [sub_at(0, 9)]
+  expect moves_from_bench(roster, only_free([0, 8]), kept: [0, 8])
+    == [:swap(Swap { early: 0, late: 8 })]
 }

@@ -1,10 +1,11 @@
 // Works out every figure in a report, rounded as it will be printed.
-import ./bench { Bench }
+import ./bench { Bench, Obstacle }
 import ./cutoff { noticeable_loss }
 import ./figure { Figure, TooClose, rounded, stands_for }
 import ./game { Distribution, Length }
 import ./inning { lineup_size }
-import ./lineup { Lineup, Move, Pins }
+import ./lineup { Lineup, Move, Pins, PlayerId, Substitution }
+import ./place { Place }
 import ./roster { Roster }
 import ./scorer { Method, Scorer }
 import ./search
@@ -28,11 +29,22 @@ pub data Comparison { runs: List<Runs>, spreads: List<Spread> }
 
 pub data Step { move: Move, gain: Figure, runs: Figure }
 
+pub type Value = gain(Figure) | barred(Obstacle)
+
+// What a bench player would be worth in each slot of the starting lineup.
+pub data Substitute { player: PlayerId, values: List<Value> }
+
+// The places in the field, and for each lineup, the player at each of them.
+pub data Fielding { places: [Place; lineup_size], fielders: List<List<PlayerId>> }
+
 pub data Recommendation {
   // The starting lineup, and the recommended one.
   lineups: List<Lineup>,
   // The gain from each swap at the start, by its earlier and its later slot, unless it's pinned.
   gains: [[Figure?; lineup_size]; lineup_size],
+  // Without `--bench`, there are no substitutes and there's no fielding.
+  substitutes: List<Substitute>,
+  fielding: Fielding?,
   steps: List<Step>,
   // The runs of those two lineups. They're the search's own, so they can't disagree with it.
   runs: List<Runs>,
@@ -58,9 +70,18 @@ pub spec fn Recommendation.keeps_rules(self, start: Lineup, pins: Pins, bench: B
       before = after(start, @steps[..made])
       search.is_legal(before, start, pins, bench) and before.can_make(step.move)
     })
+    and is_fielding_of(@fielding, @lineups, bench)
     and best_runs.expected >= first_runs.expected
     and best_runs.difference >= 0
     and if @steps.last() is some(last) { last.runs == best_runs.expected }
+}
+
+spec fn is_fielding_of(fielding: Fielding?, lineups: [Lineup], bench: Bench?) -> Bool {
+  rules = bench else return fielding is none
+  found = fielding else return false
+  found.places == rules.field.places()
+    and found.fielders.size == lineups.size
+    and every at, lineup in lineups { rules.field.is_manned(found.fielders[at], lineup) }
 }
 
 // Each lineup has its own runs, by this one scorer.
@@ -198,9 +219,12 @@ fn recommend_with(
 
   start_runs = scorer.runs(start)
   var gains: [[Figure?; lineup_size]; lineup_size] = [[none; lineup_size]; lineup_size]
+  var sub_gains = Map<Substitution, Figure>()
   for change in advice.first_tried {
-    if change.move is :swap(swap) {
-      gains[swap.early][swap.late] = rounded(change.runs - start_runs, error)
+    gain = rounded(change.runs - start_runs, error)
+    match change.move {
+      :swap(swap) => gains[swap.early][swap.late] = gain
+      :sub(sub) => sub_gains[sub] = gain
     }
   }
 
@@ -225,11 +249,43 @@ fn recommend_with(
 
   best = Runs { expected, difference: rounded(runs - start_runs, error) }
   proof figure.keeps_sign(best.difference, start_runs, runs)
+  lineups: List<Lineup> = [start, advice.lineup]
   Recommendation {
-    lineups: [start, advice.lineup],
+    lineups,
     gains,
+    substitutes: if bench is some(rules) { substitutes(rules, start, pins, sub_gains) } else { [] },
+    fielding: bench.map(rules => fielding_of(rules, lineups)),
     steps,
     runs: [first, best],
     is_loss_noticeable: advice.is_loss_noticeable,
+  }
+}
+
+fn substitutes(
+  bench: Bench,
+  start: Lineup,
+  pins: Pins,
+  gains: Map<Substitution, Figure>,
+) -> List<Substitute> {
+  bench.players(start).map(player => Substitute {
+    player,
+    values: List.filled_by(lineup_size, slot => {
+      sub = Substitution { slot, player }
+      match bench.obstacle(start, pins, sub) {
+        some(obstacle) => Value.barred(obstacle)
+        none => Value.gain(gains.get(sub) else panic("each allowed substitution was tried"))
+      }
+    }),
+  })
+}
+
+fn fielding_of(bench: Bench, lineups: [Lineup]) -> Fielding {
+  claim is_fielding_of(result, lineups, bench)
+
+  Fielding {
+    places: bench.field.places(),
+    fielders: lineups.map(
+      lineup => bench.field.fielders(lineup) else panic("the field is covered")
+    ),
   }
 }

@@ -2,13 +2,17 @@
 // the full matrices, and the libraries round the figures and lay out the tables.
 import printf
 import unicode { Align }
+import ./bench { Bench }
+import ./field { Field }
 import ./game { Distribution, Length }
 import ./inning { Order, Slot, lineup_size }
-import ./lineup { Lineup, Swap }
+import ./lineup { Lineup, PlayerId, Swap }
+import ./plain_field
 import ./roster { Roster }
 import ./samples
 
-data Change { swap: Swap, runs: F64 }
+// A change as it's listed, with the lineup that it makes and that lineup's runs.
+data Change { label: Text, lineup: Lineup, runs: F64 }
 
 fn order_of(roster: Roster, lineup: Lineup) -> Order {
   samples.order_of(lineup.players.map(player => roster.chances[player]))
@@ -18,34 +22,73 @@ fn runs_of(roster: Roster, length: Length, lineup: Lineup) -> F64 {
   game.expected_runs(order_of(roster, lineup), length)
 }
 
-fn allowed_swaps(pins: [Bool]) -> List<Swap> {
-  var swaps = List<Swap>()
+fn with_player(lineup: Lineup, slot: Slot, player: PlayerId) -> Lineup {
+  Lineup(lineup.players[..slot] + [player] + lineup.players[slot + 1..])
+}
+
+fn outside(roster: Roster, lineup: Lineup) -> List<PlayerId> {
+  List.filled_by(roster.names.size, id => PlayerId(id)).filter(id => not lineup.players.has(id))
+}
+
+fn obstacle(lineup: Lineup, pins: [Bool], bench: Bench, slot: Slot, player: PlayerId) -> Str? {
+  if pins[slot] { return "pinned" }
+  if bench.kept.has(lineup.players[slot]) { return "kept" }
+  if not plain_field.is_covered(bench.field, with_player(lineup, slot, player)) { return "field" }
+  none
+}
+
+// Returns each allowed change, in the order that settles a tie.
+fn try_changes(
+  roster: Roster,
+  length: Length,
+  lineup: Lineup,
+  pins: [Bool],
+  bench: Bench?,
+) -> List<Change> {
+  var tried = List<(Text, Lineup)>()
   for early in 0..lineup_size {
     for late in early + 1..lineup_size {
-      if not pins[early] and not pins[late] { swaps.push(Swap { early, late }) }
+      if pins[early] or pins[late] { continue }
+      names = "{name_at(roster, lineup, early)} and {name_at(roster, lineup, late)}"
+      tried.push(("Swap {early + 1} and {late + 1}: {names}", lineup.swapped(Swap { early, late })))
     }
   }
 
-  swaps
+  if bench is some(rules) {
+    for slot in 0..lineup_size {
+      for player in outside(roster, lineup) {
+        if obstacle(lineup, pins, rules, slot, player) is not none { continue }
+        names = "{roster.names[player]} for {name_at(roster, lineup, slot)}"
+        tried.push(("Sub at {slot + 1}: {names}", with_player(lineup, slot, player)))
+      }
+    }
+  }
+
+  tried.map(((label, made)) => Change { label, lineup: made, runs: runs_of(roster, length, made) })
 }
 
-fn try_swaps(roster: Roster, length: Length, lineup: Lineup, pins: [Bool]) -> List<Change> {
-  allowed_swaps(pins)
-    .map(swap => Change { swap, runs: runs_of(roster, length, lineup.swapped(swap)) })
-}
-
-fn improve(roster: Roster, length: Length, start: Lineup, pins: [Bool]) -> (Lineup, List<Change>) {
-  var lineup = start, runs = runs_of(roster, length, start), changes = List<Change>()
+// Returns the changes to make, and all that were tried on the way.
+fn improve(
+  roster: Roster,
+  length: Length,
+  start: Lineup,
+  pins: [Bool],
+  bench: Bench?,
+) -> (List<Change>, List<Change>) {
+  var lineup = start, runs = runs_of(roster, length, start)
+  var changes = List<Change>(), all_tried = List<Change>()
   loop {
-    gains = try_swaps(roster, length, lineup, pins).filter(change => change.runs - runs >= 0.00005)
+    tried = try_changes(roster, length, lineup, pins, bench)
+    all_tried += tried
+    gains = tried.filter(change => change.runs - runs >= 0.00005)
     best =
       gains.first_where(change => gains.all(other => other.runs - change.runs < 1e-8)) else break
-    lineup = lineup.swapped(best.swap)
+    lineup = best.lineup
     runs = best.runs
     changes.push(best)
   }
 
-  (lineup, changes)
+  (changes, all_tried)
 }
 
 // Figures are printed to this many places.
@@ -69,11 +112,13 @@ pub fn score(roster: Roster, length: Length, chosen: [Lineup]) -> Text {
 }
 
 // Sets lineups side by side, with their expected runs and their distributions.
-fn comparison(roster: Roster, length: Length, columns: [Column]) -> Text {
+fn comparison(roster: Roster, length: Length, columns: [Column], bench: Bench? = none) -> Text {
   require columns.size > 0
 
   distributions = columns.map(column => game.distribution(order_of(roster, column.lineup), length))
-  var text = "{lineups(roster, length, columns)}\n{run_chances(columns, distributions)}"
+  var text = "{lineups(roster, length, columns)}\n"
+  if bench is some(rules) { text.add("{fielding(roster, columns, rules.field)}\n") }
+  text.add(run_chances(columns, distributions))
   if distributions.any(each => each.lost > noticeable_loss) {
     text.add("\nEnough was cut off that the runs may be too low, and lineups misranked.")
     text.add(remedy)
@@ -82,53 +127,58 @@ fn comparison(roster: Roster, length: Length, columns: [Column]) -> Text {
   text
 }
 
-// Shows the value of each swap from the start, the changes to make, and the lineup that they give.
-pub fn recommendation(roster: Roster, length: Length, start: Lineup, pins: [Bool]) -> Text {
-  (best, changes) = improve(roster, length, start, pins)
-  start_runs = runs_of(roster, length, start)
-  columns = [
-    Column { title: "Starting", lineup: start },
-    Column { title: "Recommended", lineup: best },
-  ]
-
-  sections = [
-    swap_values(roster, start, start_runs, try_swaps(roster, length, start, pins)),
-    changes_to_make(roster, start, start_runs, changes),
-    comparison(roster, length, columns),
-  ]
-
-  text = sections.join("\n")
-  if text.ends_with(remedy) or not tried_a_loss(roster, length, start, changes, pins) {
-    return text
-  }
-
-  "{text}\nEnough was cut off from a swap that was tried that its gain may be too low.{remedy}"
-}
-
-fn tried_a_loss(
+// Shows the value of each change from the start, those to make, and the lineup that they give.
+pub fn recommendation(
   roster: Roster,
   length: Length,
   start: Lineup,
-  changes: [Change],
   pins: [Bool],
-) -> Bool {
-  var reached: List<Lineup> = [start]
-  for at, change in changes { reached.push(reached[at].swapped(change.swap)) }
-  reached.any(lineup => allowed_swaps(pins).any(swap => {
-    game.lost(order_of(roster, lineup.swapped(swap)), length) > noticeable_loss
-  }))
+  bench: Bench? = none,
+) -> Text {
+  (changes, tried) = improve(roster, length, start, pins, bench)
+  start_runs = runs_of(roster, length, start)
+  columns = [
+    Column { title: "Starting", lineup: start },
+    Column {
+      title: "Recommended",
+      lineup: if changes.last() is some(last) { last.lineup } else { start },
+    },
+  ]
+
+  var sections: List<Text> = [swap_values(roster, length, start, pins)]
+  if bench is some(rules) and roster.names.size > lineup_size {
+    sections.push(substitution_values(roster, length, start, pins, rules))
+  }
+
+  word = if bench is none { "swap" } else { "change" }
+  sections.push(changes_to_make(start_runs, changes, word))
+  sections.push(comparison(roster, length, columns, bench))
+
+  text = sections.join("\n")
+  if text.ends_with(remedy)
+      or not tried.any(
+        change => game.lost(order_of(roster, change.lineup), length) > noticeable_loss
+      ) {
+    return text
+  }
+
+  "{text}\nEnough was cut off from a {word} that was tried that its gain may be too low.{remedy}"
+}
+
+fn gain(roster: Roster, length: Length, start: Lineup, made: Lineup) -> Text {
+  signed(runs_of(roster, length, made) - runs_of(roster, length, start))
 }
 
 // Makes a grid with a row for the earlier position of each swap, and a column for the later one.
-fn swap_values(roster: Roster, start: Lineup, start_runs: F64, tried: [Change]) -> Text {
+fn swap_values(roster: Roster, length: Length, start: Lineup, pins: [Bool]) -> Text {
   var rows: List<List<Text>> = [row("Swap with", List.filled_by(lineup_size - 1, at => "{at + 2}"))]
   for early in 0..lineup_size - 1 {
     var cells: List<Text> = List.filled(early, "")
     for late in early + 1..lineup_size {
-      cells.push(match tried.first_where(change => change.swap == Swap { early, late }) {
-        some(change) => signed(change.runs - start_runs)
-        none => "pinned"
-      })
+      made = start.swapped(Swap { early, late })
+      cells.push(
+        if pins[early] or pins[late] { "pinned" } else { gain(roster, length, start, made) }
+      )
     }
 
     rows.push(row("{early + 1} {name_at(roster, start, early)}", cells))
@@ -137,23 +187,51 @@ fn swap_values(roster: Roster, start: Lineup, start_runs: F64, tried: [Change]) 
   "Runs gained by each single swap in the starting lineup\n{figure_table(rows)}"
 }
 
-fn changes_to_make(roster: Roster, start: Lineup, start_runs: F64, changes: [Change]) -> Text {
+// In the ticket's cases, a column of just `field` or `kept` is still six wide.
+fn substitution_values(
+  roster: Roster,
+  length: Length,
+  start: Lineup,
+  pins: [Bool],
+  bench: Bench,
+) -> Text {
+  var rows: List<List<Text>> = [
+    row("Put in at", List.filled_by(lineup_size, at => "{at + 1}".pad_start(6))),
+  ]
+  for player in outside(roster, start) {
+    rows.push(row(roster.names[player], List.filled_by(lineup_size, slot => {
+      if obstacle(start, pins, bench, slot, player) is some(word) { return "{word}" }
+      gain(roster, length, start, with_player(start, slot, player))
+    })))
+  }
+
+  "Runs gained by each single substitution in the starting lineup\n{figure_table(rows)}"
+}
+
+fn changes_to_make(start_runs: F64, changes: [Change], word: Str) -> Text {
   if changes.is_empty() {
-    return "Keep the starting lineup: no allowed swap improves it.\n"
+    return "Keep the starting lineup: no allowed {word} improves it.\n"
   }
 
   var rows: List<List<Text>> = [row("Changes to make, in order", ["Gain", "Runs"])]
-  var lineup = start, runs = start_runs
+  var runs = start_runs
   for change in changes {
-    Swap { early, late } = change.swap
-    names = "{name_at(roster, lineup, early)} and {name_at(roster, lineup, late)}"
-    label = "Swap {early + 1} and {late + 1}: {names}"
-    rows.push(row(label, [signed(change.runs - runs), figure(change.runs)]))
-    lineup = lineup.swapped(change.swap)
+    rows.push(row(change.label, [signed(change.runs - runs), figure(change.runs)]))
     runs = change.runs
   }
 
   figure_table(rows)
+}
+
+fn fielding(roster: Roster, columns: [Column], field: Field) -> Text {
+  fielders =
+    columns.map(column => plain_field.fielders(field, column.lineup) else panic("it's covered"))
+  var rows: List<List<Text>> = [row("Fielding", columns.map(column => column.title))]
+  for at, code in plain_field.codes(field) {
+    rows.push(row(code, fielders.map(players => roster.names[players[at]])))
+  }
+
+  unicode.format_table(rows, [])
 }
 
 fn lineups(roster: Roster, length: Length, columns: [Column]) -> Text {

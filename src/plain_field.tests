@@ -19,6 +19,10 @@ fn ways_to_fill(field: Field, lineup: Lineup, places: [Text]) -> List<List<Playe
   ways
 }
 
+pub fn is_covered(field: Field, lineup: Lineup) -> Bool {
+  not ways_to_fill(field, lineup, codes(field)).is_empty()
+}
+
 pub fn fielders(field: Field, lineup: Lineup) -> List<PlayerId>? {
   places = codes(field)
   ways_to_fill(field, lineup, places).min_by(way => {

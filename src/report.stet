@@ -1,5 +1,5 @@
 // Prints the findings as tables of text.
-import ./findings { Comparison, Recommendation, Runs, Spread }
+import ./findings { Comparison, Fielding, Recommendation, Runs, Spread, Substitute }
 import ./inning { Slot, lineup_size }
 import ./layout { Line, figure_width, width_of }
 import ./lineup { Lineup, Move, Swap }
@@ -21,11 +21,11 @@ pub fn comparison<E>(
   claim if succeeds { positions.calls.size == 1 }
 
   titles = List.filled_by(lineups.size, at => "Lineup {at + 1}")
-  side_by_side(roster, lineups, titles, found.runs, found.spreads, print)
-  warn_of_loss(found.spreads, is_swap_cut_off: false, print)
+  side_by_side(roster, lineups, titles, found.runs, none, found.spreads, print)
+  warn_of_loss(found.spreads, tried_and_cut_off: none, print)
 }
 
-// Shows the value of each swap from the start, the changes to make, and the lineup that they give.
+// Shows the value of each change from the start, those to make, and the lineup that they give.
 pub fn recommendation<E>(
   roster: Roster,
   found: Recommendation,
@@ -45,10 +45,21 @@ pub fn recommendation<E>(
 
   swap_values(roster, found, print)
   print("\n")
+  if not found.substitutes.is_empty() {
+    substitution_values(roster, found.substitutes, print)
+    print("\n")
+  }
+
   changes_to_make(roster, found, print)
   print("\n")
-  side_by_side(roster, found.lineups, ["Starting", "Recommended"], found.runs, spreads, print)
-  warn_of_loss(spreads, found.is_loss_noticeable, print)
+  titles: List<Text> = ["Starting", "Recommended"]
+  side_by_side(roster, found.lineups, titles, found.runs, found.fielding, spreads, print)
+  warn_of_loss(spreads, if found.is_loss_noticeable { word_for_change(found) } else { none }, print)
+}
+
+// Without `--bench`, every change is a swap.
+fn word_for_change(found: Recommendation) -> Str {
+  if found.fielding is none { "swap" } else { "change" }
 }
 
 fn side_by_side<E>(
@@ -56,19 +67,25 @@ fn side_by_side<E>(
   lineups: [Lineup],
   titles: [Text],
   runs: [Runs],
+  fielding: Fielding?,
   spreads: [Spread],
   print: fn([u8]) fails E,
 ) {
   orders(roster, lineups, titles, runs, print)
   print("\n")
+  if fielding is some(found) {
+    who_fields_where(roster, titles, found, print)
+    print("\n")
+  }
+
   run_chances(titles, spreads, print)
 }
 
-fn warn_of_loss<E>(spreads: [Spread], is_swap_cut_off: Bool, print: fn([u8]) fails E) {
+fn warn_of_loss<E>(spreads: [Spread], tried_and_cut_off: Str?, print: fn([u8]) fails E) {
   if spreads.any(spread => spread.is_loss_noticeable) {
     print("\nEnough was cut off that the runs may be too low, and lineups misranked.")
-  } else if is_swap_cut_off {
-    print("\nEnough was cut off from a swap that was tried that its gain may be too low.")
+  } else if tried_and_cut_off is some(change) {
+    print("\nEnough was cut off from a {change} that was tried that its gain may be too low.")
   } else {
     return
   }
@@ -111,9 +128,40 @@ fn swap_values<E>(roster: Roster, found: Recommendation, print: fn([u8]) fails E
   }
 }
 
+// Prints a grid with a row for each bench player, and a column for each position.
+fn substitution_values<E>(roster: Roster, substitutes: [Substitute], print: fn([u8]) fails E) {
+  heading = "Put in at"
+  var name_width = heading.size, widths: [Size; lineup_size] = [pinned.size; lineup_size]
+  for substitute in substitutes {
+    name_width = max(name_width, width_of(roster.names[substitute.player]))
+    for slot, value in substitute.values {
+      if value is :gain(gain) {
+        widths[slot] = max(widths[slot], figure_width(gain, :signed))
+      }
+    }
+  }
+
+  print("Runs gained by each single substitution in the starting lineup\n")
+  var line = Line()
+  line.left(heading, name_width)
+  for slot, width in widths { line.right("{slot + 1}", width) }
+  line.end(print)
+  for substitute in substitutes {
+    line.left(roster.names[substitute.player], name_width)
+    for slot, value in substitute.values {
+      match value {
+        :gain(gain) => line.right_figure(gain, :signed, widths[slot])
+        :barred(obstacle) => line.right(obstacle.name, widths[slot])
+      }
+    }
+
+    line.end(print)
+  }
+}
+
 fn changes_to_make<E>(roster: Roster, found: Recommendation, print: fn([u8]) fails E) {
   if found.steps.is_empty() {
-    print("Keep the starting lineup: no allowed swap improves it.\n")
+    print("Keep the starting lineup: no allowed {word_for_change(found)} improves it.\n")
     return
   }
 
@@ -220,6 +268,30 @@ spec fn is_row(texts: [Text], roster: Roster, lineups: [Lineup], slot: Int) -> B
     and texts.size == 1 + lineups.size
     and texts[0] == "{slot + 1}"
     and every at, lineup in lineups { roster.names.get(lineup.players[slot]) == texts[1 + at] }
+}
+
+fn who_fields_where<E>(
+  roster: Roster,
+  titles: [Text],
+  fielding: Fielding,
+  print: fn([u8]) fails E,
+) {
+  heading = "Fielding"
+  widths = List.filled_by(titles.size, at => {
+    var width = titles[at].size
+    for player in fielding.fielders[at] { width = max(width, width_of(roster.names[player])) }
+    width
+  })
+
+  var line = Line()
+  line.left(heading, heading.size)
+  for at, title in titles { line.left(title, widths[at]) }
+  line.end(print)
+  for row, place in fielding.places {
+    line.left(place.code, heading.size)
+    for at, fielders in fielding.fielders { line.left(roster.names[fielders[row]], widths[at]) }
+    line.end(print)
+  }
 }
 
 fn run_chances<E>(titles: [Text], columns: [Spread], print: fn([u8]) fails E) {

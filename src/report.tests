@@ -1,10 +1,14 @@
 // These tests compare whole reports with the plain version's, and check when they warn.
 import random
 import sim
+import ./bench { Bench }
+import ./field { Field }
 import ./game { Length }
 import ./lineup { Pins }
 import ./model
 import ./plain
+import ./plain_field
+import ./samples
 
 // Besides ordinary names, these have accents, wide letters, and what a table must not print.
 const names = [
@@ -74,6 +78,30 @@ test "improve prints what the plain version does" (team: Team, pins: Pins) {
   var text = ""
   recommendation(roster, found, spreads, line => text.add(line.utf8_lossy()))
   expect text == plain.recommendation(roster, length, start, pins)
+}
+
+// Draws places for everyone until the starters cover the field.
+fn any_bench(roster: Roster, start: Lineup) -> Bench {
+  var rng = random.new(u64(Sim.below(1_000_000)))
+  has_dh = Sim.below(2) == 0
+  loop {
+    field = Field { players: roster.names.map(_ => samples.any_places(edit rng)), has_dh }
+    if not plain_field.is_covered(field, start) { continue }
+    return Bench { field, kept: start.players.filter(_ => rng.below(5) == 0) }
+  }
+}
+
+test "improve with a bench prints what the plain version does" (team: Team) {
+  set_time_limit(120s)
+  (roster, length, start) = (any_roster(team), any_length(), any_lineup())
+  var pins = [false; lineup_size]
+  for _ in 0..Sim.below(6) { pins[Sim.below(lineup_size)] = true }
+  bench = any_bench(roster, start)
+  found = findings.recommend(roster, length, start, pins, bench)
+  spreads = findings.spreads(roster, length, found.lineups)
+  var text = ""
+  recommendation(roster, found, spreads, line => text.add(line.utf8_lossy()))
+  expect text == plain.recommendation(roster, length, start, pins, bench)
 }
 
 // Two of these are always safe, two are safe half the time, and the others are always out.

@@ -2,12 +2,47 @@
 import ./field { Field }
 import ./inning { lineup_size }
 import ./lineup { Lineup, Pins, PlayerId, Substitution }
+import ./place { Place }
+import ./roster { Roster }
 
 // What `--bench` asks of every lineup: that it covers this field, and has the kept players.
 pub data Bench { field: Field, kept: List<PlayerId> }
 
 // Why a substitution isn't allowed. The report prints these names.
 pub type Obstacle = pinned | kept | field
+
+pub type BadBench = no_fielding | not_starting(Text) | gap(Place)
+
+pub BadBench is Shown {
+  fn text(self) -> Text {
+    match self {
+      :no_fielding => "--bench needs a roster with a fielding column"
+      :not_starting(name) => "{name} can't be kept, since he doesn't start"
+      :gap(place) => "the starters can't cover the field: nobody is left to play {place.code}"
+    }
+  }
+}
+
+pub fn Bench.new(roster: Roster, start: Lineup, keep: [Text], has_dh: Bool) -> Bench {
+  claim if succeeds { result.is_met_by(start) }
+  claim if succeeds { result.field == Field { players: roster.fielding, has_dh } }
+  claim if succeeds {
+    every name in keep {
+      roster.player(name) returns player and result.kept.has(player)
+    }
+  }
+
+  if roster.fielding.is_empty() { fail BadBench.no_fielding }
+
+  kept = keep.map(name => roster.player(name))
+  for player in kept {
+    if not start.players.has(player) { fail BadBench.not_starting(roster.names[player]) }
+  }
+
+  field = Field { players: roster.fielding, has_dh }
+  if field.first_gap(start) is some(place) { fail BadBench.gap(place) }
+  Bench { field, kept }
+}
 
 pub spec fn Bench.is_met_by(self, lineup: Lineup) -> Bool {
   @field.is_covered(lineup) and every player in @kept { lineup.players.has(player) }

@@ -1,10 +1,11 @@
 // lineup score ROSTER [--lineup NAMES]...
-// lineup improve ROSTER [--lineup NAMES] [--pin POSITION]...
+// lineup improve ROSTER [--lineup NAMES] [--pin POSITION]... [--bench [--keep NAME]... [--no-dh]]
 //
 // Reads the command line and the roster, and prints the report.
 import cli
 import io
 import system
+import ./bench { Bench }
 import ./findings
 import ./game { Length }
 import ./lineup { Lineup }
@@ -13,7 +14,7 @@ import ./report
 import ./roster { Roster }
 
 // A recommendation that's printed starts from the lineup that was asked for, and keeps the rules
-// with the command line's pins.
+// with the command line's pins and bench.
 claim before report.recommendation(shown, found, _, _) {
   last Roster.parse returned read
     and identical(read, shown)
@@ -22,7 +23,8 @@ claim before report.recommendation(shown, found, _, _) {
     and last starting_lineup(from, list) returned start
     and identical(from, read)
     and list == improve.lineup
-    and found.keeps_rules(start, improve.pinned_slots(), none)
+    and bench_for(read, start, improve) returns rules
+    and found.keeps_rules(start, improve.pinned_slots(), rules)
 }
 
 // All output goes through `write`, which is what notices that some was lost.
@@ -51,9 +53,23 @@ fn starting_lineup(roster: Roster, list: Text?) -> Lineup {
   if list is some(names) { roster.lineup(names) } else { roster.first_nine() }
 }
 
+fn bench_for(roster: Roster, start: Lineup, improve: Improve) -> Bench? {
+  claim if succeeds { (result is not none) == improve.bench }
+  claim if succeeds and result is some(rules) {
+    Bench(roster, start, improve.keep, not improve.no_dh) returns asked and rules == asked
+  }
+
+  if improve.bench {
+    Bench(roster, start, improve.keep, has_dh: not improve.no_dh)
+  } else {
+    none
+  }
+}
+
 fn print_improve(roster: Roster, length: Length, improve: Improve) {
   start = starting_lineup(roster, improve.lineup)
-  found = findings.recommend(roster, length, start, improve.pinned_slots())
+  rules = bench_for(roster, start, improve)
+  found = findings.recommend(roster, length, start, improve.pinned_slots(), rules)
   spreads = findings.spreads(roster, length, found.lineups)
   write(print => report.recommendation(roster, found, spreads, print))
 }
@@ -94,6 +110,7 @@ fn main() -> u8 {
       cli.Error(problem) => io.report(2, "lineup: {problem} (see --help)")
       roster.BadLine(problem) => complain(1, "{problem}")
       roster.BadLineup(problem) => complain(1, "{problem}")
+      bench.BadBench(problem) => complain(1, "{problem}")
       io.Error(problem) => complain(2, "{problem}")
       LostOutput(lost) => complain(3, "the output is incomplete: {lost.cause}")
     }

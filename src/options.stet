@@ -8,6 +8,8 @@ const tool = "lineup"
 
 // Works out a batting order's expected runs. ROSTER is a CSV file with the columns name, walk,
 // single, double, triple, home_run and out, which hold each player's counts or chances.
+// For --bench, a fielding column lists the places that he can play, with his usual one first, as in
+// SS/2B.
 pub data Options {
   innings: Innings = 9,          // the innings in a game
   max_batters: MaxBatters = 60,  // cut off an inning after this many batters
@@ -23,9 +25,19 @@ pub data Score {
 }
 
 pub data Improve {
-  lineup: Text?,         // nine names with commas between, or else the roster's first nine
-  pins: List<Position>,  // keep the player who starts in this position there
+  // nine names with commas between, or else the roster's first nine (the last one given counts)
+  lineup: Text?,
+  // keep the player who starts in this position there
+  pins: List<Position>,
+  // try substitutions too, with the field covered. Only runs count, not how well anyone fields
+  bench: Bool = false,
+  // with --bench, don't take this starter out
+  keep: List<Text> = [],
+  // with --bench, the ninth place is P and not DH
+  no_dh: Bool = false,
 }
+  where bench or keep.is_empty(), "--keep needs --bench",
+    bench or not no_dh, "--no-dh needs --bench"
 
 // A `cli.File` would be checked in the same way. But with `cli.read`, which that needs, the runtime
 // reads the command line too as it starts, and that takes longer than the search does.
@@ -39,7 +51,10 @@ pub type Position = Int where 1 <= it <= lineup_size
 
 Options is cli.Cli { command as "COMMAND" }
 Score is cli.Cli { lineups as "-l --lineup NAMES" }
-Improve is cli.Cli { lineup as "-l --lineup NAMES", pins as "-p --pin POSITION" }
+
+Improve is cli.Cli {
+  lineup as "-l --lineup NAMES", pins as "-p --pin POSITION", keep as "--keep NAME"
+}
 
 pub fn Options.parse(words: [Str]) -> Options {
   claim if usual_options(words) returns some(usual) { succeeds and result == usual }
@@ -82,12 +97,13 @@ fn refuse_dashed_roster(words: [Str]) {
       fail cli.invalid(tool, "unknown option {word}. To pass it as an argument, put -- before it")
     }
 
-    is_value = word is "-l" | "--lineup" | "-p" | "--pin" | "--innings" | "--max-batters"
+    is_value = word is "-l" | "--lineup" | "-p" | "--pin" | "--keep" | "--innings" | "--max-batters"
   }
 }
 
 // Reads a command, a roster, and then options that each have a value after them, in far less time
-// than the library takes. Returns none for any other line, including every one that has a mistake.
+// than the library takes. Returns none for any other line, including every one that has a mistake
+// or asks for the bench.
 fn usual_options(words: [Str]) -> Options? {
   // Each pin that's asked for is kept, and no other is added.
   claim if result is some(options) and options.command is :improve(_, improve) {

@@ -107,6 +107,12 @@ pub fn Roster.lineup(self, list: Str) -> Lineup {
   }
 }
 
+// Returns the player who has this name. It may be quoted as in a lineup, but needn't be.
+pub fn Roster.player(self, name: Str) -> PlayerId {
+  if (@players_in_any(name) catch _ { [] }) is [player] { return player }
+  @find(name) else fail BadLineup.unknown(unicode.trim(name))
+}
+
 fn Roster.players_in_any(self, list: Str) -> List<PlayerId> {
   rows = csv.rows(list, ',') catch _ { fail BadLineup.not_csv }
   [names] = rows else fail BadLineup.not_csv

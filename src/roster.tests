@@ -100,6 +100,12 @@ test "a lineup is chosen by names, however they're typed" {
   expect ten_players().first_nine().players == [0, 1, 2, 3, 4, 5, 6, 7, 8]
 }
 
+test "one player is chosen as in a lineup, or with no quotes" {
+  expect ten_players().player(each(" PEÑA ", "\"peña\"")) == 8
+  expect ten_players().player(each("\"ruth, babe\"", "Ruth, Babe")) == 9
+  expect ten_players().player(each("", "Z", "A,B", "\"A")) fails :unknown(_)
+}
+
 test "a bad lineup is refused" {
   expect ten_players().lineup("A,B") fails :wrong_size(2)
   expect ten_players().lineup("A,B,C,D,E,F,G,H, Z") fails :unknown("Z")

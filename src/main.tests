@@ -326,3 +326,368 @@ test "either command refuses a bad fielding cell" with scenarios {
     }
   })
 }
+
+fn expect_report(team: Str, command: Str, expected: Str) {
+  with_tool(() => {
+    write_file("team.csv", team)
+    expect run_command(command) == printed(expected)
+  })
+}
+
+test "pins and kept players stay, though they may change places in the field" with scenarios {
+  team = otters.replace("SS/2B", "ss / 2b").replace("C/1B", " c/1B ")
+  command = "improve team.csv --bench --pin 9 --keep hale --keep Kemp --pin 2 --innings 7"
+  expected = """
+    Runs gained by each single swap in the starting lineup
+    Swap with       2        3        4        5        6        7        8       9
+    1 Ames     pinned  +0.0108  +0.0064  +0.0126  +0.0408  +0.0691  -0.0034  pinned
+    2 Boyd              pinned   pinned   pinned   pinned   pinned   pinned  pinned
+    3 Cruz                      +0.0048  -0.0038  -0.0066  +0.0245  -0.0211  pinned
+    4 Diaz                               -0.0116  -0.0031  +0.0423  -0.0182  pinned
+    5 Egan                                        +0.0062  +0.0255  -0.0070  pinned
+    6 Ford                                                 -0.0091  -0.0247  pinned
+    7 Gray                                                          -0.0179  pinned
+    8 Hale                                                                   pinned
+
+    Runs gained by each single substitution in the starting lineup
+    Put in at        1       2        3        4       5        6        7       8       9
+    Jung         field  pinned    field  +0.0531   field  -0.0580    field    kept  pinned
+    Lund       +0.3894  pinned  +0.0960    field   field  +0.0425  -0.1218    kept  pinned
+    Moss         field  pinned    field    field   field  +0.0211    field    kept  pinned
+
+    Changes to make, in order       Gain    Runs
+    Sub at 1: Lund for Ames      +0.3894  3.7419
+    Sub at 4: Jung for Diaz      +0.0593  3.8012
+    Swap 5 and 7: Egan and Gray  +0.0368  3.8380
+    Sub at 6: Moss for Ford      +0.0282  3.8662
+    Swap 3 and 6: Cruz and Moss  +0.0116  3.8778
+    Swap 4 and 5: Jung and Gray  +0.0115  3.8893
+
+    Position       Starting  Recommended
+    1              Ames      Lund
+    2              Boyd      Boyd
+    3              Cruz      Moss
+    4              Diaz      Gray
+    5              Egan      Jung
+    6              Ford      Cruz
+    7              Gray      Egan
+    8              Hale      Hale
+    9              Kemp      Kemp
+    Expected runs  3.3525    3.8893
+    Difference               +0.5368
+
+    Fielding  Starting  Recommended
+    C         Hale      Hale
+    1B        Diaz      Jung
+    2B        Ford      Boyd
+    3B        Egan      Egan
+    SS        Boyd      Kemp
+    LF        Gray      Lund
+    CF        Ames      Cruz
+    RF        Cruz      Gray
+    DH        Kemp      Moss
+
+    Chance of runs    Starting  Recommended
+    0                   0.1292       0.0978
+    1                   0.1541       0.1303
+    2                   0.1635       0.1461
+    3                   0.1475       0.1413
+    4                   0.1199       0.1246
+    5                   0.0917       0.1030
+    6                   0.0668       0.0804
+    7                   0.0467       0.0594
+    8                   0.0313       0.0417
+    9                   0.0200       0.0279
+    10                  0.0122       0.0180
+    11                  0.0073       0.0114
+    12                  0.0042       0.0071
+    13                  0.0025       0.0044
+    14                  0.0014       0.0027
+    15                  0.0008       0.0016
+    16                  0.0004       0.0009
+    17                  0.0002       0.0005
+    18 or more          0.0003       0.0006
+    Lost to cut-off  8.743e-26    1.105e-24
+    """
+  expect_report(team, command, expected)
+}
+
+test "with no DH, someone has to pitch" with scenarios {
+  team = """
+    name,walk,single,double,triple,home_run,out,fielding
+    Ames,31,112,20,8,3,436,CF/LF
+    Boyd,42,104,24,3,8,419,SS/2B
+    Cruz,58,92,33,2,27,408,RF/CF
+    Diaz,44,71,26,1,36,422,1B
+    Egan,39,88,27,2,17,407,3B/1B
+    Ford,88,101,31,3,14,363,2B/SS
+    Gray,96,90,36,2,38,368,LF/RF
+    Hale,27,76,17,1,9,360,C
+    Ito,3,9,1,0,0,62,P
+    Moss,30,35,11,0,12,150,DH
+    Nash,6,15,4,0,2,55,RF/P
+    """
+  command = "improve team.csv --bench --no-dh --innings 3"
+  expected = """
+    Runs gained by each single swap in the starting lineup
+    Swap with        2        3        4        5        6        7        8        9
+    1 Ames     +0.0010  +0.0074  +0.0029  +0.0121  +0.0522  +0.0874  -0.0051  -0.0690
+    2 Boyd              +0.0029  +0.0012  +0.0055  +0.0366  +0.0709  -0.0162  -0.0732
+    3 Cruz                       +0.0038  -0.0068  -0.0006  +0.0327  -0.0396  -0.0910
+    4 Diaz                                -0.0107  +0.0053  +0.0469  -0.0298  -0.0905
+    5 Egan                                         +0.0121  +0.0354  -0.0132  -0.0560
+    6 Ford                                                  -0.0015  -0.0242  -0.0375
+    7 Gray                                                           -0.0130  -0.0275
+    8 Hale                                                                    -0.0077
+
+    Runs gained by each single substitution in the starting lineup
+    Put in at        1       2        3       4       5       6        7       8        9
+    Moss         field   field    field   field   field   field    field   field    field
+    Nash       +0.0844   field  -0.0480   field   field   field  -0.1037   field  +0.1594
+
+    Changes to make, in order       Gain    Runs
+    Sub at 9: Nash for Ito       +0.1594  1.4712
+    Swap 1 and 7: Ames and Gray  +0.0892  1.5605
+    Swap 2 and 6: Boyd and Ford  +0.0475  1.6080
+    Swap 6 and 9: Boyd and Nash  +0.0073  1.6153
+    Swap 1 and 2: Gray and Ford  +0.0065  1.6218
+    Swap 5 and 6: Egan and Nash  +0.0062  1.6279
+    Swap 7 and 8: Ames and Hale  +0.0010  1.6289
+
+    Position       Starting  Recommended
+    1              Ames      Ford
+    2              Boyd      Gray
+    3              Cruz      Cruz
+    4              Diaz      Diaz
+    5              Egan      Nash
+    6              Ford      Egan
+    7              Gray      Hale
+    8              Hale      Ames
+    9              Ito       Boyd
+    Expected runs  1.3119    1.6289
+    Difference               +0.3170
+
+    Fielding  Starting  Recommended
+    C         Hale      Hale
+    1B        Diaz      Diaz
+    2B        Ford      Ford
+    3B        Egan      Egan
+    SS        Boyd      Boyd
+    LF        Gray      Gray
+    CF        Ames      Ames
+    RF        Cruz      Cruz
+    P         Ito       Nash
+
+    Chance of runs    Starting  Recommended
+    0                   0.4586       0.3753
+    1                   0.1973       0.2000
+    2                   0.1429       0.1628
+    3                   0.0902       0.1115
+    4                   0.0516       0.0690
+    5                   0.0297       0.0392
+    6                   0.0158       0.0208
+    7                   0.0077       0.0104
+    8                   0.0035       0.0052
+    9                   0.0015       0.0027
+    10                  0.0007       0.0015
+    11                  0.0003       0.0008
+    12 or more          0.0003       0.0007
+    Lost to cut-off  1.504e-27    8.784e-26
+    """
+  expect_report(team, command, expected)
+}
+
+test "ties are settled for changes and for fielders" with scenarios {
+  team = """
+    name,walk,single,double,triple,home_run,out,fielding
+    A,0,0,0,0,0,1,C
+    B,0,0,0,0,0,1,1B/2B
+    C,0,0,0,0,0,1,1B/2B
+    D,0,0,0,0,1,1,3B
+    E,0,0,0,0,0,1,SS
+    F,0,0,0,0,0,1,LF
+    G,0,0,0,0,0,1,CF/RF
+    H,0,0,0,0,0,1,RF/CF
+    I,0,0,0,0,0,1,C
+    Zed,0,0,0,0,1,1,2B/C
+    Yan,0,0,0,0,1,1,2B/C
+    """
+  command = "improve team.csv --bench --innings 1 -l A,C,B,E,F,G,H,I,D"
+  expected = """
+    Runs gained by each single swap in the starting lineup
+    Swap with       2       3       4       5       6       7       8        9
+    1 A        0.0000  0.0000  0.0000  0.0000  0.0000  0.0000  0.0000  +0.5000
+    2 C                0.0000  0.0000  0.0000  0.0000  0.0000  0.0000  +0.5000
+    3 B                        0.0000  0.0000  0.0000  0.0000  0.0000  +0.5000
+    4 E                                0.0000  0.0000  0.0000  0.0000   0.0000
+    5 F                                        0.0000  0.0000  0.0000   0.0000
+    6 G                                                0.0000  0.0000   0.0000
+    7 H                                                        0.0000   0.0000
+    8 I                                                                 0.0000
+
+    Runs gained by each single substitution in the starting lineup
+    Put in at        1        2        3       4       5       6       7       8       9
+    Zed        +0.5000  +0.5000  +0.5000   field   field   field   field  0.0000   field
+    Yan        +0.5000  +0.5000  +0.5000   field   field   field   field  0.0000   field
+
+    Changes to make, in order     Gain    Runs
+    Swap 1 and 9: A and D      +0.5000  0.5000
+    Sub at 2: Zed for C        +0.5000  1.0000
+
+    Position       Starting  Recommended
+    1              A         D
+    2              C         Zed
+    3              B         B
+    4              E         E
+    5              F         F
+    6              G         G
+    7              H         H
+    8              I         I
+    9              D         A
+    Expected runs  0.0000    1.0000
+    Difference               +1.0000
+
+    Fielding  Starting  Recommended
+    C         A         A
+    1B        B         B
+    2B        C         Zed
+    3B        D         D
+    SS        E         E
+    LF        F         F
+    CF        G         G
+    RF        H         H
+    DH        I         I
+
+    Chance of runs   Starting  Recommended
+    0                  1.0000       0.2500
+    1                  0.0000       0.5000
+    2                  0.0000       0.2500
+    3 or more          0.0000       0.0000
+    Lost to cut-off         0            0
+    """
+  expect_report(team, command, expected)
+}
+
+test "improve --bench warns if only a substitution that it tried is cut off" with scenarios {
+  team = """
+    name,walk,single,double,triple,home_run,out,fielding
+    A,0,0,0,0,1,1,C
+    B,0,0,0,0,0,1,1B
+    C,0,0,0,0,0,1,2B
+    D,0,0,0,0,0,1,3B
+    E,0,0,0,0,0,1,SS
+    F,0,0,0,0,0,1,LF
+    G,0,0,0,0,0,1,CF
+    H,0,0,0,0,0,1,RF
+    I,0,0,0,0,0,1,
+    W,1,0,0,0,0,0,1B
+    """
+  command = "improve team.csv --bench --innings 1 --max-batters 4 --pin 1"
+  expected = """
+    Runs gained by each single swap in the starting lineup
+    Swap with       2       3       4       5       6       7       8       9
+    1 A        pinned  pinned  pinned  pinned  pinned  pinned  pinned  pinned
+    2 B                0.0000  0.0000  0.0000  0.0000  0.0000  0.0000  0.0000
+    3 C                        0.0000  0.0000  0.0000  0.0000  0.0000  0.0000
+    4 D                                0.0000  0.0000  0.0000  0.0000  0.0000
+    5 E                                        0.0000  0.0000  0.0000  0.0000
+    6 F                                                0.0000  0.0000  0.0000
+    7 G                                                        0.0000  0.0000
+    8 H                                                                0.0000
+
+    Runs gained by each single substitution in the starting lineup
+    Put in at       1       2       3       4       5       6       7       8       9
+    W          pinned  0.0000   field   field   field   field   field   field  0.0000
+
+    Keep the starting lineup: no allowed change improves it.
+
+    Position       Starting  Recommended
+    1              A         A
+    2              B         B
+    3              C         C
+    4              D         D
+    5              E         E
+    6              F         F
+    7              G         G
+    8              H         H
+    9              I         I
+    Expected runs  0.5000    0.5000
+    Difference               0.0000
+
+    Fielding  Starting  Recommended
+    C         A         A
+    1B        B         B
+    2B        C         C
+    3B        D         D
+    SS        E         E
+    LF        F         F
+    CF        G         G
+    RF        H         H
+    DH        I         I
+
+    Chance of runs   Starting  Recommended
+    0                  0.5000       0.5000
+    1                  0.5000       0.5000
+    2 or more          0.0000       0.0000
+    Lost to cut-off         0            0
+
+    Enough was cut off from a change that was tried that its gain may be too low.
+    A higher --max-batters cuts off less.
+    """
+  expect_report(team, command, expected)
+}
+
+test "without --bench, the field needn't be covered" with scenarios {
+  pins = "-p 1 -p 2 -p 3 -p 4 -p 5 -p 6"
+  command = "improve team.csv -l Ames,Boyd,Cruz,Diaz,Egan,Lund,Gray,Hale,Jung --innings 1 {pins}"
+  expected = """
+    Runs gained by each single swap in the starting lineup
+    Swap with       2       3       4       5       6       7        8        9
+    1 Ames     pinned  pinned  pinned  pinned  pinned  pinned   pinned   pinned
+    2 Boyd             pinned  pinned  pinned  pinned  pinned   pinned   pinned
+    3 Cruz                     pinned  pinned  pinned  pinned   pinned   pinned
+    4 Diaz                             pinned  pinned  pinned   pinned   pinned
+    5 Egan                                     pinned  pinned   pinned   pinned
+    6 Lund                                             pinned   pinned   pinned
+    7 Gray                                                     -0.0107  -0.0067
+    8 Hale                                                              +0.0032
+
+    Changes to make, in order       Gain    Runs
+    Swap 8 and 9: Hale and Jung  +0.0032  0.4797
+
+    Position       Starting  Recommended
+    1              Ames      Ames
+    2              Boyd      Boyd
+    3              Cruz      Cruz
+    4              Diaz      Diaz
+    5              Egan      Egan
+    6              Lund      Lund
+    7              Gray      Gray
+    8              Hale      Jung
+    9              Jung      Hale
+    Expected runs  0.4765    0.4797
+    Difference               +0.0032
+
+    Chance of runs    Starting  Recommended
+    0                   0.7689       0.7689
+    1                   0.0965       0.0965
+    2                   0.0721       0.0714
+    3                   0.0342       0.0337
+    4                   0.0156       0.0160
+    5                   0.0084       0.0086
+    6                   0.0027       0.0034
+    7                   0.0012       0.0011
+    8 or more           0.0005       0.0005
+    Lost to cut-off  2.569e-26    2.569e-26
+    """
+  expect_report(otters, command, expected)
+}
+
+test "with nobody on the bench, there's no table of substitutions" with scenarios {
+  with_tool(() => {
+    write_file("team.csv", otters.cut_text("Jung").0)
+    stdout = run_command("improve team.csv --bench").stdout
+    expect stdout.contains("+0.0019\n\nChanges to make")
+    expect stdout.contains("\n\nFielding  Starting  Recommended\nC         Hale      Hale\n")
+  })
+}

@@ -41,11 +41,23 @@ pub spec fn Field.is_covered(self, lineup: Lineup) -> Bool {
   any fielders: List<PlayerId> { @is_manned(fielders, lineup) }
 }
 
+// The batting order has no bearing on the field.
+pub proof fn Field.stays_covered(self, lineup: Lineup, reordered: Lineup) {
+  require @is_covered(lineup), is_permutation(reordered.players, lineup.players)
+  claim @is_covered(reordered)
+
+  prove every fielders: List<PlayerId> {
+    if @is_manned(fielders, lineup) { @is_manned(fielders, reordered) }
+  }
+}
+
 // Returns the player at each of the places, unless the lineup can't cover the field.
 pub fn Field.fielders(self, lineup: Lineup) -> List<PlayerId>? {
   claim if result is some(fielders) { @is_manned(fielders, lineup) and @is_covered(lineup) }
 
-  @fill(@places(), lineup.players.sorted())
+  fielders = try @fill(@places(), lineup.players.sorted())
+  proof pigeonhole(fielders, player => player, lineup.players)
+  fielders
 }
 
 // Returns the first place that can't be filled along with those before it, if there is one.
@@ -97,10 +109,19 @@ fn Field.fill(self, places: [Place], players: [PlayerId]) -> List<PlayerId>? {
   }
 
   var fielders = List<PlayerId>(), taken: Group = 0
-  for next in fits {
+  for filled, next in fits {
+    // Whoever has a place is taken, so he can't be chosen again.
+    invariant every index, player in players {
+      if fielders.has(player) and players.all_distinct(each => each) { is_in(taken, index) }
+    }
+
+    invariant if players.all_distinct(player => player) {
+      @can_fill(places[..filled], fielders, players)
+    }
+
     choice = try best_choice(next, taken, at_usual)
     fielders.push(players[choice.index])
-    taken |= 1 << choice.index
+    taken = with_player(taken, choice.index)
   }
 
   fielders
@@ -118,7 +139,7 @@ fn best_choice(fits: [Fit], taken: Group, at_usual: [Int?; groups]) -> Choice? {
   var best: Choice? = none
   for index, fit in fits {
     if fit is :unable or is_in(taken, index) { continue }
-    later = at_usual[taken | (1 << index)] else continue
+    later = at_usual[with_player(taken, index)] else continue
     choice = Choice { index, at_usual: later + Int(fit is :usual) }
     if best is some(earlier) and earlier.at_usual >= choice.at_usual { continue }
     best = choice
@@ -131,4 +152,13 @@ fn is_in(group: Group, index: Size) -> Bool {
   require index < lineup_size
 
   (group & (1 << index)) != 0
+}
+
+fn with_player(group: Group, index: Size) -> Group {
+  require index < lineup_size
+  claim every other in 0..lineup_size {
+    is_in(result, other) == (other == index or is_in(group, other))
+  }
+
+  group | (1 << index)
 }

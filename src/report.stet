@@ -41,7 +41,12 @@ pub fn recommendation<E>(
     identical(names, roster) and lineups == found.lineups
   }
 
+  claim before place_rows(names, fielding, _, _, _, _) {
+    identical(names, roster) and found.fielding == fielding
+  }
+
   claim if succeeds { positions.calls.size == 1 }
+  claim if succeeds and found.fielding is not none { place_rows.calls.size == 1 }
 
   swap_values(roster, found, print)
   print("\n")
@@ -287,11 +292,41 @@ fn who_fields_where<E>(
   line.left(heading, heading.size)
   for at, title in titles { line.left(title, widths[at]) }
   line.end(print)
+  place_rows(roster, fielding, heading.size, widths, edit line, print)
+}
+
+fn place_rows<E>(
+  roster: Roster,
+  fielding: Fielding,
+  label_width: Size,
+  widths: [Int],
+  edit line: Line,
+  print: fn([u8]) fails E,
+) {
+  proved require line.texts.is_empty()
+
+  // There's a line for each place in turn, with the name of each lineup's player there.
+  claim if succeeds { Line.end.calls.size == lineup_size }
+  claim before Line.end(ended, _) {
+    is_place_row(ended.texts, roster, fielding, Line.end.calls.size)
+  }
+
   for row, place in fielding.places {
-    line.left(place.code, heading.size)
+    invariant line.texts.is_empty() and Line.end.calls.size == row
+
+    line.left(place.code, label_width)
     for at, fielders in fielding.fielders { line.left(roster.names[fielders[row]], widths[at]) }
     line.end(print)
   }
+}
+
+spec fn is_place_row(texts: [Text], roster: Roster, fielding: Fielding, row: Int) -> Bool {
+  0 <= row < lineup_size
+    and texts.size == 1 + fielding.fielders.size
+    and texts[0] == fielding.places[row].code
+    and every at, fielders in fielding.fielders {
+      row < fielders.size and roster.names.get(fielders[row]) == texts[1 + at]
+    }
 }
 
 fn run_chances<E>(titles: [Text], columns: [Spread], print: fn([u8]) fails E) {

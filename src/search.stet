@@ -56,6 +56,15 @@ pub spec fn is_allowed_in(lineup: Lineup, move: Move, pins: Pins, bench: Bench?)
   }
 }
 
+proof fn stays_legal(lineup: Lineup, move: Move, start: Lineup, pins: Pins, bench: Bench?) {
+  require is_legal(lineup, start, pins, bench), is_allowed_in(lineup, move, pins, bench)
+  claim lineup.can_make(move) and is_legal(lineup.after(move), start, pins, bench)
+
+  if bench is some(rules) and move is :swap(swap) {
+    rules.field.stays_covered(lineup, lineup.swapped(swap))
+  }
+}
+
 // Each change is allowed, and has the runs of the lineup that it makes. No allowed swap is missing.
 pub spec fn are_tried(
   tried: [Change],
@@ -141,6 +150,19 @@ pub spec fn are_gains(changes: [Change], scorer: Scorer, start: Lineup) -> Bool 
     and is_gain(scorer.worth(after(start, earlier)), last.runs)
 }
 
+proof fn one_more_gain(earlier: [Change], last: Change, scorer: Scorer, start: Lineup) {
+  spec before = after(start, earlier)
+
+  require are_gains(earlier, scorer, start), before.can_make(last.move)
+  require identical(last.runs, scorer.worth(before.after(last.move)))
+  require is_gain(scorer.worth(before), last.runs)
+
+  claim are_gains(earlier + [last], scorer, start)
+
+  prove identical((earlier + [last])[..earlier.size], earlier)
+  prove after(start, earlier + [last]) == before.after(last.move)
+}
+
 pub proof fn each_gains(changes: [Change], scorer: Scorer, start: Lineup, at: Int) {
   require are_gains(changes, scorer, start), 0 <= at < changes.size
 
@@ -180,6 +202,11 @@ pub fn improve(scorer: Scorer, start: Lineup, pins: Pins, bench: Bench? = none) 
     invariant lineup == after(start, changes) and identical(runs, scorer.worth(lineup))
     invariant changes.is_empty() or runs > scorer.worth(start)
     invariant are_gains(changes, scorer, start)
+    invariant is_legal(lineup, start, pins, bench)
+    invariant every made in 0..=changes.size {
+      is_legal(after(start, changes[..made]), start, pins, bench)
+    }
+
     invariant if changes.is_empty() {
       first_tried.is_empty()
     } else {
@@ -200,12 +227,15 @@ pub fn improve(scorer: Scorer, start: Lineup, pins: Pins, bench: Bench? = none) 
     best = tried.first_where(
       change => top.runs - change.runs < tie and is_worth_making(change, runs)
     ) else panic("the top change is tied with itself")
+    proof stays_legal(lineup, best.move, start, pins, bench)
+    proof one_more_gain(changes, best, scorer, start)
     spec earlier = changes
     lineup = lineup.after(best.move)
     runs = best.runs
     changes.push(best)
     prove identical(changes[..changes.size - 1], earlier)
     prove lineup == after(start, changes)
+    prove every made in 0..changes.size { identical(changes[..made], earlier[..made]) }
   }
 
   Advice { lineup, changes, first_tried, is_loss_noticeable, closest_call }

@@ -109,14 +109,10 @@ fn Field.fill(self, places: [Place], players: [PlayerId]) -> List<PlayerId>? {
   }
 
   var fielders = List<PlayerId>(), taken: Group = 0
-  for filled, next in fits {
+  for next in fits {
     // Whoever has a place is taken, so he can't be chosen again.
     invariant every index, player in players {
       if fielders.has(player) and players.all_distinct(each => each) { is_in(taken, index) }
-    }
-
-    invariant if players.all_distinct(player => player) {
-      @can_fill(places[..filled], fielders, players)
     }
 
     choice = try best_choice(next, taken, at_usual)

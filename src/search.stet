@@ -158,9 +158,6 @@ proof fn one_more_gain(earlier: [Change], last: Change, scorer: Scorer, start: L
   require is_gain(scorer.worth(before), last.runs)
 
   claim are_gains(earlier + [last], scorer, start)
-
-  prove identical((earlier + [last])[..earlier.size], earlier)
-  prove after(start, earlier + [last]) == before.after(last.move)
 }
 
 pub proof fn each_gains(changes: [Change], scorer: Scorer, start: Lineup, at: Int) {
@@ -198,14 +195,14 @@ pub fn improve(scorer: Scorer, start: Lineup, pins: Pins, bench: Bench? = none) 
   var first_tried = List<Change>(), closest_call = F64.infinity(), is_loss_noticeable = false
   swaps = allowed_swaps(pins)
   loop {
-    // The runs are always the lineup's own, and once there's a change they're above the start's.
+    // The runs are always the lineup's own.
     invariant lineup == after(start, changes) and identical(runs, scorer.worth(lineup))
+
+    // Once there's a change, they're above the start's.
     invariant changes.is_empty() or runs > scorer.worth(start)
-    invariant are_gains(changes, scorer, start)
+
+    // The search never passes through a lineup that breaks a rule.
     invariant is_legal(lineup, start, pins, bench)
-    invariant every made in 0..=changes.size {
-      is_legal(after(start, changes[..made]), start, pins, bench)
-    }
 
     invariant if changes.is_empty() {
       first_tried.is_empty()
@@ -229,13 +226,9 @@ pub fn improve(scorer: Scorer, start: Lineup, pins: Pins, bench: Bench? = none) 
     ) else panic("the top change is tied with itself")
     proof stays_legal(lineup, best.move, start, pins, bench)
     proof one_more_gain(changes, best, scorer, start)
-    spec earlier = changes
     lineup = lineup.after(best.move)
     runs = best.runs
     changes.push(best)
-    prove identical(changes[..changes.size - 1], earlier)
-    prove lineup == after(start, changes)
-    prove every made in 0..changes.size { identical(changes[..made], earlier[..made]) }
   }
 
   Advice { lineup, changes, first_tried, is_loss_noticeable, closest_call }

@@ -1,7 +1,11 @@
 # Notes
 
 ## Open questions about the spec
-None.
+1. What should `--rest` do for a player who starts? The ticket only shows players on the bench. For
+   now the search takes him out, at a loss if need be. If the result would score less than the
+   start, rules 4 and 9 can't both hold, so the run is refused and asks for a `--lineup` without him.
+   That's usual when the start is already your best nine. Would you rather have the weaker lineup,
+   with a negative difference? That would change rule 4.
 
 ## Rules that must always hold
 1. After every play, the batter and each runner is on base, is out or has scored.
@@ -13,30 +17,36 @@ None.
 7. A report is the same whichever method scored it.
 8. With `--bench`, the lineup covers the field after every listed change, and the fielding table
    gives each of its nine exactly one place, which he can play.
+9. A rested player is never in the recommended lineup, and no listed change brings one in.
 
 ## Other rules
 - A lineup has nine players. Only `improve --bench` brings in others, and anyone outside the present
-  nine may come in, even a player who was taken out earlier.
+  nine who isn't rested may come in, even a player who was taken out earlier.
 - A pin names a batting position, and keeps whoever starts there. It fixes no fielding place. A kept
   player can still be swapped.
 - A change has to gain 0.00005 runs a game, so that its gain prints, and the search stops when no
   single change does. Changes within 1e-8 runs of the best are tied. A tie goes to the swap at the
   earliest positions, then to the substitution at the earliest position, and then to the player
   who is earliest in the roster.
+- The one change that needn't gain is for a rested starter. If he's still batting when no change
+  gains, the best substitution that takes a rested player out is made, and the search goes on.
+- A rested starter is refused, with exit code 1 and no report, if he's pinned or kept, if the field
+  can't be covered without him, or if the search ends with fewer runs than the start.
 - The table of substitutions has a row for each bench player in roster order, and is left out if
-  there are none. A cell has the gain, or the first that applies of `pinned`, `kept` and `field`.
+  there are none. A cell has the gain, or the first that applies of `rested`, `pinned`,
+  `kept` and `field`. A rested starter has no row.
 - The fielding table has as many players as possible at their usual place. Of the ways to do that,
   it takes the one whose C is earliest in the roster, then whose 1B is, and so on.
 - `--bench` is refused if the roster has no `fielding` column, if a kept player doesn't start, or if
   the starters can't cover the field. The last names the first place that can't be filled along
-  with those before it. `--keep` and `--no-dh` are wrong options without `--bench`.
+  with those before it. `--keep`, `--rest` and `--no-dh` are wrong options without `--bench`.
 - Fielding codes match whatever their case and the spaces around them. Either command refuses an
   unknown or repeated code, or a stray slash, and names the line and the cell.
 - A player's chances may miss 1 by up to 0.01, and are scaled to add up to it.
 - A roster with an unknown column is refused, since one such as `strikeout` would hold missing outs.
 - Names match whatever their case and the spaces around them. A name with a comma is quoted as in
-  CSV, in `--lineup` too, with no space before the quote. A `--keep` is one name, so there the
-  quotes may be left off.
+  CSV, in `--lineup` too, with no space before the quote. A `--keep` or a `--rest` is one name, so
+  there the quotes may be left off.
 - `--innings` is from 1 to 20, and `--max-batters` from 3 to 300, so `improve` takes a second or two
   at most, and `score` up to a second for each lineup. `--bench` adds time for each bench player,
   and has to take under a second for a 40-man roster with the default options.

@@ -5,11 +5,12 @@ import ./lineup { Lineup, Pins, PlayerId, Substitution }
 import ./place { Place }
 import ./roster { Roster }
 
-// What `--bench` asks of every lineup: that it covers this field, and has the kept players.
-pub data Bench { field: Field, kept: List<PlayerId> }
+// What `--bench` asks of every lineup: that it covers this field, and has the kept players. The
+// rested players never come in.
+pub data Bench { field: Field, kept: List<PlayerId>, rested: List<PlayerId> = [] }
 
 // Why a substitution isn't allowed. The report prints these names.
-pub type Obstacle = pinned | kept | field
+pub type Obstacle = rested | pinned | kept | field
 
 pub type BadBench = no_fielding | not_starting(Text) | gap(Place)
 
@@ -60,10 +61,15 @@ pub fn Bench.players(self, lineup: Lineup) -> List<PlayerId> {
 // Returns the first that applies, or none if the substitution is allowed.
 pub fn Bench.obstacle(self, lineup: Lineup, pins: Pins, sub: Substitution) -> Obstacle? {
   require not lineup.players.has(sub.player)
-  claim (result == :pinned) == pins[sub.slot]
-  claim (result == :kept) == (not pins[sub.slot] and @kept.has(lineup.players[sub.slot]))
+  claim (result == :rested) == @rested.has(sub.player)
+  claim if not @rested.has(sub.player) {
+    (result == :pinned) == pins[sub.slot]
+      and (result == :kept) == (not pins[sub.slot] and @kept.has(lineup.players[sub.slot]))
+  }
+
   claim if result is none { @field.is_covered(lineup.substituted(sub)) }
 
+  if @rested.has(sub.player) { return :rested }
   if pins[sub.slot] { return :pinned }
   if @kept.has(lineup.players[sub.slot]) { return :kept }
   if @field.fielders(lineup.substituted(sub)) is none { :field } else { none }
@@ -71,6 +77,7 @@ pub fn Bench.obstacle(self, lineup: Lineup, pins: Pins, sub: Substitution) -> Ob
 
 pub spec fn Bench.allows(self, lineup: Lineup, pins: Pins, sub: Substitution) -> Bool {
   not lineup.players.has(sub.player)
+    and not @rested.has(sub.player)
     and not pins[sub.slot]
     and not @kept.has(lineup.players[sub.slot])
     and @field.is_covered(lineup.substituted(sub))

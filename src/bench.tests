@@ -1,9 +1,9 @@
 import ./place
 
 // The first nine have a place each. The shortstop can catch too, and the DH can play shortstop.
-fn bench_of(cells: Str, kept: List<PlayerId> = []) -> Bench {
+fn bench_of(cells: Str, kept: List<PlayerId> = [], rested: List<PlayerId> = []) -> Bench {
   players = "C,1B,2B,3B,SS/C,LF,CF,RF,DH/SS,{cells}".split(',').map(place.parse)
-  Bench { field: Field { players, has_dh: true }, kept }
+  Bench { field: Field { players, has_dh: true }, kept, rested }
 }
 
 fn starters() -> Lineup { Lineup([0, 1, 2, 3, 4, 5, 6, 7, 8]) }
@@ -27,8 +27,9 @@ test "a pin fixes no fielding place, and nor does keeping a player" {
     == [Substitution { slot: 0, player: 9 }]
 }
 
-test "the obstacle is the first that applies of pinned, kept and field" {
+test "the obstacle is the first that applies of rested, pinned, kept and field" {
   (sub, pins) = (Substitution { slot: 1, player: 9 }, [true; lineup_size])
+  expect bench_of("DH", kept: [1], rested: [9]).obstacle(starters(), pins, sub) == :rested
   expect bench_of("DH", kept: [1]).obstacle(starters(), pins, sub) == :pinned
   expect bench_of("DH", kept: [1]).obstacle(starters(), no_pins, sub) == :kept
   expect bench_of("DH").obstacle(starters(), no_pins, sub) == :field
@@ -38,4 +39,10 @@ test "the obstacle is the first that applies of pinned, kept and field" {
 test "a kept player is kept wherever he bats" {
   subs = bench_of("DH", kept: [0]).substitutions(Lineup([8, 1, 2, 3, 4, 5, 6, 7, 0]), no_pins)
   expect subs.map(sub => sub.slot) == [0, 4]
+}
+
+test "a rested player stays on the bench" {
+  bench = bench_of("DH,LF", rested: [10])
+  expect bench.players(starters()) == [9, 10]
+  expect bench.substitutions(starters(), no_pins).map(sub => sub.player) == [9, 9, 9]
 }

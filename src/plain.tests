@@ -31,6 +31,7 @@ fn outside(roster: Roster, lineup: Lineup) -> List<PlayerId> {
 }
 
 fn obstacle(lineup: Lineup, pins: [Bool], bench: Bench, slot: Slot, player: PlayerId) -> Str? {
+  if bench.rested.has(player) { return "rested" }
   if pins[slot] { return "pinned" }
   if bench.kept.has(lineup.players[slot]) { return "kept" }
   if not plain_field.is_covered(bench.field, with_player(lineup, slot, player)) { return "field" }

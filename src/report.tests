@@ -91,12 +91,16 @@ fn any_bench(roster: Roster, start: Lineup) -> Bench {
   }
 }
 
-test "improve with a bench prints what the plain version does" (team: Team) {
+test "improve with a bench prints what the plain version does" (team: Team, has_rest: Bool) {
   set_time_limit(120s)
   (roster, length, start) = (any_roster(team), any_length(), any_lineup())
   var pins = [false; lineup_size]
   for _ in 0..Sim.below(6) { pins[Sim.below(lineup_size)] = true }
-  bench = any_bench(roster, start)
+  var bench = any_bench(roster, start)
+  if has_rest {
+    bench.rested = bench.players(start).filter(_ => Sim.below(2) == 0)
+  }
+
   found = findings.recommend(roster, length, start, pins, bench)
   spreads = findings.spreads(roster, length, found.lineups)
   var text = ""

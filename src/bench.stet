@@ -1,4 +1,4 @@
-// Says which substitutions are allowed.
+// Says which substitutions are allowed, and who has to come out.
 import ./field { Field }
 import ./inning { lineup_size }
 import ./lineup { Lineup, Pins, PlayerId, Substitution }
@@ -12,7 +12,14 @@ pub data Bench { field: Field, kept: List<PlayerId>, rested: List<PlayerId> = []
 // Why a substitution isn't allowed. The report prints these names.
 pub type Obstacle = rested | pinned | kept | field
 
-pub type BadBench = no_fielding | not_starting(Text) | gap(Place)
+// Why no lineup can be recommended without the rested players who start.
+pub type CantRest =
+  | pinned(PlayerId)
+  | kept(PlayerId)
+  | needed(PlayerId)
+  | fewer_runs(List<PlayerId>)
+
+pub type BadBench = no_fielding | not_starting(Text) | gap(Place) | cant_rest(Text)
 
 pub BadBench is Shown {
   fn text(self) -> Text {
@@ -20,6 +27,20 @@ pub BadBench is Shown {
       :no_fielding => "--bench needs a roster with a fielding column"
       :not_starting(name) => "{name} can't be kept, since he doesn't start"
       :gap(place) => "the starters can't cover the field: nobody is left to play {place.code}"
+      :cant_rest(message) => message
+    }
+  }
+}
+
+pub fn CantRest.message(self, names: [Text]) -> Text {
+  match self {
+    :pinned(player) => "{names[player]} can't rest, since he's pinned"
+    :kept(player) => "{names[player]} can't rest, since he's kept"
+    :needed(player) => "{names[player]} can't rest, since the field can't be covered without him"
+    :fewer_runs(players) => {
+      listed = players.map(player => names[player]).join(" and ")
+      "no lineup was found that rests {listed} and scores as much as the start. "
+        + "Give a --lineup that has no rested player"
     }
   }
 }
@@ -56,6 +77,28 @@ pub fn Bench.players(self, lineup: Lineup) -> List<PlayerId> {
   }
 
   List.filled_by(@field.players.size, id => PlayerId(id)).filter(id => not lineup.players.has(id))
+}
+
+pub fn Bench.rested_in(self, lineup: Lineup) -> List<PlayerId> {
+  claim result.is_empty() == @rests(lineup)
+
+  lineup.players.filter(player => @rested.has(player))
+}
+
+// The lineup gives each rested player his day off.
+pub spec fn Bench.rests(self, lineup: Lineup) -> Bool {
+  every player in lineup.players { not @rested.has(player) }
+}
+
+// Call this once no substitution can take a rested player out. If one is left, it says why.
+pub fn Bench.check_rest(self, lineup: Lineup, pins: Pins) {
+  claim succeeds == @rests(lineup)
+
+  for slot, player in lineup.players {
+    if not @rested.has(player) { continue }
+    if pins[slot] { fail CantRest.pinned(player) }
+    fail if @kept.has(player) { CantRest.kept(player) } else { CantRest.needed(player) }
+  }
 }
 
 // Returns the first that applies, or none if the substitution is allowed.

@@ -90,10 +90,9 @@ spec fn are_runs_of(runs: [Runs], scorer: Scorer, lineups: [Lineup]) -> Bool {
     and every at, lineup in lineups { stands_for(runs[at].expected, scorer.worth(lineup)) }
 }
 
-spec fn Recommendation.is_by(self, scorer: Scorer) -> Bool {
+spec fn Recommendation.is_by(self, scorer: Scorer, bench: Bench?) -> Bool {
   [start, best] = @lineups else return false
-  are_runs_of(@runs, scorer, @lineups)
-    and (best == start or scorer.worth(best) > scorer.worth(start))
+  are_runs_of(@runs, scorer, @lineups) and search.is_no_worse(best, start, scorer, bench)
 }
 
 pub fn compare(roster: Roster, length: Length, lineups: [Lineup]) -> Comparison {
@@ -120,8 +119,13 @@ pub fn recommend(
   bench: Bench? = none,
 ) -> Recommendation {
   proved require if bench is some(rules) { rules.is_met_by(start) }
-  claim result.keeps_rules(start, pins, bench)
-  claim any method: Method { result.is_by(Scorer.by(method, roster.chances, length)) }
+  claim succeeds or search.has_rested(start, bench)
+  claim if succeeds { result.keeps_rules(start, pins, bench) }
+  claim if succeeds {
+    any method: Method {
+      result.is_by(Scorer.by(method, roster.chances, length), bench)
+    }
+  }
 
   // A substitute could make the cut-off matter, and then the quick method would be wrong.
   if bench is not none {
@@ -132,11 +136,11 @@ pub fn recommend(
 }
 
 // Returns what the full scorer would find, by the quick one unless its error could show.
-fn settle<T: Owned>(
+fn settle<T: Owned, E>(
   roster: Roster,
   length: Length,
   lineups: [Lineup],
-  find: fn(Scorer) -> T fails TooClose,
+  find: fn(Scorer) -> T fails TooClose | E,
 ) -> T {
   if Scorer.quick(roster.chances, length, lineups) is some(quick) {
     { return find(quick) } catch TooClose(_) {}
@@ -145,7 +149,11 @@ fn settle<T: Owned>(
   in_full(roster, length, find)
 }
 
-fn in_full<T: Owned>(roster: Roster, length: Length, find: fn(Scorer) -> T fails TooClose) -> T {
+fn in_full<T: Owned, E>(
+  roster: Roster,
+  length: Length,
+  find: fn(Scorer) -> T fails TooClose | E,
+) -> T {
   find(Scorer(roster.chances, length)) catch TooClose(_) { panic("the full scorer has no error") }
 }
 
@@ -210,7 +218,7 @@ fn recommend_with(
 ) -> Recommendation {
   proved require if bench is some(rules) { rules.is_met_by(start) }
   claim if succeeds {
-    result.keeps_rules(start, pins, bench) and result.is_by(scorer)
+    result.keeps_rules(start, pins, bench) and result.is_by(scorer, bench)
   }
 
   advice = search.improve(scorer, start, pins, bench)
@@ -235,7 +243,7 @@ fn recommend_with(
     invariant identical(runs, scorer.worth(after(start, steps))) and runs >= start_runs
     invariant stands_for(expected, runs) and expected >= first.expected
 
-    proof search.each_gains(advice.changes, scorer, start, at)
+    proof search.each_gains(advice.changes, scorer, start, bench, at)
     step = Step {
       move: change.move,
       gain: rounded(change.runs - runs, error),

@@ -69,7 +69,10 @@ fn bench_for(roster: Roster, start: Lineup, improve: Improve) -> Bench? {
 fn print_improve(roster: Roster, length: Length, improve: Improve) {
   start = starting_lineup(roster, improve.lineup)
   rules = bench_for(roster, start, improve)
-  found = findings.recommend(roster, length, start, improve.pinned_slots(), rules)
+  found = findings.recommend(roster, length, start, improve.pinned_slots(), rules) catch problem {
+    fail bench.BadBench.cant_rest(problem.message(roster.names))
+  }
+
   spreads = findings.spreads(roster, length, found.lineups)
   write(print => report.recommendation(roster, found, spreads, print))
 }

@@ -68,6 +68,10 @@ fn try_changes(
   tried.map(((label, made)) => Change { label, lineup: made, runs: runs_of(roster, length, made) })
 }
 
+fn rested_in(lineup: Lineup, bench: Bench?) -> Int {
+  lineup.players.count(player => bench is some(rules) and rules.rested.has(player))
+}
+
 // Returns the changes to make, and all that were tried on the way.
 fn improve(
   roster: Roster,
@@ -81,15 +85,32 @@ fn improve(
   loop {
     tried = try_changes(roster, length, lineup, pins, bench)
     all_tried += tried
-    gains = tried.filter(change => change.runs - runs >= 0.00005)
+    var wanted = tried.filter(change => change.runs - runs >= 0.00005)
+    if wanted.is_empty() {
+      wanted = tried.filter(change => rested_in(change.lineup, bench) < rested_in(lineup, bench))
+    }
+
     best =
-      gains.first_where(change => gains.all(other => other.runs - change.runs < 1e-8)) else break
+      wanted.first_where(change => wanted.all(other => other.runs - change.runs < 1e-8)) else break
     lineup = best.lineup
     runs = best.runs
     changes.push(best)
   }
 
   (changes, all_tried)
+}
+
+// Says whether the search ends with a rested player, or with fewer runs than the start.
+pub fn is_refused(
+  roster: Roster,
+  length: Length,
+  start: Lineup,
+  pins: [Bool],
+  bench: Bench,
+) -> Bool {
+  (changes, _) = improve(roster, length, start, pins, bench)
+  end = changes.last()?.lineup else start
+  rested_in(end, bench) > 0 or runs_of(roster, length, end) < runs_of(roster, length, start)
 }
 
 // Figures are printed to this many places.

@@ -108,6 +108,25 @@ test "improve with a bench prints what the plain version does" (team: Team, has_
   expect text == plain.recommendation(roster, length, start, pins, bench)
 }
 
+test "a rested starter is taken out or refused as the plain version has it" (team: Team) {
+  set_time_limit(120s)
+  (roster, length, start) = (any_roster(team), any_length(), any_lineup())
+  var pins = [false; lineup_size], bench = any_bench(roster, start)
+  for _ in 0..Sim.below(2) { pins[Sim.below(lineup_size)] = true }
+  bench.rested.push(start.players[Sim.below(lineup_size)])
+  for _ in 0..Sim.below(3) { bench.rested.push(Sim.below(names.size)) }
+  if plain.is_refused(roster, length, start, pins, bench) {
+    expect findings.recommend(roster, length, start, pins, bench) fails _
+    return
+  }
+
+  found = findings.recommend(roster, length, start, pins, bench)
+  spreads = findings.spreads(roster, length, found.lineups)
+  var text = ""
+  recommendation(roster, found, spreads, line => text.add(line.utf8_lossy()))
+  expect text == plain.recommendation(roster, length, start, pins, bench)
+}
+
 // Two of these are always safe, two are safe half the time, and the others are always out.
 fn streaky_roster() -> Roster {
   hitters = ["0,0,0,0,1,0", "1,0,0,0,0,0", "0,0,0,0,1,1", "1,0,0,0,0,1"]

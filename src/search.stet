@@ -1,6 +1,6 @@
 // Looks for a better lineup, by making the best change until none helps. A change is a swap, or
-// if there's a bench, a substitution.
-import ./bench { Bench }
+// if there's a bench, a substitution. A rested starter is taken out even if that doesn't help.
+import ./bench { Bench, CantRest }
 import ./inning { lineup_size }
 import ./lineup { Lineup, Move, Pins, Swap }
 import ./scorer { Scorer }
@@ -139,67 +139,110 @@ fn is_worth_making(change: Change, runs: F64) -> Bool {
   change.runs > runs and change.runs - runs >= min_gain
 }
 
+// Returns the best substitution that takes a rested player out, whatever it costs.
+fn best_relief(tried: [Change], lineup: Lineup, bench: Bench?) -> Change? {
+  rules = try bench
+  reliefs =
+    tried.filter(change => change.move is :sub(sub) and rules.rested.has(lineup.players[sub.slot]))
+  top = try reliefs.max_by(change => change.runs)
+  reliefs.first_where(change => top.runs - change.runs < tie)
+}
+
 pub spec fn is_gain(before: F64, now: F64) -> Bool { now > before and now - before >= min_gain }
 
-pub spec fn are_gains(changes: [Change], scorer: Scorer, start: Lineup) -> Bool {
+pub spec fn has_rested(lineup: Lineup, bench: Bench?) -> Bool {
+  bench is some(rules) and not rules.rests(lineup)
+}
+
+pub spec fn is_relief(lineup: Lineup, move: Move, bench: Bench?) -> Bool {
+  bench is some(rules) and move is :sub(sub) and rules.rested.has(lineup.players[sub.slot])
+}
+
+// Nobody is told to change to a lineup that doesn't score more, unless it's to rest a starter. Even
+// then it doesn't score less.
+pub spec fn is_no_worse(lineup: Lineup, start: Lineup, scorer: Scorer, bench: Bench?) -> Bool {
+  lineup == start
+    or scorer.worth(lineup) > scorer.worth(start)
+    or (has_rested(start, bench) and scorer.worth(lineup) == scorer.worth(start))
+}
+
+// Each change gains, or takes a rested player out.
+pub spec fn are_gains(changes: [Change], scorer: Scorer, start: Lineup, bench: Bench?) -> Bool {
   last = changes.last() else return true
   earlier = changes[..changes.size - 1]
-  are_gains(earlier, scorer, start)
+  are_gains(earlier, scorer, start, bench)
     and after(start, earlier).can_make(last.move)
     and identical(last.runs, scorer.worth(after(start, changes)))
-    and is_gain(scorer.worth(after(start, earlier)), last.runs)
+    and (is_gain(scorer.worth(after(start, earlier)), last.runs)
+      or is_relief(after(start, earlier), last.move, bench))
 }
 
-proof fn one_more_gain(earlier: [Change], last: Change, scorer: Scorer, start: Lineup) {
+proof fn one_more_gain(
+  earlier: [Change],
+  last: Change,
+  scorer: Scorer,
+  start: Lineup,
+  bench: Bench?,
+) {
   spec before = after(start, earlier)
 
-  require are_gains(earlier, scorer, start), before.can_make(last.move)
+  require are_gains(earlier, scorer, start, bench), before.can_make(last.move)
   require identical(last.runs, scorer.worth(before.after(last.move)))
-  require is_gain(scorer.worth(before), last.runs)
+  require is_gain(scorer.worth(before), last.runs) or is_relief(before, last.move, bench)
 
-  claim are_gains(earlier + [last], scorer, start)
+  claim are_gains(earlier + [last], scorer, start, bench)
 }
 
-pub proof fn each_gains(changes: [Change], scorer: Scorer, start: Lineup, at: Int) {
-  require are_gains(changes, scorer, start), 0 <= at < changes.size
+pub proof fn each_gains(changes: [Change], scorer: Scorer, start: Lineup, bench: Bench?, at: Int) {
+  require are_gains(changes, scorer, start, bench), 0 <= at < changes.size
 
   spec before = after(start, changes[..at])
   claim before.can_make(changes[at].move)
     and after(start, changes[..at + 1]) == before.after(changes[at].move)
   claim identical(changes[at].runs, scorer.worth(after(start, changes[..at + 1])))
   claim is_gain(scorer.worth(before), changes[at].runs)
+    or is_relief(before, changes[at].move, bench)
 
-  if at < changes.size - 1 { each_gains(changes[..changes.size - 1], scorer, start, at) }
+  if at < changes.size - 1 {
+    each_gains(changes[..changes.size - 1], scorer, start, bench, at)
+  }
 }
 
-// Each change raises the runs, so no lineup comes up twice and the search ends.
+// Each change raises the runs or takes a rested player out for good, so no lineup comes up twice
+// and the search ends.
 pub fn improve(scorer: Scorer, start: Lineup, pins: Pins, bench: Bench? = none) -> Advice {
   // The quick method is only known to be accurate for the nine who start.
   require bench is none or scorer.method is :full
   proved require if bench is some(rules) { rules.is_met_by(start) }
-  claim every made in 0..=result.changes.size {
-    is_legal(after(start, result.changes[..made]), start, pins, bench)
+  claim if succeeds {
+    every made in 0..=result.changes.size {
+      is_legal(after(start, result.changes[..made]), start, pins, bench)
+    }
   }
 
-  // Nobody is told to change to a lineup that doesn't score more.
-  claim result.lineup == start or scorer.worth(result.lineup) > scorer.worth(start)
-  claim result.lineup == start or not result.changes.is_empty()
-  claim every change in result.changes { change.runs > scorer.worth(start) }
+  // Unless a rested player starts, there's always advice, and every change is above the start.
+  claim if not has_rested(start, bench) {
+    succeeds and every change in result.changes { change.runs > scorer.worth(start) }
+  }
+
+  claim if succeeds { is_no_worse(result.lineup, start, scorer, bench) }
+  claim if succeeds { result.lineup == start or not result.changes.is_empty() }
 
   // The changes lead to the recommendation, and each gains what it says.
-  claim result.lineup == after(start, result.changes)
-  claim are_gains(result.changes, scorer, start)
-  claim are_tried(result.first_tried, scorer, start, pins, bench)
+  claim if succeeds { result.lineup == after(start, result.changes) }
+  claim if succeeds { are_gains(result.changes, scorer, start, bench) }
+  claim if succeeds { are_tried(result.first_tried, scorer, start, pins, bench) }
 
-  var lineup = start, runs = scorer.runs(start), changes = List<Change>()
+  start_runs = scorer.runs(start)
+  var lineup = start, runs = start_runs, changes = List<Change>()
   var first_tried = List<Change>(), closest_call = F64.infinity(), is_loss_noticeable = false
   swaps = allowed_swaps(pins)
   loop {
     // The runs are always the lineup's own.
     invariant lineup == after(start, changes) and identical(runs, scorer.worth(lineup))
 
-    // Once there's a change, they're above the start's.
-    invariant changes.is_empty() or runs > scorer.worth(start)
+    // Once there's a change, they're above the start's, unless a rested player started.
+    invariant changes.is_empty() or runs > scorer.worth(start) or has_rested(start, bench)
 
     // The search never passes through a lineup that breaks a rule.
     invariant is_legal(lineup, start, pins, bench)
@@ -219,16 +262,25 @@ pub fn improve(scorer: Scorer, start: Lineup, pins: Pins, bench: Bench? = none) 
     top = tried.max_by(change => change.runs) else break
     if changes.is_empty() { first_tried = tried }
     closest_call = min(closest_call, (top.runs - runs - min_gain).abs())
-    if not is_worth_making(top, runs) { break }
-    closest_call = min(closest_call, lead_of(top, tried))
-    best = tried.first_where(
-      change => top.runs - change.runs < tie and is_worth_making(change, runs)
-    ) else panic("the top change is tied with itself")
+    best = if is_worth_making(top, runs) {
+      closest_call = min(closest_call, lead_of(top, tried))
+      tried.first_where(change => top.runs - change.runs < tie and is_worth_making(change, runs))
+        else panic("the top change is tied with itself")
+    } else {
+      // With a bench the scores have no error, so this is never a close call.
+      best_relief(tried, lineup, bench) else break
+    }
+
     proof stays_legal(lineup, best.move, start, pins, bench)
-    proof one_more_gain(changes, best, scorer, start)
+    proof one_more_gain(changes, best, scorer, start, bench)
     lineup = lineup.after(best.move)
     runs = best.runs
     changes.push(best)
+  }
+
+  if bench is some(rules) {
+    rules.check_rest(lineup, pins)
+    if runs < start_runs { fail CantRest.fewer_runs(rules.rested_in(start)) }
   }
 
   Advice { lineup, changes, first_tried, is_loss_noticeable, closest_call }

@@ -124,11 +124,17 @@ fn sluggers(per_billion: [Int]) -> List<Chances> {
 }
 
 // Everyone can play anywhere, and only the first three bat.
-fn moves_from_bench(per_billion: [Int], pins: Pins, kept: List<Size> = []) -> List<Move> {
+fn moves_from_bench(
+  per_billion: [Int],
+  pins: Pins,
+  kept: List<Size> = [],
+  rested: List<Size> = [],
+) -> List<Move> {
   roster = sluggers(per_billion)
   bench = Bench {
     field: Field { players: roster.map(_ => copy Place.all[..]), has_dh: true },
     kept,
+    rested,
   }
 
   scorer = Scorer(roster, Length { innings: 1, max_batters: 3 })
@@ -167,4 +173,33 @@ test "a kept player can be swapped, but doesn't leave" {
   expect moves_from_bench(roster, only_free([0, 8])) == [sub_at(0, 9)]
   expect moves_from_bench(roster, only_free([0, 8]), kept: [0, 8])
     == [:swap(Swap { early: 0, late: 8 })]
+}
+
+test "a rested player wins no tie, and doesn't come in even if he's the best" {
+  roster = [0, 0, 0, 0, 0, 0, 0, 0, 0, each(1_000_000, 2_000_000), 1_000_000]
+  expect moves_from_bench(roster, only_free([0]), rested: [9]) == [sub_at(0, 10)]
+}
+
+test "a rested starter leaves even if that gains nothing, for the earliest of the best" {
+  roster = [1_000_000, 0, 0, 0, 0, 0, 0, 0, 0, 0, 1_000_000, 1_000_005]
+  expect moves_from_bench(roster, only_free([0]), rested: [0]) == [sub_at(0, 10)]
+}
+
+test "a rested starter leaves at a loss that other changes make up, and doesn't come back" {
+  roster = [0, 3_000_000, 0, 0, 0, 0, 0, 0, 0, 2_000_000, 1_500_000]
+  expect moves_from_bench(roster, only_free([0, 1]), rested: [1]) == [sub_at(0, 9), sub_at(1, 10)]
+}
+
+test "a rested starter is refused if the lineup would score any less" {
+  roster = [1_000_000, 0, 0, 0, 0, 0, 0, 0, 0, 999_999]
+  expect moves_from_bench(roster, only_free([0, 8]), rested: [0, 8]) fails :needed(_)
+  expect moves_from_bench(roster + [0], only_free([0, 8]), rested: [0, 8]) fails :fewer_runs([0, 8])
+}
+
+test "a rested starter is refused if he's pinned or kept, or has no substitute" {
+  roster = [0, 0, 0, 0, 0, 0, 0, 0, 0, 1_000_000]
+  expect moves_from_bench(roster, only_free([0]), rested: [1]) fails :pinned(1)
+  expect moves_from_bench(roster, only_free([]), rested: [1]) fails :pinned(1)
+  expect moves_from_bench(roster, only_free([0, 1]), kept: [1], rested: [1]) fails :kept(1)
+  expect moves_from_bench(roster, only_free([0, 1]), rested: [1, 9]) fails :needed(1)
 }

@@ -7,7 +7,7 @@ import ./roster { Roster }
 
 // What `--bench` asks of every lineup: that it covers this field, and has the kept players. The
 // rested players never come in.
-pub data Bench { field: Field, kept: List<PlayerId>, rested: List<PlayerId> = [] }
+pub data Bench { field: Field, kept: List<PlayerId>, rested: List<PlayerId> }
 
 // Why a substitution isn't allowed. The report prints these names.
 pub type Obstacle = rested | pinned | kept | field
@@ -45,12 +45,18 @@ pub fn CantRest.message(self, names: [Text]) -> Text {
   }
 }
 
-pub fn Bench.new(roster: Roster, start: Lineup, keep: [Text], has_dh: Bool) -> Bench {
+pub fn Bench.new(roster: Roster, start: Lineup, keep: [Text], rest: [Text], has_dh: Bool) -> Bench {
   claim if succeeds { result.is_met_by(start) }
   claim if succeeds { result.field == Field { players: roster.fielding, has_dh } }
   claim if succeeds {
     every name in keep {
       roster.player(name) returns player and result.kept.has(player)
+    }
+  }
+
+  claim if succeeds {
+    result.rested.size == rest.size and every at, name in rest {
+      roster.player(name) returns player and result.rested[at] == player
     }
   }
 
@@ -61,9 +67,10 @@ pub fn Bench.new(roster: Roster, start: Lineup, keep: [Text], has_dh: Bool) -> B
     if not start.players.has(player) { fail BadBench.not_starting(roster.names[player]) }
   }
 
+  rested = rest.map(name => roster.player(name))
   field = Field { players: roster.fielding, has_dh }
   if field.first_gap(start) is some(place) { fail BadBench.gap(place) }
-  Bench { field, kept }
+  Bench { field, kept, rested }
 }
 
 pub spec fn Bench.is_met_by(self, lineup: Lineup) -> Bool {

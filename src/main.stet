@@ -1,5 +1,6 @@
 // lineup score ROSTER [--lineup NAMES]...
-// lineup improve ROSTER [--lineup NAMES] [--pin POSITION]... [--bench [--keep NAME]... [--no-dh]]
+// lineup improve ROSTER [--lineup NAMES] [--pin POSITION]...
+//   [--bench [--keep NAME]... [--rest NAME]... [--no-dh]]
 //
 // Reads the command line and the roster, and prints the report.
 import cli
@@ -56,11 +57,12 @@ fn starting_lineup(roster: Roster, list: Text?) -> Lineup {
 fn bench_for(roster: Roster, start: Lineup, improve: Improve) -> Bench? {
   claim if succeeds { (result is not none) == improve.bench }
   claim if succeeds and result is some(rules) {
-    Bench(roster, start, improve.keep, not improve.no_dh) returns asked and rules == asked
+    Bench(roster, start, improve.keep, improve.rest, not improve.no_dh) returns asked
+      and rules == asked
   }
 
   if improve.bench {
-    Bench(roster, start, improve.keep, has_dh: not improve.no_dh)
+    Bench(roster, start, improve.keep, improve.rest, has_dh: not improve.no_dh)
   } else {
     none
   }

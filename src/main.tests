@@ -691,3 +691,45 @@ test "with nobody on the bench, there's no table of substitutions" with scenario
     expect stdout.contains("\n\nFielding  Starting  Recommended\nC         Hale      Hale\n")
   })
 }
+
+test "each mistake with --rest has its message and exit code" with scenarios {
+  with_tool(() => {
+    expect run_command("improve otters.csv --bench --rest Lund --rest Nash")
+      == refused(1, "\"Nash\" isn't in the roster")
+    expect run_command("improve otters.csv --bench --rest -3")
+      == refused(1, "\"-3\" isn't in the roster")
+    expect run_command("improve otters.csv --rest Lund")
+      == refused(2, "--rest needs --bench (see --help)")
+    expect run_command("score otters.csv --rest Lund").exit_code == 2
+    expect run_command("improve --help").stdout.contains("--rest NAME")
+  })
+}
+
+test "a rested starter is taken out, even if he's the best hitter" with scenarios {
+  with_tool(() => {
+    stdout = run_command("improve otters.csv --bench --rest Gray").stdout
+    (changes, some(lineups)) = stdout.cut_text("\nPosition ") else panic("there's a report")
+    expect changes.contains(" for Gray  ") and not changes.contains(": Gray for ")
+
+    // He's only in the starting column, of the lineups and of the fielding.
+    expect lineups.count("Gray") == 2 and not lineups.contains("Gray\n")
+    expect lineups.contains("\nDifference               +")
+  })
+}
+
+test "a rested starter is refused if another rule would have to give way" with scenarios {
+  command = "improve otters.csv --bench"
+  with_tool(() => {
+    expect run_command("{command} --rest hale --pin 8")
+      == refused(1, "Hale can't rest, since he's pinned")
+    expect run_command("{command} --rest hale --keep Hale")
+      == refused(1, "Hale can't rest, since he's kept")
+    expect run_command("{command} --rest Jung --rest Hale")
+      == refused(1, "Hale can't rest, since the field can't be covered without him")
+
+    best_nine = "-l Ford,Gray,Lund,Moss,Jung,Cruz,Diaz,Egan,Boyd"
+    reason = "no lineup was found that rests Moss and Jung and scores as much as the start"
+    expect run_command("{command} {best_nine} --rest Jung --rest Moss --rest jung")
+      == refused(1, "{reason}. Give a --lineup that has no rested player")
+  })
+}

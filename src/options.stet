@@ -33,10 +33,13 @@ pub data Improve {
   bench: Bool = false,
   // with --bench, don't take this starter out
   keep: List<Text> = [],
+  // with --bench, leave this player out of the recommended lineup
+  rest: List<Text> = [],
   // with --bench, the ninth place is P and not DH
   no_dh: Bool = false,
 }
   where bench or keep.is_empty(), "--keep needs --bench",
+    bench or rest.is_empty(), "--rest needs --bench",
     bench or not no_dh, "--no-dh needs --bench"
 
 // A `cli.File` would be checked in the same way. But with `cli.read`, which that needs, the runtime
@@ -53,7 +56,10 @@ Options is cli.Cli { command as "COMMAND" }
 Score is cli.Cli { lineups as "-l --lineup NAMES" }
 
 Improve is cli.Cli {
-  lineup as "-l --lineup NAMES", pins as "-p --pin POSITION", keep as "--keep NAME"
+  lineup as "-l --lineup NAMES",
+  pins as "-p --pin POSITION",
+  keep as "--keep NAME",
+  rest as "--rest NAME"
 }
 
 pub fn Options.parse(words: [Str]) -> Options {
@@ -97,7 +103,8 @@ fn refuse_dashed_roster(words: [Str]) {
       fail cli.invalid(tool, "unknown option {word}. To pass it as an argument, put -- before it")
     }
 
-    is_value = word is "-l" | "--lineup" | "-p" | "--pin" | "--keep" | "--innings" | "--max-batters"
+    is_value = word is "-l" | "--lineup" | "-p" | "--pin" | "--keep" | "--rest" | "--innings"
+      | "--max-batters"
   }
 }
 

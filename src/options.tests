@@ -8,6 +8,7 @@ test "the usual options are read as the library reads them" (size: u8) {
   for _ in 0..size % 5 {
     words.push(sim.one_of([
       "-l", "--lineup", "-p", "--pin", "--innings", "--max-batters", "--", "b", "--bench", "--keep",
+      "--rest",
     ]))
     words.push(sim.one_of([
       "3", "9", "007", "4", "10", "21", "301", "0", "+5", "-5", "", "A,B", "-h",

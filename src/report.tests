@@ -87,7 +87,7 @@ fn any_bench(roster: Roster, start: Lineup) -> Bench {
   loop {
     field = Field { players: roster.names.map(_ => samples.any_places(edit rng)), has_dh }
     if not plain_field.is_covered(field, start) { continue }
-    return Bench { field, kept: start.players.filter(_ => rng.below(5) == 0) }
+    return Bench { field, kept: start.players.filter(_ => rng.below(5) == 0), rested: [] }
   }
 }
 

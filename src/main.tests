@@ -733,3 +733,393 @@ test "a rested starter is refused if another rule would have to give way" with s
       == refused(1, "{reason}. Give a --lineup that has no rested player")
   })
 }
+
+test "a rested player keeps his row, and doesn't come in" with scenarios {
+  command = "improve team.csv --bench --rest Lund"
+  expected = """
+    Runs gained by each single swap in the starting lineup
+    Swap with        2        3        4        5        6        7        8        9
+    1 Ames     +0.0008  +0.0108  +0.0076  +0.0132  +0.0385  +0.0652  -0.0031  +0.0055
+    2 Boyd              +0.0025  +0.0020  +0.0071  +0.0258  +0.0488  -0.0108  -0.0069
+    3 Cruz                       +0.0052  -0.0036  -0.0078  +0.0248  -0.0172  -0.0333
+    4 Diaz                                -0.0124  -0.0045  +0.0459  -0.0143  -0.0192
+    5 Egan                                         +0.0049  +0.0244  -0.0053  -0.0003
+    6 Ford                                                  -0.0127  -0.0279  -0.0321
+    7 Gray                                                           -0.0210  -0.0375
+    8 Hale                                                                    +0.0019
+
+    Runs gained by each single substitution in the starting lineup
+    Put in at       1        2       3        4       5        6       7        8        9
+    Jung        field  +0.2549   field  +0.0683   field  -0.0751   field  +0.3373  +0.2674
+    Lund       rested   rested  rested   rested  rested   rested  rested   rested   rested
+    Moss        field  +0.3715   field    field   field  +0.0276   field    field  +0.3660
+
+    Changes to make, in order       Gain    Runs
+    Sub at 2: Moss for Boyd      +0.3715  4.6854
+    Sub at 8: Jung for Hale      +0.3501  5.0355
+    Swap 1 and 7: Ames and Gray  +0.0771  5.1126
+    Sub at 9: Boyd for Kemp      +0.0454  5.1580
+    Swap 6 and 9: Ford and Boyd  +0.0161  5.1742
+    Swap 6 and 8: Boyd and Jung  +0.0012  5.1754
+    Swap 5 and 6: Egan and Jung  +0.0083  5.1837
+    Swap 4 and 5: Diaz and Jung  +0.0048  5.1885
+    Swap 3 and 4: Cruz and Jung  +0.0008  5.1893
+
+    Position       Starting  Recommended
+    1              Ames      Gray
+    2              Boyd      Moss
+    3              Cruz      Jung
+    4              Diaz      Cruz
+    5              Egan      Diaz
+    6              Ford      Egan
+    7              Gray      Ames
+    8              Hale      Boyd
+    9              Kemp      Ford
+    Expected runs  4.3139    5.1893
+    Difference               +0.8754
+
+    Fielding  Starting  Recommended
+    C         Hale      Jung
+    1B        Diaz      Diaz
+    2B        Ford      Ford
+    3B        Egan      Egan
+    SS        Boyd      Boyd
+    LF        Gray      Gray
+    CF        Ames      Ames
+    RF        Cruz      Cruz
+    DH        Kemp      Moss
+
+    Chance of runs    Starting  Recommended
+    0                   0.0716       0.0456
+    1                   0.1095       0.0805
+    2                   0.1356       0.1072
+    3                   0.1409       0.1208
+    4                   0.1297       0.1224
+    5                   0.1100       0.1147
+    6                   0.0879       0.1006
+    7                   0.0671       0.0832
+    8                   0.0492       0.0653
+    9                   0.0347       0.0489
+    10                  0.0235       0.0354
+    11                  0.0154       0.0250
+    12                  0.0097       0.0173
+    13                  0.0060       0.0118
+    14                  0.0037       0.0079
+    15                  0.0022       0.0051
+    16                  0.0013       0.0032
+    17                  0.0008       0.0020
+    18                  0.0004       0.0012
+    19                  0.0002       0.0007
+    20                  0.0001       0.0004
+    21 or more          0.0002       0.0006
+    Lost to cut-off  1.128e-25    2.753e-24
+    """
+  expect_report(otters, command, expected)
+}
+
+test "--rest matches names as --keep does, and goes ahead of the other obstacles" with scenarios {
+  command = "improve team.csv --rest ' MOSS ' --bench --pin 2 --keep Hale --rest jung --rest Moss --innings 7"
+  expected = """
+    Runs gained by each single swap in the starting lineup
+    Swap with       2        3        4        5        6        7        8        9
+    1 Ames     pinned  +0.0108  +0.0064  +0.0126  +0.0408  +0.0691  -0.0034  +0.0054
+    2 Boyd              pinned   pinned   pinned   pinned   pinned   pinned   pinned
+    3 Cruz                      +0.0048  -0.0038  -0.0066  +0.0245  -0.0211  -0.0346
+    4 Diaz                               -0.0116  -0.0031  +0.0423  -0.0182  -0.0220
+    5 Egan                                        +0.0062  +0.0255  -0.0070  -0.0021
+    6 Ford                                                 -0.0091  -0.0247  -0.0289
+    7 Gray                                                          -0.0179  -0.0331
+    8 Hale                                                                   +0.0016
+
+    Runs gained by each single substitution in the starting lineup
+    Put in at        1       2        3       4       5        6        7       8        9
+    Jung        rested  rested   rested  rested  rested   rested   rested  rested   rested
+    Lund       +0.3894  pinned  +0.0960   field   field  +0.0425  -0.1218    kept  +0.2975
+    Moss        rested  rested   rested  rested  rested   rested   rested  rested   rested
+
+    Changes to make, in order       Gain    Runs
+    Sub at 1: Lund for Ames      +0.3894  3.7419
+    Swap 4 and 7: Diaz and Gray  +0.0406  3.7825
+    Swap 3 and 6: Cruz and Ford  +0.0194  3.8019
+    Swap 5 and 6: Egan and Cruz  +0.0155  3.8174
+    Swap 1 and 3: Lund and Ford  +0.0040  3.8214
+    Swap 6 and 7: Egan and Diaz  +0.0030  3.8244
+
+    Position       Starting  Recommended
+    1              Ames      Ford
+    2              Boyd      Boyd
+    3              Cruz      Lund
+    4              Diaz      Gray
+    5              Egan      Cruz
+    6              Ford      Diaz
+    7              Gray      Egan
+    8              Hale      Hale
+    9              Kemp      Kemp
+    Expected runs  3.3525    3.8244
+    Difference               +0.4719
+
+    Fielding  Starting  Recommended
+    C         Hale      Hale
+    1B        Diaz      Diaz
+    2B        Ford      Ford
+    3B        Egan      Egan
+    SS        Boyd      Boyd
+    LF        Gray      Lund
+    CF        Ames      Cruz
+    RF        Cruz      Gray
+    DH        Kemp      Kemp
+
+    Chance of runs    Starting  Recommended
+    0                   0.1292       0.1024
+    1                   0.1541       0.1335
+    2                   0.1635       0.1478
+    3                   0.1475       0.1412
+    4                   0.1199       0.1235
+    5                   0.0917       0.1014
+    6                   0.0668       0.0789
+    7                   0.0467       0.0582
+    8                   0.0313       0.0407
+    9                   0.0200       0.0271
+    10                  0.0122       0.0174
+    11                  0.0073       0.0109
+    12                  0.0042       0.0067
+    13                  0.0025       0.0042
+    14                  0.0014       0.0025
+    15                  0.0008       0.0015
+    16                  0.0004       0.0009
+    17                  0.0002       0.0005
+    18 or more          0.0003       0.0006
+    Lost to cut-off  8.743e-26    6.129e-25
+    """
+  expect_report(otters, command, expected)
+}
+
+test "the table of substitutions is printed even if the whole bench rests" with scenarios {
+  command = "improve team.csv --bench -l Ford,Gray,Lund,Moss,Jung,Cruz,Diaz,Egan,Boyd --rest Ames --rest Hale --rest Kemp"
+  expected = """
+    Runs gained by each single swap in the starting lineup
+    Swap with        2        3        4        5        6        7        8        9
+    1 Ford     -0.0119  -0.0170  -0.0252  -0.0315  -0.0480  -0.0957  -0.0965  -0.0909
+    2 Gray              -0.0015  -0.0044  -0.0213  -0.0448  -0.0928  -0.1197  -0.1311
+    3 Lund                       -0.0010  -0.0100  -0.0206  -0.0527  -0.0735  -0.0851
+    4 Moss                                -0.0064  -0.0117  -0.0391  -0.0608  -0.0757
+    5 Jung                                         -0.0004  -0.0224  -0.0344  -0.0454
+    6 Cruz                                                  -0.0101  -0.0215  -0.0342
+    7 Diaz                                                           -0.0083  -0.0298
+    8 Egan                                                                    -0.0058
+
+    Runs gained by each single substitution in the starting lineup
+    Put in at       1       2       3       4       5       6       7       8       9
+    Ames       rested  rested  rested  rested  rested  rested  rested  rested  rested
+    Hale       rested  rested  rested  rested  rested  rested  rested  rested  rested
+    Kemp       rested  rested  rested  rested  rested  rested  rested  rested  rested
+
+    Keep the starting lineup: no allowed change improves it.
+
+    Position       Starting  Recommended
+    1              Ford      Ford
+    2              Gray      Gray
+    3              Lund      Lund
+    4              Moss      Moss
+    5              Jung      Jung
+    6              Cruz      Cruz
+    7              Diaz      Diaz
+    8              Egan      Egan
+    9              Boyd      Boyd
+    Expected runs  5.7152    5.7152
+    Difference               0.0000
+
+    Fielding  Starting  Recommended
+    C         Jung      Jung
+    1B        Diaz      Diaz
+    2B        Ford      Ford
+    3B        Egan      Egan
+    SS        Boyd      Boyd
+    LF        Lund      Lund
+    CF        Cruz      Cruz
+    RF        Gray      Gray
+    DH        Moss      Moss
+
+    Chance of runs    Starting  Recommended
+    0                   0.0354       0.0354
+    1                   0.0654       0.0654
+    2                   0.0928       0.0928
+    3                   0.1099       0.1099
+    4                   0.1158       0.1158
+    5                   0.1127       0.1127
+    6                   0.1028       0.1028
+    7                   0.0888       0.0888
+    8                   0.0730       0.0730
+    9                   0.0574       0.0574
+    10                  0.0434       0.0434
+    11                  0.0319       0.0319
+    12                  0.0228       0.0228
+    13                  0.0160       0.0160
+    14                  0.0111       0.0111
+    15                  0.0075       0.0075
+    16                  0.0049       0.0049
+    17                  0.0032       0.0032
+    18                  0.0020       0.0020
+    19                  0.0013       0.0013
+    20                  0.0008       0.0008
+    21                  0.0005       0.0005
+    22 or more          0.0007       0.0007
+    Lost to cut-off  1.828e-23    1.828e-23
+    """
+  expect_report(otters, command, expected)
+}
+
+test "a rested pitcher doesn't win a tie" with scenarios {
+  team = """
+    name,walk,single,double,triple,home_run,out,fielding
+    Ames,31,112,20,8,3,436,CF/LF
+    Boyd,42,104,24,3,8,419,SS/2B
+    Cruz,58,92,33,2,27,408,RF/CF
+    Diaz,44,71,26,1,36,422,1B
+    Egan,39,88,27,2,17,407,3B/1B
+    Ford,88,101,31,3,14,363,2B/SS
+    Gray,96,90,36,2,38,368,LF/RF
+    Hale,27,76,17,1,9,360,C
+    Park,2,7,1,0,0,58,P
+    Ruiz,6,14,4,0,2,50,P
+    Shaw,6,14,4,0,2,50,P
+    Lund,40,48,15,1,14,190,LF
+    """
+  command = "improve team.csv --bench --no-dh --innings 3 --rest Ruiz"
+  expected = """
+    Runs gained by each single swap in the starting lineup
+    Swap with        2        3        4        5        6        7        8        9
+    1 Ames     +0.0010  +0.0069  +0.0024  +0.0118  +0.0517  +0.0862  -0.0052  -0.0831
+    2 Boyd              +0.0028  +0.0010  +0.0054  +0.0364  +0.0703  -0.0164  -0.0854
+    3 Cruz                       +0.0038  -0.0067  -0.0002  +0.0328  -0.0397  -0.0995
+    4 Diaz                                -0.0106  +0.0059  +0.0477  -0.0294  -0.1008
+    5 Egan                                         +0.0123  +0.0356  -0.0133  -0.0654
+    6 Ford                                                  -0.0016  -0.0251  -0.0410
+    7 Gray                                                           -0.0134  -0.0291
+    8 Hale                                                                    -0.0088
+
+    Runs gained by each single substitution in the starting lineup
+    Put in at        1       2        3       4       5       6        7       8        9
+    Ruiz        rested  rested   rested  rested  rested  rested   rested  rested   rested
+    Shaw         field   field    field   field   field   field    field   field  +0.1915
+    Lund       +0.1820   field  +0.0420   field   field   field  -0.0428   field    field
+
+    Changes to make, in order       Gain    Runs
+    Sub at 9: Shaw for Park      +0.1915  1.4840
+    Sub at 1: Lund for Ames      +0.1959  1.6799
+    Swap 2 and 7: Boyd and Gray  +0.0776  1.7575
+    Swap 5 and 9: Egan and Shaw  +0.0136  1.7711
+    Swap 4 and 6: Diaz and Ford  +0.0123  1.7834
+    Swap 1 and 4: Lund and Ford  +0.0137  1.7971
+    Swap 7 and 9: Boyd and Egan  +0.0049  1.8020
+    Swap 3 and 4: Cruz and Lund  +0.0033  1.8053
+
+    Position       Starting  Recommended
+    1              Ames      Ford
+    2              Boyd      Gray
+    3              Cruz      Lund
+    4              Diaz      Cruz
+    5              Egan      Shaw
+    6              Ford      Diaz
+    7              Gray      Egan
+    8              Hale      Hale
+    9              Park      Boyd
+    Expected runs  1.2925    1.8053
+    Difference               +0.5128
+
+    Fielding  Starting  Recommended
+    C         Hale      Hale
+    1B        Diaz      Diaz
+    2B        Ford      Ford
+    3B        Egan      Egan
+    SS        Boyd      Boyd
+    LF        Gray      Lund
+    CF        Ames      Cruz
+    RF        Cruz      Gray
+    P         Park      Shaw
+
+    Chance of runs    Starting  Recommended
+    0                   0.4629       0.3418
+    1                   0.1974       0.2017
+    2                   0.1420       0.1648
+    3                   0.0892       0.1135
+    4                   0.0508       0.0756
+    5                   0.0292       0.0467
+    6                   0.0153       0.0266
+    7                   0.0074       0.0139
+    8                   0.0033       0.0071
+    9                   0.0014       0.0039
+    10                  0.0006       0.0022
+    11                  0.0003       0.0012
+    12                  0.0001       0.0006
+    13 or more          0.0001       0.0005
+    Lost to cut-off  5.767e-28    7.442e-25
+    """
+  expect_report(team, command, expected)
+}
+
+test "a rested player doesn't cause the cut-off warning" with scenarios {
+  team = """
+    name,walk,single,double,triple,home_run,out,fielding
+    A,0,0,0,0,1,2,C
+    B,0,0,0,0,0,1,1B
+    C,0,0,0,0,0,1,2B
+    D,0,0,0,0,0,1,3B
+    E,0,0,0,0,0,1,SS
+    F,0,0,0,0,0,1,LF
+    G,0,0,0,0,0,1,CF
+    H,0,0,0,0,0,1,RF
+    I,0,0,0,0,0,1,DH
+    J,1,0,0,0,0,3,1B
+    """
+  command = "improve team.csv --bench --innings 1 --max-batters 4 --rest J"
+  expected = """
+    Runs gained by each single swap in the starting lineup
+    Swap with       2       3        4        5        6        7        8        9
+    1 A        0.0000  0.0000  -0.3333  -0.3333  -0.3333  -0.3333  -0.3333  -0.3333
+    2 B                0.0000   0.0000   0.0000   0.0000   0.0000   0.0000   0.0000
+    3 C                         0.0000   0.0000   0.0000   0.0000   0.0000   0.0000
+    4 D                                  0.0000   0.0000   0.0000   0.0000   0.0000
+    5 E                                           0.0000   0.0000   0.0000   0.0000
+    6 F                                                    0.0000   0.0000   0.0000
+    7 G                                                             0.0000   0.0000
+    8 H                                                                      0.0000
+
+    Runs gained by each single substitution in the starting lineup
+    Put in at       1       2       3       4       5       6       7       8       9
+    J          rested  rested  rested  rested  rested  rested  rested  rested  rested
+
+    Keep the starting lineup: no allowed change improves it.
+
+    Position       Starting  Recommended
+    1              A         A
+    2              B         B
+    3              C         C
+    4              D         D
+    5              E         E
+    6              F         F
+    7              G         G
+    8              H         H
+    9              I         I
+    Expected runs  0.3333    0.3333
+    Difference               0.0000
+
+    Fielding  Starting  Recommended
+    C         A         A
+    1B        B         B
+    2B        C         C
+    3B        D         D
+    SS        E         E
+    LF        F         F
+    CF        G         G
+    RF        H         H
+    DH        I         I
+
+    Chance of runs   Starting  Recommended
+    0                  0.6667       0.6667
+    1                  0.3333       0.3333
+    2 or more          0.0000       0.0000
+    Lost to cut-off         0            0
+    """
+  expect_report(team, command, expected)
+}

@@ -12,11 +12,11 @@ pub data TooClose {}
 // Rounds to the nearest whole number after multiplying by `scale`. A half goes away from zero.
 // `error` is how far off the amount might be, and if that's 0, this never fails.
 fn scaled(amount: F64, scale: F64, error: F64) -> Figure {
-  claim if succeeds and scale == 1e4 { stands_for(result, amount) }
+  claim if succeeds and scale == 1e4 { stands_for(result, amount) and result == nearest(amount) }
 
   product = amount.abs() * scale
   whole = i32(product.to_int() else panic("runs and chances are finite"))
-  past_half = product - F64(whole) - 0.5
+  past_half = product - (F64(whole) + 0.5)
   if past_half.abs() < error * scale { fail TooClose {} }
 
   // If the product is just a half, what matters is which way it was rounded to get there.
@@ -35,16 +35,43 @@ pub spec fn stands_for(figure: Figure, amount: F64) -> Bool {
   amount.abs() <= 3e9 and (F64(figure) - amount * 1e4).abs() <= 0.500_01
 }
 
+// Says just which figure that is, even in a tie.
+pub spec fn nearest(amount: F64) -> Int {
+  if amount < 0.0 { -nearest_size(amount.abs()) } else { nearest_size(amount.abs()) }
+}
+
+spec fn nearest_size(size: F64) -> Int {
+  product = size * 1e4
+  whole = product.to_int() else return 0
+  past_half = product - (F64(whole) + 0.5)
+  whole + Int(past_half > 0.0 or (past_half == 0.0 and size.mul_add(1e4, -product) >= 0.0))
+}
+
 pub fn rounded(amount: F64, error: F64) -> Figure {
-  claim if succeeds { stands_for(result, amount) }
+  claim if succeeds { stands_for(result, amount) and result == nearest(amount) }
 
   scaled(amount, F64(per_unit), error)
 }
 
-// A gain of half the last place is never printed as a loss.
-pub proof fn keeps_order(low: Figure, high: Figure, before: F64, after: F64) {
-  require stands_for(low, before), stands_for(high, after), after - before >= 0.00005
-  claim low <= high
+// A gain is never printed as a loss, however small it is.
+pub proof fn keeps_order(before: F64, after: F64) {
+  require -3e9 <= before <= after <= 3e9
+  claim nearest(before) <= nearest(after)
+
+  if before >= 0.0 { sizes_keep_order(before.abs(), after.abs()) }
+  if after < 0.0 { sizes_keep_order(after.abs(), before.abs()) }
+}
+
+proof fn sizes_keep_order(small: F64, large: F64) {
+  require 0.0 <= small <= large <= 3e9
+  claim nearest_size(small) <= nearest_size(large)
+
+  spec (low, high) = (small * 1e4, large * 1e4)
+  prove low <= high
+  prove small.mul_add(1e4, -low) <= large.mul_add(1e4, -low)
+  spec (below, above) = (low.to_int() else 0, high.to_int() else 0)
+  prove below <= above
+  prove low - (F64(below) + 0.5) <= high - (F64(below) + 0.5)
 }
 
 pub proof fn keeps_sign(difference: Figure, before: F64, after: F64) {

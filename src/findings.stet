@@ -66,6 +66,8 @@ pub spec fn Recommendation.keeps_rules(self, start: Lineup, pins: Pins, bench: B
   first == start
     and best == after(start, @steps)
     and search.is_legal(best, start, pins, bench)
+    and not search.has_rested(best, bench)
+    and (every step in @steps { not search.brings_in_rested(step.move, bench) })
     and (every made, step in @steps {
       before = after(start, @steps[..made])
       search.is_legal(before, start, pins, bench) and before.can_make(step.move)
@@ -240,8 +242,10 @@ fn recommend_with(
   var steps = List<Step>(), runs = start_runs, expected = first.expected
   for at, change in advice.changes {
     invariant after(start, steps) == search.after(start, advice.changes[..at])
-    invariant identical(runs, scorer.worth(after(start, steps))) and runs >= start_runs
-    invariant stands_for(expected, runs) and expected >= first.expected
+    invariant identical(runs, scorer.worth(after(start, steps)))
+    invariant stands_for(expected, runs) and expected == figure.nearest(runs)
+    invariant steps.size == at
+      and every made, step in steps { step.move == advice.changes[made].move }
 
     proof search.each_gains(advice.changes, scorer, start, bench, at)
     step = Step {
@@ -250,12 +254,12 @@ fn recommend_with(
       runs: rounded(change.runs, error),
     }
 
-    proof figure.keeps_order(expected, step.runs, runs, change.runs)
     (runs, expected) = (change.runs, step.runs)
     steps.push(step)
   }
 
   best = Runs { expected, difference: rounded(runs - start_runs, error) }
+  proof figure.keeps_order(start_runs, runs)
   proof figure.keeps_sign(best.difference, start_runs, runs)
   lineups: List<Lineup> = [start, advice.lineup]
   Recommendation {

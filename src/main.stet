@@ -28,6 +28,16 @@ claim before report.recommendation(shown, found, _, _) {
     and found.keeps_rules(start, improve.pinned_slots(), rules)
 }
 
+// Nobody who was named by `--rest` is in a recommended lineup that's printed.
+claim before report.recommendation(shown, found, _, _) {
+  last Options.parse returned options
+    and options.command is :improve(_, improve)
+    and found.lineups is [_, best]
+    and every name in improve.rest {
+      shown.player(name) returns player and not best.players.has(player)
+    }
+}
+
 // All output goes through `write`, which is what notices that some was lost.
 claim never uses Stdout except [write]
 

@@ -154,6 +154,10 @@ pub spec fn has_rested(lineup: Lineup, bench: Bench?) -> Bool {
   bench is some(rules) and not rules.rests(lineup)
 }
 
+pub spec fn brings_in_rested(move: Move, bench: Bench?) -> Bool {
+  bench is some(rules) and move is :sub(sub) and rules.rested.has(sub.player)
+}
+
 pub spec fn is_relief(lineup: Lineup, move: Move, bench: Bench?) -> Bool {
   bench is some(rules) and move is :sub(sub) and rules.rested.has(lineup.players[sub.slot])
 }
@@ -163,7 +167,7 @@ pub spec fn is_relief(lineup: Lineup, move: Move, bench: Bench?) -> Bool {
 pub spec fn is_no_worse(lineup: Lineup, start: Lineup, scorer: Scorer, bench: Bench?) -> Bool {
   lineup == start
     or scorer.worth(lineup) > scorer.worth(start)
-    or (has_rested(start, bench) and scorer.worth(lineup) == scorer.worth(start))
+    or (has_rested(start, bench) and not (scorer.worth(lineup) < scorer.worth(start)))
 }
 
 // Each change gains, or takes a rested player out.
@@ -225,6 +229,12 @@ pub fn improve(scorer: Scorer, start: Lineup, pins: Pins, bench: Bench? = none) 
     succeeds and every change in result.changes { change.runs > scorer.worth(start) }
   }
 
+  // No rested player is recommended, or brought in on the way.
+  claim if succeeds { not has_rested(result.lineup, bench) }
+  claim if succeeds {
+    every change in result.changes { not brings_in_rested(change.move, bench) }
+  }
+
   claim if succeeds { is_no_worse(result.lineup, start, scorer, bench) }
   claim if succeeds { result.lineup == start or not result.changes.is_empty() }
 
@@ -246,6 +256,7 @@ pub fn improve(scorer: Scorer, start: Lineup, pins: Pins, bench: Bench? = none) 
 
     // The search never passes through a lineup that breaks a rule.
     invariant is_legal(lineup, start, pins, bench)
+    invariant has_rested(start, bench) or not has_rested(lineup, bench)
 
     invariant if changes.is_empty() {
       first_tried.is_empty()

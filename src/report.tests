@@ -6,6 +6,7 @@ import ./field { Field }
 import ./game { Length }
 import ./lineup { Pins }
 import ./model
+import ./place
 import ./plain
 import ./plain_field
 import ./samples
@@ -91,6 +92,14 @@ fn any_bench(roster: Roster, start: Lineup) -> Bench {
   }
 }
 
+fn expect_plain_report(roster: Roster, length: Length, start: Lineup, pins: Pins, bench: Bench) {
+  found = findings.recommend(roster, length, start, pins, bench)
+  spreads = findings.spreads(roster, length, found.lineups)
+  var text = ""
+  recommendation(roster, found, spreads, line => text.add(line.utf8_lossy()))
+  expect text == plain.recommendation(roster, length, start, pins, bench)
+}
+
 test "improve with a bench prints what the plain version does" (team: Team, has_rest: Bool) {
   set_time_limit(120s)
   (roster, length, start) = (any_roster(team), any_length(), any_lineup())
@@ -101,11 +110,7 @@ test "improve with a bench prints what the plain version does" (team: Team, has_
     bench.rested = bench.players(start).filter(_ => Sim.below(2) == 0)
   }
 
-  found = findings.recommend(roster, length, start, pins, bench)
-  spreads = findings.spreads(roster, length, found.lineups)
-  var text = ""
-  recommendation(roster, found, spreads, line => text.add(line.utf8_lossy()))
-  expect text == plain.recommendation(roster, length, start, pins, bench)
+  expect_plain_report(roster, length, start, pins, bench)
 }
 
 test "a rested starter is taken out or refused as the plain version has it" (team: Team) {
@@ -120,11 +125,27 @@ test "a rested starter is taken out or refused as the plain version has it" (tea
     return
   }
 
-  found = findings.recommend(roster, length, start, pins, bench)
-  spreads = findings.spreads(roster, length, found.lineups)
-  var text = ""
-  recommendation(roster, found, spreads, line => text.add(line.utf8_lossy()))
-  expect text == plain.recommendation(roster, length, start, pins, bench)
+  expect_plain_report(roster, length, start, pins, bench)
+}
+
+// The test above gets few inputs, which seldom leave a choice of substitutes or end below the
+// start. Here the bench has several for each rested starter, and tends to hit worse.
+test "a rested starter's substitute, and a refusal for fewer runs, are the plain version's" {
+  set_time_limit(120s)
+  var rng = random.new(u64(each(0..40)))
+  rows = List.filled_by(13, id => "P{id},{rng.below(3)},0,0,0,{rng.below(3) + Int(id < 9)},9\n")
+  roster = Roster.parse("name,walk,single,double,triple,home_run,out\n{rows.join("")}")
+  (start, pins) = (roster.first_nine(), [false; lineup_size])
+  length = Length { innings: 1, max_batters: 6 }
+  cells = "C,1B,2B,3B,SS,LF,CF,RF,DH,C/1B,1B/2B,2B/C,C/1B/2B"
+  field = Field { players: cells.split(',').map(place.parse), has_dh: true }
+  bench = Bench { field, kept: [], rested: [rng.below(3), 8 + rng.below(5)] }
+  if plain.is_refused(roster, length, start, pins, bench) {
+    expect findings.recommend(roster, length, start, pins, bench) fails :fewer_runs(_)
+    return
+  }
+
+  expect_plain_report(roster, length, start, pins, bench)
 }
 
 // Two of these are always safe, two are safe half the time, and the others are always out.

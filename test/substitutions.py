@@ -28,7 +28,7 @@ def seconds_used():
     return sum(resource.getrusage(resource.RUSAGE_CHILDREN)[:2])
 
 
-def check(rng, size, options):
+def check(rng, size, options, with_rest=False):
     """Returns the processor time that the program took."""
     places = FIELD + [rng.choice(["DH", "P"])]
     listed = {f"P{n}": rng.sample(FIELD + ["DH", "P"], rng.randint(1, 4)) for n in range(size)}
@@ -44,15 +44,24 @@ def check(rng, size, options):
 
     command = [os.environ["PROGRAM"], "improve", "team.csv", "--bench", "--keep", kept]
     command += ["--pin", str(pin + 1)] + ["--no-dh"] * ("P" in places) + options
+    rested = []
+    if with_rest:
+        free = [name for name in lineup if name not in (names[pin], kept)]
+        rested = rng.sample(free, 2) + rng.sample(names[9:], size // 4)
+    command += [word for name in rested for word in ["--rest", name]]
     before = seconds_used()
     report = subprocess.check_output(command, text=True)
     seconds = seconds_used() - before
 
-    changes, orders, fielding = report.split("\n\n")[2:5]
+    values, changes, orders, fielding = report.split("\n\n")[1:5]
+    for player, row in zip(names[9:], values.splitlines()[2:], strict=True):
+        name, *cells = row.split()
+        assert name == player and cells.count("rested") == 9 * (name in rested), report
+
     assert "\nSub at" in changes, report
     for change in changes.splitlines()[1:]:
         if sub := re.match(r"Sub at (\d): (\w+) for (\w+)", change):
-            assert lineup[int(sub[1]) - 1] == sub[3], report
+            assert lineup[int(sub[1]) - 1] == sub[3] and sub[2] not in rested, report
             lineup[int(sub[1]) - 1] = sub[2]
         else:
             early, late = (int(n) - 1 for n in re.match(r"Swap (\d) and (\d)", change).groups())
@@ -61,6 +70,7 @@ def check(rng, size, options):
         assert covers(lineup, places, listed), report
 
     assert lineup == [row.split()[2] for row in orders.splitlines()[1:10]], report
+    assert not set(lineup) & set(rested), report
     start_runs, runs = map(float, re.search(r"Expected runs +(\S+) +(\S+)", orders).groups())
     assert runs >= start_runs, report
 
@@ -76,6 +86,7 @@ rng = random.Random(1)
 slowest = max(check(rng, 40, []) for _ in range(10))
 check(rng, 40, ["--innings", "20", "--max-batters", "300"])
 check(rng, 200, [])
+slowest = max(slowest, *(check(rng, 40, [], with_rest=True) for _ in range(5)))
 if "--timed" in sys.argv:
     print(f"The slowest 40-man roster took {slowest:.3f} s.")
     assert slowest < 1

@@ -22,7 +22,7 @@ with tempfile.TemporaryDirectory() as folder:
     for options in [["--max-batters=12"], ["--max-batters", "27"], ["--innings", "20"]]:
         work += [command + options for command in commands[:5]]
 
-    for options in [[], ["--keep", "Hale", "--pin", "9"]]:
+    for options in [[], ["--keep", "Hale", "--pin", "9"], ["--rest", "Kemp", "--rest", "Gray"]]:
         work.append(["improve", "examples/otters-bench.csv", "--bench"] + options)
 
     for command in work:

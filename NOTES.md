@@ -1,11 +1,9 @@
 # Notes
 
 ## Open questions about the spec
-1. What should `--rest` do for a player who starts? The ticket only shows players on the bench. For
-   now the search takes him out, at a loss if need be. If the result would score less than the
-   start, rules 4 and 9 can't both hold, so the run is refused and asks for a `--lineup` without him.
-   That's usual when the start is already your best nine. Would you rather have the weaker lineup,
-   with a negative difference? That would change rule 4.
+1. Should a refusal's lineup hide the control characters in a name? Reports and other messages do,
+   since they can garble a terminal. But `--lineup` wouldn't know the name without them, so for now
+   rule 10 wins, and that one line has each name exactly as the roster does.
 
 ## Rules that must always hold
 1. After every play, the batter and each runner is on base, is out or has scored.
@@ -18,6 +16,8 @@
 8. With `--bench`, the lineup covers the field after every listed change, and the fielding table
    gives each of its nine exactly one place, which he can play.
 9. A rested player is never in the recommended lineup, and no listed change brings one in.
+10. A lineup that a refusal offers has no rested player, and is accepted as `--lineup` with the same
+    other options.
 
 ## Other rules
 - A lineup has nine players. Only `improve --bench` brings in others, and anyone outside the present
@@ -32,6 +32,9 @@
   gains, the best substitution that takes a rested player out is made, and the search goes on.
 - A rested starter is refused, with exit code 1 and no report, if he's pinned or kept, if the field
   can't be covered without him, or if the search ends with fewer runs than the start.
+- A refusal for scoring less names the rested starters in batting order, and offers the lineup where
+  the search ended. A name there is quoted if it has a comma, a quote or a line break. The first is
+  also quoted if it would be taken for an option, or starts with a byte-order mark.
 - The table of substitutions has a row for each bench player in roster order, and is left out if
   there are none. A cell has the gain, or the first that applies of `rested`, `pinned`,
   `kept` and `field`. A rested starter has no row.

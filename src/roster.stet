@@ -107,6 +107,29 @@ pub fn Roster.lineup(self, list: Str) -> Lineup {
   }
 }
 
+// Returns a list that `--lineup` reads as this lineup, with no more quotes than that takes.
+pub fn Roster.list_of(self, lineup: Lineup) -> Text {
+  var cells = List<Text>()
+  for slot, player in lineup.players {
+    name = @names[player]
+    needs_quotes =
+      name.has(',') or name.bytes.find_in(special) is not none or (slot == 0 and is_bad_start(name))
+    cells.push(if needs_quotes { "\"{name.replace("\"", "\"\"")}\"" } else { name })
+  }
+
+  cells.join(",")
+}
+
+// At the start of a list, the CSV reader drops a byte-order mark, and the command line's reader
+// takes a dash for an option unless a number or a space follows.
+fn is_bad_start(name: Str) -> Bool {
+  match name.bytes {
+    ['-', '0'..='9' | ' ', ..] | ['-', '.', '0'..='9', ..] => false
+    ['-', ..] => true
+    else => name.starts_with("\u{feff}")
+  }
+}
+
 // Returns the player who has this name. It may be quoted as in a lineup, but needn't be.
 pub fn Roster.player(self, name: Str) -> PlayerId {
   if (@players_in_any(name) catch _ { [] }) is [player] { return player }

@@ -1,4 +1,5 @@
 import sim
+import ./options { Options }
 import ./samples { Counts, chances_of, rounding }
 
 const header = "name,walk,single,double,triple,home_run,out\n"
@@ -112,6 +113,41 @@ test "a bad lineup is refused" {
   expect ten_players().lineup("A,B,C,D,E,F,G,H,a") fails :repeated("A")
   expect ten_players().lineup(each("", "A\nB", "\"A")) fails :not_csv
   expect Roster.parse(header).first_nine() fails :short_roster(0)
+}
+
+test "a lineup is listed as the roster spells it, with quotes around a comma" {
+  roster = ten_players()
+  expect roster.list_of(roster.lineup("h, PEÑA ,\"ruth, babe\",\"g\",f,e,d,c,b"))
+    == "H,Peña,\"Ruth, Babe\",G,F,E,D,C,B"
+}
+
+fn is_read_as(roster: Roster, list: Str, lineup: Lineup) -> Bool {
+  options = Options.parse(["improve", "team.csv", "--bench", "--lineup", list]) catch _ {
+    return false
+  }
+
+  :improve(_, improve) = options.command else return false
+  (roster.lineup(improve.lineup else return false) catch _ { return false }) == lineup
+}
+
+test "--lineup reads back a list with any name, which has quotes only if it needs them" {
+  pieces = ["", "x", "3", ".", "-", " ", ",", "\"", "\r", "\n", "\t", "\u{feff}", "\u{200e}", "é"]
+  (first, slot) = (pieces[each(0..pieces.size)], each(0, 1, 8))
+  for second in pieces {
+    for third in pieces {
+      var names: List<Text> = ["A", "B", "C", "D", "E", "F", "G", "H", "I"], text = "{header}"
+      names[slot] = unicode.trim("{first}{second}{third}")
+      if names[slot].is_empty() { continue }
+      for name in names {
+        csv.add_exact_row(edit text, [name, "1", "1", "1", "1", "1", "5"], ',')
+      }
+
+      roster = Roster.parse(text)
+      (lineup, bare) = (roster.first_nine(), names.join(","))
+      expect is_read_as(roster, roster.list_of(lineup), lineup)
+      expect (roster.list_of(lineup) == bare) == is_read_as(roster, bare, lineup)
+    }
+  }
 }
 
 // Returns the text with a few pieces put in, or in place of a character.

@@ -12,12 +12,8 @@ pub data Bench { field: Field, kept: List<PlayerId>, rested: List<PlayerId> }
 // Why a substitution isn't allowed. The report prints these names.
 pub type Obstacle = rested | pinned | kept | field
 
-// Why no lineup can be recommended without the rested players who start.
-pub type CantRest =
-  | pinned(PlayerId)
-  | kept(PlayerId)
-  | needed(PlayerId)
-  | fewer_runs(List<PlayerId>)
+// Why a rested player who starts can't be taken out.
+pub type CantRest = pinned(PlayerId) | kept(PlayerId) | needed(PlayerId)
 
 pub type BadBench = no_fielding | not_starting(Text) | gap(Place) | cant_rest(Text)
 
@@ -37,11 +33,6 @@ pub fn CantRest.message(self, names: [Text]) -> Text {
     :pinned(player) => "{names[player]} can't rest, since he's pinned"
     :kept(player) => "{names[player]} can't rest, since he's kept"
     :needed(player) => "{names[player]} can't rest, since the field can't be covered without him"
-    :fewer_runs(players) => {
-      listed = players.map(player => names[player]).join(" and ")
-      "no lineup was found that rests {listed} and scores as much as the start. "
-        + "Give a --lineup that has no rested player"
-    }
   }
 }
 

@@ -13,6 +13,7 @@ import ./lineup { Lineup }
 import ./options { Improve, Options }
 import ./report
 import ./roster { Roster }
+import ./search
 
 // A recommendation that's printed starts from the lineup that was asked for, and keeps the rules
 // with the command line's pins and bench.
@@ -82,7 +83,10 @@ fn print_improve(roster: Roster, length: Length, improve: Improve) {
   start = starting_lineup(roster, improve.lineup)
   rules = bench_for(roster, start, improve)
   found = findings.recommend(roster, length, start, improve.pinned_slots(), rules) catch problem {
-    fail bench.BadBench.cant_rest(problem.message(roster.names))
+    match problem {
+      bench.CantRest(reason) => fail bench.BadBench.cant_rest(reason.message(roster.names))
+      search.Shortfall(shortfall) => fail report.refusal(roster, shortfall)
+    }
   }
 
   spreads = findings.spreads(roster, length, found.lineups)
@@ -106,6 +110,13 @@ fn complain(exit_code: u8, message: Str) -> u8 {
   io.report(exit_code, "lineup: {system.unquoted_line(message)}")
 }
 
+// The advice isn't escaped as a complaint is, since `--lineup` needs each name's exact spelling.
+fn refuse(refusal: report.Refusal) -> u8 {
+  exit_code = complain(1, refusal.reason)
+  _ = Stderr.write(refusal.advice)
+  exit_code
+}
+
 fn obey_command_line() {
   arguments = Env.args()
   options = Options.parse(arguments.map(argument => argument[..])) catch e {
@@ -126,6 +137,7 @@ fn main() -> u8 {
       roster.BadLine(problem) => complain(1, "{problem}")
       roster.BadLineup(problem) => complain(1, "{problem}")
       bench.BadBench(problem) => complain(1, "{problem}")
+      report.Refusal(refusal) => refuse(refusal)
       io.Error(problem) => complain(2, "{problem}")
       LostOutput(lost) => complain(3, "the output is incomplete: {lost.cause}")
     }

@@ -100,17 +100,31 @@ fn improve(
   (changes, all_tried)
 }
 
-// Says whether the search ends with a rested player, or with fewer runs than the start.
-pub fn is_refused(
+fn end_of(start: Lineup, changes: [Change]) -> Lineup { changes.last()?.lineup else start }
+
+// Says whether the search ends with a rested player.
+pub fn cant_rest(
   roster: Roster,
   length: Length,
   start: Lineup,
   pins: [Bool],
   bench: Bench,
 ) -> Bool {
+  rested_in(end_of(start, improve(roster, length, start, pins, bench).0), bench) > 0
+}
+
+// Returns the refusal, if the search ends with fewer runs than the start. No name needs quotes.
+pub fn refusal(roster: Roster, length: Length, start: Lineup, pins: [Bool], bench: Bench) -> Text? {
   (changes, _) = improve(roster, length, start, pins, bench)
-  end = changes.last()?.lineup else start
-  rested_in(end, bench) > 0 or runs_of(roster, length, end) < runs_of(roster, length, start)
+  best = end_of(start, changes)
+  (start_runs, runs) = (runs_of(roster, length, start), runs_of(roster, length, best))
+  if runs >= start_runs { return none }
+
+  rested = start.players.filter(id => bench.rested.has(id)).map(id => roster.names[id])
+  "no lineup was found that rests {rested.join(" and ")} and scores as much as the start.\n"
+    + "The best found scores {figure(runs)} against {figure(start_runs)}. "
+    + "To start from it, give this as --lineup:\n"
+    + "{best.players.map(id => roster.names[id]).join(",")}\n"
 }
 
 // Figures are printed to this many places.
@@ -161,10 +175,7 @@ pub fn recommendation(
   start_runs = runs_of(roster, length, start)
   columns = [
     Column { title: "Starting", lineup: start },
-    Column {
-      title: "Recommended",
-      lineup: if changes.last() is some(last) { last.lineup } else { start },
-    },
+    Column { title: "Recommended", lineup: end_of(start, changes) },
   ]
 
   var sections: List<Text> = [swap_values(roster, length, start, pins)]

@@ -1,11 +1,16 @@
 // Prints the findings as tables of text.
+import ./figure { Figure, per_unit }
 import ./findings { Comparison, Fielding, Recommendation, Runs, Spread, Substitute }
 import ./inning { Slot, lineup_size }
 import ./layout { Line, figure_width, width_of }
 import ./lineup { Lineup, Move, Swap }
 import ./roster { Roster }
+import ./search { Shortfall }
 
 const pinned = "pinned"
+
+// What's printed in place of a report: a one-line reason, and whole lines of advice.
+pub data Refusal { reason: Text, advice: Text }
 
 // Sets lineups side by side, with their expected runs and their distributions.
 pub fn comparison<E>(
@@ -61,6 +66,19 @@ pub fn recommendation<E>(
   side_by_side(roster, found.lineups, titles, found.runs, found.fielding, spreads, print)
   warn_of_loss(spreads, if found.is_loss_noticeable { word_for_change(found) } else { none }, print)
 }
+
+// Says that a day off scores less, and offers the best lineup that was found as a new start.
+pub fn refusal(roster: Roster, found: Shortfall) -> Refusal {
+  rested = found.rested.map(player => roster.names[player]).join(" and ")
+  runs = "{runs_text(found.best_runs)} against {runs_text(found.start_runs)}"
+  Refusal {
+    reason: "no lineup was found that rests {rested} and scores as much as the start.",
+    advice: "The best found scores {runs}. To start from it, give this as --lineup:\n"
+      + "{roster.list_of(found.best)}\n",
+  }
+}
+
+fn runs_text(runs: Figure) -> Text { "{runs / per_unit}.{(runs % per_unit).zero_pad(4)}" }
 
 // Without `--bench`, every change is a swap.
 fn word_for_change(found: Recommendation) -> Str {

@@ -1,7 +1,7 @@
 // These tests compare whole reports with the plain version's, and check when they warn.
 import random
 import sim
-import ./bench { Bench }
+import ./bench { Bench, CantRest }
 import ./field { Field }
 import ./game { Length }
 import ./lineup { Pins }
@@ -100,6 +100,27 @@ fn expect_plain_report(roster: Roster, length: Length, start: Lineup, pins: Pins
   expect text == plain.recommendation(roster, length, start, pins, bench)
 }
 
+fn expect_plain_day_off(roster: Roster, length: Length, start: Lineup, pins: Pins, bench: Bench) {
+  if plain.cant_rest(roster, length, start, pins, bench) {
+    expect findings.recommend(roster, length, start, pins, bench) fails CantRest(_)
+    return
+  }
+
+  expected = plain.refusal(roster, length, start, pins, bench) else {
+    expect_plain_report(roster, length, start, pins, bench)
+    return
+  }
+
+  _ = findings.recommend(roster, length, start, pins, bench) catch Shortfall(found) {
+    refused = refusal(roster, found)
+    expect "{refused.reason}\n{refused.advice}" == expected
+    expect_plain_report(roster, length, found.best, pins, bench)
+    return
+  }
+
+  panic("this day off scores less, but wasn't refused")
+}
+
 test "improve with a bench prints what the plain version does" (team: Team, has_rest: Bool) {
   set_time_limit(120s)
   (roster, length, start) = (any_roster(team), any_length(), any_lineup())
@@ -120,12 +141,7 @@ test "a rested starter is taken out or refused as the plain version has it" (tea
   for _ in 0..Sim.below(2) { pins[Sim.below(lineup_size)] = true }
   bench.rested.push(start.players[Sim.below(lineup_size)])
   for _ in 0..Sim.below(3) { bench.rested.push(Sim.below(names.size)) }
-  if plain.is_refused(roster, length, start, pins, bench) {
-    expect findings.recommend(roster, length, start, pins, bench) fails _
-    return
-  }
-
-  expect_plain_report(roster, length, start, pins, bench)
+  expect_plain_day_off(roster, length, start, pins, bench)
 }
 
 // The test above gets few inputs, which seldom leave a choice of substitutes or end below the
@@ -140,12 +156,8 @@ test "a rested starter's substitute, and a refusal for fewer runs, are the plain
   cells = "C,1B,2B,3B,SS,LF,CF,RF,DH,C/1B,1B/2B,2B/C,C/1B/2B"
   field = Field { players: cells.split(',').map(place.parse), has_dh: true }
   bench = Bench { field, kept: [], rested: [rng.below(3), 8 + rng.below(5)] }
-  if plain.is_refused(roster, length, start, pins, bench) {
-    expect findings.recommend(roster, length, start, pins, bench) fails :fewer_runs(_)
-    return
-  }
-
-  expect_plain_report(roster, length, start, pins, bench)
+  expect not plain.cant_rest(roster, length, start, pins, bench)
+  expect_plain_day_off(roster, length, start, pins, bench)
 }
 
 // Two of these are always safe, two are safe half the time, and the others are always out.

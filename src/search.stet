@@ -1,8 +1,9 @@
 // Looks for a better lineup, by making the best change until none helps. A change is a swap, or
 // if there's a bench, a substitution. A rested starter is taken out even if that doesn't help.
-import ./bench { Bench, CantRest }
+import ./bench { Bench }
+import ./figure { Figure, rounded }
 import ./inning { lineup_size }
-import ./lineup { Lineup, Move, Pins, Swap }
+import ./lineup { Lineup, Move, Pins, PlayerId, Swap }
 import ./scorer { Scorer }
 
 // A change has to gain this many runs a game, since less would print as 0.0000.
@@ -25,6 +26,15 @@ pub data Advice {
   is_loss_noticeable: Bool,
   // The fewest runs by which any choice was made. A larger error in the scores could change it.
   closest_call: F64,
+}
+
+// The search took these rested starters out, but the best that it found scores less than the start.
+pub data Shortfall {
+  rested: List<PlayerId>,
+  start: Lineup,
+  start_runs: Figure,
+  best: Lineup,
+  best_runs: Figure,
 }
 
 // The lineup that comes of making these changes in turn.
@@ -291,7 +301,16 @@ pub fn improve(scorer: Scorer, start: Lineup, pins: Pins, bench: Bench? = none) 
 
   if bench is some(rules) {
     rules.check_rest(lineup, pins)
-    if runs < start_runs { fail CantRest.fewer_runs(rules.rested_in(start)) }
+    if runs < start_runs {
+      error = scorer.method.runs_error
+      fail Shortfall {
+        rested: rules.rested_in(start),
+        start,
+        start_runs: rounded(start_runs, error),
+        best: lineup,
+        best_runs: rounded(runs, error),
+      }
+    }
   }
 
   Advice { lineup, changes, first_tried, is_loss_noticeable, closest_call }

@@ -193,7 +193,10 @@ test "a rested starter leaves at a loss that other changes make up, and doesn't 
 test "a rested starter is refused if the lineup would score any less" {
   roster = [1_000_000, 0, 0, 0, 0, 0, 0, 0, 0, 999_999]
   expect moves_from_bench(roster, only_free([0, 8]), rested: [0, 8]) fails :needed(_)
-  expect moves_from_bench(roster + [0], only_free([0, 8]), rested: [0, 8]) fails :fewer_runs([0, 8])
+  expect moves_from_bench(roster + [0], only_free([0, 8]), rested: [0, 8]) fails Shortfall {
+    rested: [0, 8],
+    ..,
+  }
 }
 
 test "a rested starter is refused if he's pinned or kept, or has no substitute" {

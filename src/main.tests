@@ -849,6 +849,22 @@ test "the lineup that's offered is accepted, however odd a name is" with scenari
   })
 }
 
+test "a refusal for scoring less warns of the cut-off" with scenarios {
+  command = "improve otters.csv --bench --rest Diaz -l Cruz,Kemp,Moss,Gray,Diaz,Jung,Lund,Egan,Boyd"
+  offered = "Lund,Gray,Moss,Cruz,Egan,Hale,Ford,Jung,Boyd"
+  warning = """
+    Enough was cut off that the runs may be too low, and lineups misranked.
+    A higher --max-batters cuts off less.
+    """
+  with_tool(() => {
+    expect run_command(command).stdout.contains("\nDifference               +0.2235\n")
+    expect run_command("{command} --max-batters 6")
+      == scores_less("Diaz", "3.0869 against 3.0974", "{offered}\n{warning}")
+    expect run_command("{command} --max-batters 6 --keep Diaz")
+      == refused(1, "Diaz can't rest, since he's kept")
+  })
+}
+
 test "a rested player keeps his row, and doesn't come in" with scenarios {
   command = "improve team.csv --bench --rest Lund"
   expected = """

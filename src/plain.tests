@@ -115,7 +115,7 @@ pub fn cant_rest(
 
 // Returns the refusal, if the search ends with fewer runs than the start. No name needs quotes.
 pub fn refusal(roster: Roster, length: Length, start: Lineup, pins: [Bool], bench: Bench) -> Text? {
-  (changes, _) = improve(roster, length, start, pins, bench)
+  (changes, tried) = improve(roster, length, start, pins, bench)
   best = end_of(start, changes)
   (start_runs, runs) = (runs_of(roster, length, start), runs_of(roster, length, best))
   if runs >= start_runs { return none }
@@ -125,6 +125,7 @@ pub fn refusal(roster: Roster, length: Length, start: Lineup, pins: [Bool], benc
     + "The best found scores {figure(runs)} against {figure(start_runs)}. "
     + "To start from it, give this as --lineup:\n"
     + "{best.players.map(id => roster.names[id]).join(",")}\n"
+    + warning(roster, length, [start, best], tried, "change")
 }
 
 // Figures are printed to this many places.
@@ -138,13 +139,32 @@ const noticeable_loss = 1e-6
 
 const remedy = "\nA higher --max-batters cuts off less.\n"
 
+// Returns the two lines of warning for these printed lineups and changes that were tried, or "".
+fn warning(roster: Roster, length: Length, printed: [Lineup], tried: [Change], word: Str) -> Text {
+  if printed.any(
+    lineup => game.distribution(order_of(roster, lineup), length).lost > noticeable_loss
+  ) {
+    "Enough was cut off that the runs may be too low, and lineups misranked.{remedy}"
+  } else if tried.any(
+    change => game.lost(order_of(roster, change.lineup), length) > noticeable_loss
+  ) {
+    "Enough was cut off from a {word} that was tried that its gain may be too low.{remedy}"
+  } else {
+    ""
+  }
+}
+
+fn with_warning(report: Str, warning_lines: Str) -> Text {
+  if warning_lines.is_empty() { report } else { "{report}\n{warning_lines}" }
+}
+
 // A lineup, and the heading of its column.
 data Column { title: Text, lineup: Lineup }
 
 pub fn score(roster: Roster, length: Length, chosen: [Lineup]) -> Text {
   columns =
     List.filled_by(chosen.size, at => Column { title: "Lineup {at + 1}", lineup: chosen[at] })
-  comparison(roster, length, columns)
+  with_warning(comparison(roster, length, columns), warning(roster, length, chosen, [], ""))
 }
 
 // Sets lineups side by side, with their expected runs and their distributions.
@@ -155,11 +175,6 @@ fn comparison(roster: Roster, length: Length, columns: [Column], bench: Bench? =
   var text = "{lineups(roster, length, columns)}\n"
   if bench is some(rules) { text.add("{fielding(roster, columns, rules.field)}\n") }
   text.add(run_chances(columns, distributions))
-  if distributions.any(each => each.lost > noticeable_loss) {
-    text.add("\nEnough was cut off that the runs may be too low, and lineups misranked.")
-    text.add(remedy)
-  }
-
   text
 }
 
@@ -187,15 +202,8 @@ pub fn recommendation(
   sections.push(changes_to_make(start_runs, changes, word))
   sections.push(comparison(roster, length, columns, bench))
 
-  text = sections.join("\n")
-  if text.ends_with(remedy)
-      or not tried.any(
-        change => game.lost(order_of(roster, change.lineup), length) > noticeable_loss
-      ) {
-    return text
-  }
-
-  "{text}\nEnough was cut off from a {word} that was tried that its gain may be too low.{remedy}"
+  printed = columns.map(column => column.lineup)
+  with_warning(sections.join("\n"), warning(roster, length, printed, tried, word))
 }
 
 fn gain(roster: Roster, length: Length, start: Lineup, made: Lineup) -> Text {

@@ -160,6 +160,29 @@ test "a rested starter's substitute, and a refusal for fewer runs, are the plain
   expect_plain_day_off(roster, length, start, pins, bench)
 }
 
+// Few of these ever reach base, so that often just one lineup can be cut off, or none.
+test "a day off that scores less has the warning that a report would, of either kind or none" {
+  set_time_limit(120s)
+  var rng = random.new(1), warnings = Set<Text>()
+  hitters = ["0,0,0,0,1,0", "1,0,0,0,0,0", "0,0,0,0,1,1", "1,0,0,0,0,1", "0,0,0,0,1,3"]
+  cells = "C,1B,2B,3B,SS,LF,CF,RF,DH,C/1B,1B/2B"
+  field = Field { players: cells.split(',').map(place.parse), has_dh: true }
+  for _ in 0..300 {
+    rows = List.filled_by(11, id => "P{id},{hitters.get(rng.below(16)) else "0,0,0,0,0,1"}\n")
+    roster = Roster.parse("name,walk,single,double,triple,home_run,out\n{rows.join("")}")
+    (start, length) = (roster.first_nine(), Length { innings: 1, max_batters: 3 + rng.below(4) })
+    bench = Bench { field, kept: [], rested: [rng.below(3)] }
+    var pins = [false; lineup_size]
+    for _ in 0..rng.below(12) { pins[3 + rng.below(6)] = true }
+
+    text = plain.refusal(roster, length, start, pins, bench) else continue
+    expect_plain_day_off(roster, length, start, pins, bench)
+    _ = warnings.add(text.lines().get(3) else "")
+  }
+
+  expect warnings.size == 3
+}
+
 // Two of these are always safe, two are safe half the time, and the others are always out.
 fn streaky_roster() -> Roster {
   hitters = ["0,0,0,0,1,0", "1,0,0,0,0,0", "0,0,0,0,1,1", "1,0,0,0,0,1"]

@@ -18,6 +18,7 @@
 9. A rested player is never in the recommended lineup, and no listed change brings one in.
 10. A lineup that a refusal offers has no rested player, and is accepted as `--lineup` with the same
     other options.
+11. Whenever I'm told that a day off scores less, I'm warned if enough was cut off to matter.
 
 ## Other rules
 - A lineup has nine players. Only `improve --bench` brings in others, and anyone outside the present
@@ -56,6 +57,7 @@
 - An inning whose last allowed batter makes the third out isn't cut off. A game that is cut off
   counts toward expected runs with those that it had by then, and is in no row of the distribution.
 - If more than one game in a million is cut off, for a lineup that's printed or any that the search
-  tried by a swap or a substitution, the report ends with a warning. `improve` still recommends,
-  however much is cut off. A loss too small for a 64-bit float prints as 0.
+  tried by a swap or a substitution, the report ends with a warning. So does a refusal for scoring
+  less, with no blank line first, and the lineup that it offers counts as printed. `improve` still
+  recommends, however much is cut off. A loss too small for a 64-bit float prints as 0.
 - High scores share a distribution's last row, once their total chance is under 0.001 for each lineup.

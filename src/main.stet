@@ -85,7 +85,10 @@ fn print_improve(roster: Roster, length: Length, improve: Improve) {
   found = findings.recommend(roster, length, start, improve.pinned_slots(), rules) catch problem {
     match problem {
       bench.CantRest(reason) => fail bench.BadBench.cant_rest(reason.message(roster.names))
-      search.Shortfall(shortfall) => fail report.refusal(roster, shortfall)
+      search.Shortfall(shortfall) => {
+        both = findings.spreads(roster, length, [shortfall.start, shortfall.best])
+        fail report.refusal(roster, shortfall, both)
+      }
     }
   }
 

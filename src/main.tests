@@ -865,6 +865,28 @@ test "a refusal for scoring less warns of the cut-off" with scenarios {
   })
 }
 
+// With three batters allowed, a game is cut off just when its leadoff is safe. Only A or Sub leads
+// off, and a walk there scores nothing.
+test "a refusal warns if either the start or the best found is cut off" with scenarios {
+  codes = "1B,2B,3B,SS,LF,CF,RF,DH".split(',').list()
+  pins = "-p 2 -p 3 -p 4 -p 5 -p 6 -p 7 -p 8 -p 9"
+  with_tool(() => {
+    for (starter, substitute, is_warned) in [
+      ("0,0,0,0,1,1999999", "0,0,0,0,0,1", false),
+      ("0,0,0,0,1,999", "0,0,0,0,0,1", true),
+      ("0,0,0,0,1,1999999", "1,0,0,0,0,999", true),
+    ] {
+      var team = "name,walk,single,double,triple,home_run,out,fielding\nA,{starter},C\n"
+      for code in codes { team.add("{code},0,0,0,0,0,1,{code}\n") }
+      write_file("team.csv", "{team}Sub,{substitute},C\n")
+      stderr =
+        run_command("improve team.csv --bench --rest A --innings 1 --max-batters 3 {pins}").stderr
+      expect stderr.contains("\nSub,1B,2B,3B,SS,LF,CF,RF,DH\n")
+      expect stderr.contains("DH\nEnough was cut off that the runs may be too low") == is_warned
+    }
+  })
+}
+
 test "a rested player keeps his row, and doesn't come in" with scenarios {
   command = "improve team.csv --bench --rest Lund"
   expected = """

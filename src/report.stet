@@ -68,13 +68,14 @@ pub fn recommendation<E>(
 }
 
 // Says that a day off scores less, and offers the best lineup that was found as a new start.
-pub fn refusal(roster: Roster, found: Shortfall) -> Refusal {
+pub fn refusal(roster: Roster, found: Shortfall, spreads: [Spread]) -> Refusal {
   rested = found.rested.map(player => roster.names[player]).join(" and ")
   runs = "{runs_text(found.best_runs)} against {runs_text(found.start_runs)}"
+  warning = loss_warning(spreads, if found.is_loss_noticeable { "change" } else { none })
   Refusal {
     reason: "no lineup was found that rests {rested} and scores as much as the start.",
     advice: "The best found scores {runs}. To start from it, give this as --lineup:\n"
-      + "{roster.list_of(found.best)}\n",
+      + "{roster.list_of(found.best)}\n{warning else ""}",
   }
 }
 
@@ -105,15 +106,17 @@ fn side_by_side<E>(
 }
 
 fn warn_of_loss<E>(spreads: [Spread], tried_and_cut_off: Str?, print: fn([u8]) fails E) {
+  if loss_warning(spreads, tried_and_cut_off) is some(warning) { print("\n{warning}") }
+}
+
+fn loss_warning(spreads: [Spread], tried_and_cut_off: Str?) -> Text? {
+  remedy = "A higher --max-batters cuts off less.\n"
   if spreads.any(spread => spread.is_loss_noticeable) {
-    print("\nEnough was cut off that the runs may be too low, and lineups misranked.")
-  } else if tried_and_cut_off is some(change) {
-    print("\nEnough was cut off from a {change} that was tried that its gain may be too low.")
-  } else {
-    return
+    return "Enough was cut off that the runs may be too low, and lineups misranked.\n{remedy}"
   }
 
-  print("\nA higher --max-batters cuts off less.\n")
+  change = try tried_and_cut_off
+  "Enough was cut off from a {change} that was tried that its gain may be too low.\n{remedy}"
 }
 
 // Prints a grid with a row for the earlier position of each swap, and a column for the later one.

@@ -112,7 +112,7 @@ fn expect_plain_day_off(roster: Roster, length: Length, start: Lineup, pins: Pin
   }
 
   _ = findings.recommend(roster, length, start, pins, bench) catch Shortfall(found) {
-    refused = refusal(roster, found)
+    refused = refusal(roster, found, findings.spreads(roster, length, [start, found.best]))
     expect "{refused.reason}\n{refused.advice}" == expected
     expect_plain_report(roster, length, found.best, pins, bench)
     return

@@ -35,6 +35,8 @@ pub data Shortfall {
   start_runs: Figure,
   best: Lineup,
   best_runs: Figure,
+  // This is as in `Advice`.
+  is_loss_noticeable: Bool,
 }
 
 // The lineup that comes of making these changes in turn.
@@ -309,6 +311,7 @@ pub fn improve(scorer: Scorer, start: Lineup, pins: Pins, bench: Bench? = none) 
         start_runs: rounded(start_runs, error),
         best: lineup,
         best_runs: rounded(runs, error),
+        is_loss_noticeable,
       }
     }
   }

@@ -118,7 +118,8 @@ pub fn refusal(roster: Roster, length: Length, start: Lineup, pins: [Bool], benc
   (changes, tried) = improve(roster, length, start, pins, bench)
   best = end_of(start, changes)
   (start_runs, runs) = (runs_of(roster, length, start), runs_of(roster, length, best))
-  if runs >= start_runs { return none }
+  is_tie = (runs - start_runs).abs() < 1e-8
+  if runs >= start_runs or (is_tie and figure(runs) == figure(start_runs)) { return none }
 
   rested = start.players.filter(id => bench.rested.has(id)).map(id => roster.names[id])
   "no lineup was found that rests {rested.join(" and ")} and scores as much as the start.\n"

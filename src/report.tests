@@ -160,6 +160,31 @@ test "a rested starter's substitute, and a refusal for fewer runs, are the plain
   expect_plain_day_off(roster, length, start, pins, bench)
 }
 
+// Returns one player's row as counts and as chances. Few are rounded differently, but this one is.
+fn parted_twins(edit rng: random.Rng) -> [Text; 2] {
+  loop {
+    safe = [90, 150, 45, 10, 45].map(most => rng.below(most))
+    amounts = safe + [1000 - safe.sum()]
+    counts = amounts.map(amount => "{amount}").join(",")
+    chances = amounts.map(amount => ".{amount.zero_pad(3)}").join(",")
+    pair = Roster.parse("name,walk,single,double,triple,home_run,out\nA,{counts}\nB,{chances}")
+    if pair.chances[0] != pair.chances[1] { return [counts, chances] }
+  }
+}
+
+test "a starter can rest for his twin, whichever has counts and whichever has chances" {
+  set_time_limit(120s)
+  var rng = random.new(u64(each(0..30)))
+  (ways, starters_way) = (parted_twins(edit rng), each(0, 1))
+  codes = "C,1B,2B,3B,SS,LF,CF,RF,DH,C".split(',').list()
+  rows = List.filled_by(10, id => "P{id},{ways[(starters_way + id / 9) % 2]},{codes[id]}\n")
+  roster = Roster.parse("name,walk,single,double,triple,home_run,out,fielding\n{rows.join("")}")
+  (start, length) = (roster.first_nine(), Length { innings: 2, max_batters: 12 })
+  bench = Bench(roster, start, [], ["P0"], has_dh: true)
+  found = findings.recommend(roster, length, start, [false; lineup_size], bench)
+  expect found.runs == [found.runs[0], found.runs[0]] and found.lineups[1].players[0] == 9
+}
+
 // Few of these ever reach base, so that often just one lineup can be cut off, or none.
 test "a day off that scores less has the warning that a report would, of either kind or none" {
   set_time_limit(120s)

@@ -174,6 +174,11 @@ pub spec fn is_relief(lineup: Lineup, move: Move, bench: Bench?) -> Bool {
   bench is some(rules) and move is :sub(sub) and rules.rested.has(lineup.players[sub.slot])
 }
 
+// The runs are lower by more than a tie, or would print lower.
+pub spec fn is_loss(before: F64, now: F64) -> Bool {
+  now < before and (before - now >= 1e-8 or figure.nearest(now) < figure.nearest(before))
+}
+
 // Nobody is told to change to a lineup that doesn't score more, unless it's to rest a starter. Even
 // then it doesn't score less.
 pub spec fn is_no_worse(lineup: Lineup, start: Lineup, scorer: Scorer, bench: Bench?) -> Bool {
@@ -248,6 +253,7 @@ pub fn improve(scorer: Scorer, start: Lineup, pins: Pins, bench: Bench? = none) 
   }
 
   claim if succeeds { is_no_worse(result.lineup, start, scorer, bench) }
+  claim if fails Shortfall(found) { is_loss(scorer.worth(start), scorer.worth(found.best)) }
   claim if succeeds { result.lineup == start or not result.changes.is_empty() }
 
   // The changes lead to the recommendation, and each gains what it says.

@@ -9,7 +9,8 @@
 1. After every play, the batter and each runner is on base, is out or has scored.
 2. Nobody bats twice. Without `--bench`, a lineup has each of my chosen players exactly once.
 3. A player in a pinned position never moves or leaves, and a kept player never leaves.
-4. The recommendation never scores less than the lineup that I started with.
+4. The recommendation never scores less than the lineup that I started with, though to rest a starter
+   it may tie, to within 1e-8 runs. It never prints fewer runs, or a negative difference.
 5. No probability vanishes unreported: a distribution and what was cut off add up to 1.
 6. Each inning is led off by the batter after the one who made the last out.
 7. A report is the same whichever method scored it.
@@ -32,7 +33,8 @@
 - The one change that needn't gain is for a rested starter. If he's still batting when no change
   gains, the best substitution that takes a rested player out is made, and the search goes on.
 - A rested starter is refused, with exit code 1 and no report, if he's pinned or kept, if the field
-  can't be covered without him, or if the search ends with fewer runs than the start.
+  can't be covered without him, or if the search ends with fewer runs than the start. A tie counts as
+  fewer only if it would print lower. Any larger loss does, even if both figures print the same.
 - A refusal for scoring less names the rested starters in batting order, and offers the lineup where
   the search ended. A name there is quoted if it has a comma, a quote or a line break. The first is
   also quoted if it would be taken for an option, or starts with a byte-order mark.

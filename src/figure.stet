@@ -74,8 +74,10 @@ proof fn sizes_keep_order(small: F64, large: F64) {
   prove low - (F64(below) + 0.5) <= high - (F64(below) + 0.5)
 }
 
+// Nor does the difference from a tie print as negative.
 pub proof fn keeps_sign(difference: Figure, before: F64, after: F64) {
-  require stands_for(difference, after - before), -3e9 <= before <= after <= 3e9
+  require stands_for(difference, after - before), before.abs() <= 3e9, after.abs() <= 3e9
+  require before <= after or before - after < 1e-8
   claim difference >= 0
 }
 

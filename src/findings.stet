@@ -259,7 +259,7 @@ fn recommend_with(
   }
 
   best = Runs { expected, difference: rounded(runs - start_runs, error) }
-  proof figure.keeps_order(start_runs, runs)
+  proof if start_runs <= runs { figure.keeps_order(start_runs, runs) }
   proof figure.keeps_sign(best.difference, start_runs, runs)
   lineups: List<Lineup> = [start, advice.lineup]
   Recommendation {

@@ -151,6 +151,12 @@ fn is_worth_making(change: Change, runs: F64) -> Bool {
   change.runs > runs and change.runs - runs >= min_gain
 }
 
+// A tie isn't held against a lineup, unless it would print as fewer runs.
+fn falls_short(runs: F64, start_runs: F64, error: F64) -> Bool {
+  runs < start_runs
+    and (start_runs - runs >= tie or rounded(runs, error) < rounded(start_runs, error))
+}
+
 // Returns the best substitution that takes a rested player out, whatever it costs.
 fn best_relief(tried: [Change], lineup: Lineup, bench: Bench?) -> Change? {
   rules = try bench
@@ -180,11 +186,11 @@ pub spec fn is_loss(before: F64, now: F64) -> Bool {
 }
 
 // Nobody is told to change to a lineup that doesn't score more, unless it's to rest a starter. Even
-// then it doesn't score less.
+// then it's no loss.
 pub spec fn is_no_worse(lineup: Lineup, start: Lineup, scorer: Scorer, bench: Bench?) -> Bool {
   lineup == start
     or scorer.worth(lineup) > scorer.worth(start)
-    or (has_rested(start, bench) and not (scorer.worth(lineup) < scorer.worth(start)))
+    or (has_rested(start, bench) and not is_loss(scorer.worth(start), scorer.worth(lineup)))
 }
 
 // Each change gains, or takes a rested player out.
@@ -309,8 +315,8 @@ pub fn improve(scorer: Scorer, start: Lineup, pins: Pins, bench: Bench? = none) 
 
   if bench is some(rules) {
     rules.check_rest(lineup, pins)
-    if runs < start_runs {
-      error = scorer.method.runs_error
+    error = scorer.method.runs_error
+    if falls_short(runs, start_runs, error) {
       fail Shortfall {
         rested: rules.rested_in(start),
         start,

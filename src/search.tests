@@ -190,12 +190,32 @@ test "a rested starter leaves at a loss that other changes make up, and doesn't 
   expect moves_from_bench(roster, only_free([0, 1]), rested: [1]) == [sub_at(0, 9), sub_at(1, 10)]
 }
 
-test "a rested starter is refused if the lineup would score any less" {
-  roster = [1_000_000, 0, 0, 0, 0, 0, 0, 0, 0, 999_999]
+test "a rested starter is refused if the lineup would score less by more than a tie" {
+  roster = [1_000_000, 0, 0, 0, 0, 0, 0, 0, 0, 999_989]
   expect moves_from_bench(roster, only_free([0, 8]), rested: [0, 8]) fails :needed(_)
   expect moves_from_bench(roster + [0], only_free([0, 8]), rested: [0, 8]) fails Shortfall {
     rested: [0, 8],
     ..,
+  }
+}
+
+test "a rested starter leaves for a substitute who is up to 1e-8 runs behind" {
+  roster = [1_000_000, 0, 0, 0, 0, 0, 0, 0, 0, each(999_999, 999_991)]
+  expect moves_from_bench(roster, only_free([0]), rested: [0]) == [sub_at(0, 9)]
+}
+
+// The printed runs go from 0.0010 to 0.0011 at 1,050,000 in a billion.
+test "a tie is refused just if it would print fewer runs" {
+  starter = each(1_049_999, 1_050_001, 1_050_003)
+  roster = [starter, 0, 0, 0, 0, 0, 0, 0, 0, starter - 2]
+  if starter == 1_050_001 {
+    expect moves_from_bench(roster, only_free([0]), rested: [0]) fails Shortfall {
+      start_runs: 11,
+      best_runs: 10,
+      ..,
+    }
+  } else {
+    expect moves_from_bench(roster, only_free([0]), rested: [0]) == [sub_at(0, 9)]
   }
 }
 

@@ -726,7 +726,7 @@ test "a rested starter is refused if another rule would have to give way" with s
     expect run_command("{command} --rest hale --keep Hale")
       == refused(1, "Hale can't rest, since he's kept")
     expect run_command("{command} --rest Jung --rest Hale")
-      == refused(1, "Hale can't rest, since the field can't be covered without him")
+      == refused(1, "the field can't be covered without Hale and Jung: nobody is left to play C")
 
     expect run_command("{command} -l {best_nine} --rest Jung --rest Moss --rest jung")
       == scores_less(
@@ -734,6 +734,20 @@ test "a rested starter is refused if another rule would have to give way" with s
         "4.9362 against 5.7152",
         "Ford,Gray,Lund,Cruz,Diaz,Egan,Hale,Boyd,Kemp",
       )
+  })
+}
+
+test "a refusal for the field names everyone who rests, and the open place" with scenarios {
+  with_tool(() => {
+    expect run_command("improve otters.csv --bench --rest {each("Kemp", "Boyd")}").exit_code == 0
+    for (rests, names, code) in [
+      ("--rest Kemp --rest Boyd", "Boyd and Kemp", "SS"),
+      ("--rest Egan", "Egan", "3B"),
+      ("--rest Moss --rest egan --rest Ames --rest EGAN", "Ames and Egan and Moss", "3B"),
+    ] {
+      expect run_command("improve otters.csv --bench {rests}")
+        == refused(1, "the field can't be covered without {names}: nobody is left to play {code}")
+    }
   })
 }
 

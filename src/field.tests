@@ -40,5 +40,5 @@ test "the fielders and the gap are those found by trying every way" {
   rng.shuffle(edit ids)
   lineup = Lineup(ids[..lineup_size])
   expect field.fielders(lineup) == plain_field.fielders(field, lineup)
-  expect field.first_gap(lineup)?.code == plain_field.first_gap(field, lineup)
+  expect field.first_gap(lineup)?.code == plain_field.first_gap(field, lineup.players)
 }

@@ -102,15 +102,25 @@ fn improve(
 
 fn end_of(start: Lineup, changes: [Change]) -> Lineup { changes.last()?.lineup else start }
 
-// Says whether the search ends with a rested player.
+// Returns the reason, if the search ends with a rested player.
 pub fn cant_rest(
   roster: Roster,
   length: Length,
   start: Lineup,
   pins: [Bool],
   bench: Bench,
-) -> Bool {
-  rested_in(end_of(start, improve(roster, length, start, pins, bench).0), bench) > 0
+) -> Text? {
+  end = end_of(start, improve(roster, length, start, pins, bench).0)
+  slot = try end.players.find_where(player => bench.rested.has(player))
+  name = name_at(roster, end, slot)
+  if pins[slot] { return "{name} can't rest, since he's pinned" }
+  if bench.kept.has(end.players[slot]) { return "{name} can't rest, since he's kept" }
+
+  everyone = List.filled_by(roster.names.size, id => PlayerId(id))
+  rested = everyone.filter(id => bench.rested.has(id)).map(id => roster.names[id])
+  code = plain_field.first_gap(bench.field, everyone.filter(id => not bench.rested.has(id)))
+    else panic("the search gave up, though the others can cover the field")
+  "the field can't be covered without {rested.join(" and ")}: nobody is left to play {code}"
 }
 
 // Returns the refusal, if the search ends with fewer runs than the start. No name needs quotes.

@@ -101,9 +101,13 @@ fn expect_plain_report(roster: Roster, length: Length, start: Lineup, pins: Pins
 }
 
 fn expect_plain_day_off(roster: Roster, length: Length, start: Lineup, pins: Pins, bench: Bench) {
-  if plain.cant_rest(roster, length, start, pins, bench) {
-    expect findings.recommend(roster, length, start, pins, bench) fails CantRest(_)
-    return
+  if plain.cant_rest(roster, length, start, pins, bench) is some(expected) {
+    _ = findings.recommend(roster, length, start, pins, bench) catch CantRest(reason) {
+      expect reason.message(roster.names) == expected
+      return
+    }
+
+    panic("a rested player can't come out, but there was a recommendation")
   }
 
   expected = plain.refusal(roster, length, start, pins, bench) else {
@@ -156,8 +160,32 @@ test "a rested starter's substitute, and a refusal for fewer runs, are the plain
   cells = "C,1B,2B,3B,SS,LF,CF,RF,DH,C/1B,1B/2B,2B/C,C/1B/2B"
   field = Field { players: cells.split(',').map(place.parse), has_dh: true }
   bench = Bench { field, kept: [], rested: [rng.below(3), 8 + rng.below(5)] }
-  expect not plain.cant_rest(roster, length, start, pins, bench)
+  expect plain.cant_rest(roster, length, start, pins, bench) is none
   expect_plain_day_off(roster, length, start, pins, bench)
+}
+
+// Up to five rest, so that those who are left may be more than nine or fewer.
+test "a refusal for the field has the plain version's players and place, whichever place it is" {
+  set_time_limit(120s)
+  var rng = random.new(1), open_places = Set<Text>()
+  rows = List.filled_by(12, id => "P{id},0,0,0,0,{id % 3},9\n")
+  roster = Roster.parse("name,walk,single,double,triple,home_run,out\n{rows.join("")}")
+  (start, length) = (Lineup([11, 3, 9, 0, 7, 1, 5, 2, 8]), Length { innings: 1, max_batters: 3 })
+  for _ in 0..400 {
+    players = roster.names.map(_ => samples.any_places(edit rng))
+    field = Field { players, has_dh: rng.below(2) == 0 }
+    if not plain_field.is_covered(field, start) { continue }
+    rested = List.filled_by(1 + rng.below(5), _ => Size(rng.below(12)))
+    bench = Bench { field, kept: start.players.filter(_ => rng.below(20) == 0), rested }
+    var pins = [false; lineup_size]
+    for _ in 0..rng.below(2) { pins[rng.below(lineup_size)] = true }
+
+    reason = plain.cant_rest(roster, length, start, pins, bench) else continue
+    expect_plain_day_off(roster, length, start, pins, bench)
+    if reason.cut_text("left to play ").1 is some(code) { _ = open_places.add(code) }
+  }
+
+  expect open_places.size == place.Place.all.size
 }
 
 // Returns one player's row as counts and as chances. Few are rounded differently, but this one is.

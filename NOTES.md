@@ -35,6 +35,9 @@
 - A rested starter is refused, with exit code 1 and no report, if he's pinned or kept, if the field
   can't be covered without him, or if the search ends with fewer runs than the start. A tie counts as
   fewer only if it would print lower. Any larger loss does, even if both figures print the same.
+- If several of those reasons apply, the refusal has the first for the earliest rested player who is
+  still batting when the search ends. One for the field names everyone who rests, in roster order,
+  and the first place that the others can't fill along with those before it.
 - A refusal for scoring less names the rested starters in batting order, and offers the lineup where
   the search ended. A name there is quoted if it has a comma, a quote or a line break. The first is
   also quoted if it would be taken for an option, or starts with a byte-order mark.

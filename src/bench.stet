@@ -12,8 +12,9 @@ pub data Bench { field: Field, kept: List<PlayerId>, rested: List<PlayerId> }
 // Why a substitution isn't allowed. The report prints these names.
 pub type Obstacle = rested | pinned | kept | field
 
-// Why a rested player who starts can't be taken out.
-pub type CantRest = pinned(PlayerId) | kept(PlayerId) | needed(PlayerId)
+// Why a rested player who starts can't be taken out. `needed` has everyone who rests, in roster
+// order, and the first place that the others can't fill.
+pub type CantRest = pinned(PlayerId) | kept(PlayerId) | needed(List<PlayerId>, Place)
 
 pub type BadBench = no_fielding | not_starting(Text) | gap(Place) | cant_rest(Text)
 
@@ -32,7 +33,10 @@ pub fn CantRest.message(self, names: [Text]) -> Text {
   match self {
     :pinned(player) => "{names[player]} can't rest, since he's pinned"
     :kept(player) => "{names[player]} can't rest, since he's kept"
-    :needed(player) => "{names[player]} can't rest, since the field can't be covered without him"
+    :needed(players, place) => {
+      listed = players.map(player => names[player]).join(" and ")
+      "the field can't be covered without {listed}: nobody is left to play {place.code}"
+    }
   }
 }
 
@@ -74,8 +78,10 @@ pub fn Bench.players(self, lineup: Lineup) -> List<PlayerId> {
     result.has(player) == (player < @field.players.size and not lineup.players.has(player))
   }
 
-  List.filled_by(@field.players.size, id => PlayerId(id)).filter(id => not lineup.players.has(id))
+  @everyone().filter(id => not lineup.players.has(id))
 }
+
+fn Bench.everyone(self) -> List<PlayerId> { List.filled_by(@field.players.size, id => id) }
 
 pub fn Bench.rested_in(self, lineup: Lineup) -> List<PlayerId> {
   claim result.is_empty() == @rests(lineup)
@@ -95,7 +101,12 @@ pub fn Bench.check_rest(self, lineup: Lineup, pins: Pins) {
   for slot, player in lineup.players {
     if not @rested.has(player) { continue }
     if pins[slot] { fail CantRest.pinned(player) }
-    fail if @kept.has(player) { CantRest.kept(player) } else { CantRest.needed(player) }
+    if @kept.has(player) { fail CantRest.kept(player) }
+
+    // If those who aren't resting could cover the field, one of them could have come in for him.
+    gap = @field.first_gap_among(@everyone().filter(id => not @rested.has(id)))
+      else panic("no substitution takes him out")
+    fail CantRest.needed(@everyone().filter(id => @rested.has(id)), gap)
   }
 }
 

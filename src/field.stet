@@ -65,11 +65,24 @@ pub fn Field.first_gap(self, lineup: Lineup) -> Place? {
   claim if result is none { @is_covered(lineup) }
 
   if @fielders(lineup) is not none { return none }
+  @first_gap_among(lineup.players) else panic("the field isn't covered")
+}
 
+// The same, for any number of different players. By Hall's theorem, places can all be filled unless
+// some group of them has fewer players than places. Groups that end earlier are tried first.
+pub fn Field.first_gap_among(self, players: [PlayerId]) -> Place? {
   places = @places()
-  var gap = 0
-  while @fill(places[..gap + 1], lineup.players) is not none { gap += 1 }
-  places[gap]
+  for group in 1..groups {
+    var wanted = List<Place>()
+    for index, place in places {
+      if is_in(group, index) { wanted.push(place) }
+    }
+
+    able = players.count(player => wanted.any(place => @fit(player, place) is not :unable))
+    if able < wanted.size { return wanted.last() }
+  }
+
+  none
 }
 
 type Fit = unable | able | usual
@@ -82,7 +95,7 @@ fn Field.fit(self, player: PlayerId, place: Place) -> Fit {
   if place is :designated_hitter or listed.has(place) { :able } else { :unable }
 }
 
-// Some of the nine players, with a bit for each.
+// Some of the nine players or the nine places, with a bit for each.
 type Group = Int where 0 <= it < groups
 
 const groups = 1 << lineup_size

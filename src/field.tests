@@ -41,4 +41,7 @@ test "the fielders and the gap are those found by trying every way" {
   lineup = Lineup(ids[..lineup_size])
   expect field.fielders(lineup) == plain_field.fielders(field, lineup)
   expect field.first_gap(lineup)?.code == plain_field.first_gap(field, lineup.players)
+
+  players = ids[..rng.below(13)]
+  expect field.first_gap_among(players)?.code == plain_field.first_gap(field, players)
 }

@@ -192,7 +192,10 @@ test "a rested starter leaves at a loss that other changes make up, and doesn't 
 
 test "a rested starter is refused if the lineup would score less by more than a tie" {
   roster = [1_000_000, 0, 0, 0, 0, 0, 0, 0, 0, 999_989]
-  expect moves_from_bench(roster, only_free([0, 8]), rested: [0, 8]) fails :needed(_)
+  expect moves_from_bench(roster, only_free([0, 8]), rested: [0, 8]) fails :needed(
+    [0, 8],
+    :designated_hitter,
+  )
   expect moves_from_bench(roster + [0], only_free([0, 8]), rested: [0, 8]) fails Shortfall {
     rested: [0, 8],
     ..,
@@ -224,5 +227,8 @@ test "a rested starter is refused if he's pinned or kept, or has no substitute" 
   expect moves_from_bench(roster, only_free([0]), rested: [1]) fails :pinned(1)
   expect moves_from_bench(roster, only_free([]), rested: [1]) fails :pinned(1)
   expect moves_from_bench(roster, only_free([0, 1]), kept: [1], rested: [1]) fails :kept(1)
-  expect moves_from_bench(roster, only_free([0, 1]), rested: [1, 9]) fails :needed(1)
+  expect moves_from_bench(roster, only_free([0, 1]), rested: [1, 9]) fails :needed(
+    [1, 9],
+    :designated_hitter,
+  )
 }

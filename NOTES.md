@@ -53,6 +53,8 @@
   unknown or repeated code, or a stray slash, and names the line and the cell.
 - A player's chances may miss 1 by up to 0.01, and are scaled to add up to it.
 - A roster with an unknown column is refused, since one such as `strikeout` would hold missing outs.
+- An empty row's cells may hold any white space, such as a tab, and may be quoted. One with too few
+  or too many cells is refused.
 - Names match whatever their case and the spaces around them. A name with a comma is quoted as in
   CSV, in `--lineup` too, with no space before the quote. A `--keep` or a `--rest` is one name, so
   there the quotes may be left off.

@@ -200,6 +200,9 @@ fn read_rows(text: Str) -> Roster {
 
   var roster = Roster { names: [], chances: [], ids: Map() }
   while reader.next() {
+    // A spreadsheet saves a row that was cleared as just its commas.
+    if reader.row.all(written => unicode.trim(written).is_empty()) { continue }
+
     {
       roster.add(player_in(reader))
       if reader.get(fielding_column) is some(written) { roster.fielding.push(places_in(written)) }

@@ -8,7 +8,7 @@ import ./lineup { Lineup, Move, Pins, PlayerId, Substitution }
 import ./place { Place }
 import ./roster { Roster }
 import ./scorer { Method, Scorer }
-import ./search
+import ./search { Shortfall }
 
 // High scores share the last row of a distribution, once together they're less likely than this.
 const rare = 0.001
@@ -123,6 +123,7 @@ pub fn recommend(
   proved require if bench is some(rules) { rules.is_met_by(start) }
   claim succeeds or search.has_rested(start, bench)
   claim if succeeds { result.keeps_rules(start, pins, bench) }
+  claim if fails Shortfall(found) { found.keeps_rules(start, pins, bench) }
   claim if succeeds {
     any method: Method {
       result.is_by(Scorer.by(method, roster.chances, length), bench)
@@ -222,6 +223,8 @@ fn recommend_with(
   claim if succeeds {
     result.keeps_rules(start, pins, bench) and result.is_by(scorer, bench)
   }
+
+  claim if fails Shortfall(found) { found.keeps_rules(start, pins, bench) }
 
   advice = search.improve(scorer, start, pins, bench)
   error = scorer.method.runs_error

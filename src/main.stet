@@ -39,7 +39,23 @@ claim before report.recommendation(shown, found, _, _) {
     }
 }
 
-// All output goes through `write`, which is what notices that some was lost.
+// A lineup that a refusal offers keeps the command line's pins and bench, and has nobody who was
+// named by `--rest`. The cut-off is measured for it and for the start.
+claim before report.refusal(shown, found, spreads) {
+  last Options.parse returned options
+    and options.command is :improve(_, improve)
+    and last starting_lineup(_, _) returned start
+    and bench_for(shown, start, improve) returns rules
+    and found.keeps_rules(start, improve.pinned_slots(), rules)
+    and (every name in improve.rest {
+      shown.player(name) returns player and not found.best.players.has(player)
+    })
+    and last findings.spreads(_, _, measured) returned losses
+    and measured == [start, found.best]
+    and losses == spreads
+}
+
+// All standard output goes through `write`, which is what notices that some was lost.
 claim never uses Stdout except [write]
 
 data LostOutput { cause: io.Error }

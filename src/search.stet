@@ -57,6 +57,11 @@ pub spec fn is_legal(lineup: Lineup, start: Lineup, pins: Pins, bench: Bench?) -
     }
 }
 
+// The lineup that's offered in place of the start keeps all its rules, and has nobody who rests.
+pub spec fn Shortfall.keeps_rules(self, start: Lineup, pins: Pins, bench: Bench?) -> Bool {
+  @start == start and is_legal(@best, start, pins, bench) and not has_rested(@best, bench)
+}
+
 pub spec fn is_allowed(swap: Swap, pins: Pins) -> Bool {
   swap.early < swap.late and not pins[swap.early] and not pins[swap.late]
 }
@@ -259,8 +264,15 @@ pub fn improve(scorer: Scorer, start: Lineup, pins: Pins, bench: Bench? = none) 
   }
 
   claim if succeeds { is_no_worse(result.lineup, start, scorer, bench) }
-  claim if fails Shortfall(found) { is_loss(scorer.worth(start), scorer.worth(found.best)) }
   claim if succeeds { result.lineup == start or not result.changes.is_empty() }
+
+  // A day off only falls short by a real loss, and then the runs are those of the two lineups.
+  claim if fails Shortfall(found) { is_loss(scorer.worth(start), scorer.worth(found.best)) }
+  claim if fails Shortfall(found) {
+    found.keeps_rules(start, pins, bench)
+      and found.start_runs == figure.nearest(scorer.worth(start))
+      and found.best_runs == figure.nearest(scorer.worth(found.best))
+  }
 
   // The changes lead to the recommendation, and each gains what it says.
   claim if succeeds { result.lineup == after(start, result.changes) }

@@ -49,6 +49,24 @@ for outs_and_loss in 2:0.8752 4:0.03365 9:4.456e-07; do
   expect_text lost " ${outs_and_loss#*:}"
 done
 
+# Writes a team with a place for each starter, and this many catchers who never reach base.
+team_with_bench() {
+  echo name,walk,single,double,triple,home_run,out,fielding
+  for place in C 1B 2B 3B SS LF CF RF DH; do echo "$place,0,0,0,0,1,3,$place"; done
+  seq "$1" | sed 's/$/,0,0,0,0,0,1,C\n,,,,,,,/'
+}
+
+# The refusal's third line is a lineup that the same command accepts.
+team_with_bench 31 > forty.csv
+expect_exit 1 "$PROGRAM" improve forty.csv --bench --rest C
+expect_exit 0 "$PROGRAM" improve forty.csv --bench --rest C --lineup "$(sed -n 3p err)"
+expect_text out 'Keep the starting lineup'
+
+# The open place is found among 100,000 players. The pins leave no change to score.
+team_with_bench 100000 > catchers.csv
+expect_exit 1 "$PROGRAM" improve catchers.csv --bench --rest RF $(printf -- '-p %s ' 1 2 3 4 5 6 7 9)
+expect_text err 'without RF: nobody is left to play RF'
+
 expect_exit 2 "$PROGRAM" score missing.csv
 expect_text err 'no such file or folder'
 

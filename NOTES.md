@@ -1,10 +1,5 @@
 # Notes
 
-## Open questions about the spec
-1. Should a refusal's lineup hide the control characters in a name? Reports and other messages do,
-   since they can garble a terminal. But `--lineup` wouldn't know the name without them, so for now
-   rule 10 wins, and that one line has each name exactly as the roster does.
-
 ## Rules that must always hold
 1. After every play, the batter and each runner is on base, is out or has scored.
 2. Nobody bats twice. Without `--bench`, a lineup has each of my chosen players exactly once.
@@ -17,8 +12,8 @@
 8. With `--bench`, the lineup covers the field after every listed change, and the fielding table
    gives each of its nine exactly one place, which he can play.
 9. A rested player is never in the recommended lineup, and no listed change brings one in.
-10. A lineup that a refusal offers has no rested player, and is accepted as `--lineup` with the same
-    other options.
+10. A lineup that a refusal offers has no rested player, keeps each name exactly as the roster has
+    it, and is accepted as `--lineup` with the same other options.
 11. Whenever I'm told that a day off scores less, I'm warned if enough was cut off to matter.
 
 ## Other rules

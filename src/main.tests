@@ -21,6 +21,7 @@ const sure_things = """
   """
 
 const otters: Str = embed "../examples/otters-bench.csv"
+const otters_without_fielding: Str = embed "../examples/otters.csv"
 
 const reports = embed "reports/"
 
@@ -62,6 +63,27 @@ test "score sets lineups side by side" with scenarios {
     expect run_command("score sure.csv --innings 1 -l S,W,A,B,C,D,E,F,G -l W,Coin,A,B,C,D,E,F,S")
       == printed("score-two-lineups.txt")
   })
+}
+
+test "score compares each lineup with the first, from a roster in any order" with scenarios {
+  team = """
+    Out,name,home_run,triple,double,single,walk
+    436,Ames,3,8,20,112,31
+    0.695,Boyd,0.013,0.005,0.04,0.173,0.07
+    408,Cruz,27,2,33,92,58
+    422,Diaz,36,1,26,71,44
+    407,Egan,17,2,27,88,39
+    363,Ford,14,3,31,101,88
+    368,Gray,38,2,36,90,96
+    360,Hale,9,1,17,76,27
+    62,Ito,0,0,1,9,3
+    163,Jung,9,1,12,41,24
+    127,Kemp,1,2,6,33,11
+    """
+  command = "score team.csv --innings 7 --lineup Ames,Boyd,Cruz,Diaz,Egan,Ford,Gray,Hale,Ito"
+    + " --lineup Ford,Gray,Cruz,Diaz,Egan,Boyd,Hale,Jung,Ames"
+    + " --lineup Ito,Kemp,Hale,Ames,Boyd,Egan,Diaz,Cruz,Gray"
+  expect_report(team, command, "score-three-lineups.txt")
 }
 
 test "score takes the first nine if no lineup is given" with scenarios {
@@ -109,6 +131,12 @@ test "with nobody on the bench, there's no table of substitutions" with scenario
     expect stdout.contains("+0.0019\n\nChanges to make")
     expect stdout.contains("\n\nFielding  Starting  Recommended\nC         Hale      Hale\n")
   })
+}
+
+test "with nobody on the bench, a swap is still called a change" with scenarios {
+  lineup = "Ford,Gray,Cruz,Diaz,Egan,Boyd,Kemp,Ames,Hale"
+  command = "improve team.csv --bench --innings 1 --lineup {lineup}"
+  expect_report(otters.cut_text("Jung").0, command, "bench-empty.txt")
 }
 
 test "pins and kept players stay, though they may change places in the field" with scenarios {
@@ -204,6 +232,10 @@ test "a rested starter is taken out, even if he's the best hitter" with scenario
   })
 }
 
+test "a rested starter leaves once nothing gains, and then the search goes on" with scenarios {
+  expect_report(otters, "improve team.csv --bench --rest Gray --innings 3", "rest-starter.txt")
+}
+
 test "a substitute with the same chances isn't worse for being written as counts" with scenarios {
   team = """
     name,walk,single,double,triple,home_run,out,fielding
@@ -239,6 +271,13 @@ test "a rested starter is refused if another rule would have to give way" with s
         "4.9362 against 5.7152",
         "Ford,Gray,Lund,Cruz,Diaz,Egan,Hale,Boyd,Kemp",
       )
+  })
+}
+
+test "a rested starter who is both pinned and kept is refused for the pin" with scenarios {
+  with_tool(() => {
+    expect run_command("improve otters.csv --bench --rest Hale --keep Hale --pin 8")
+      == refused(1, "Hale can't rest, since he's pinned")
   })
 }
 
@@ -315,6 +354,11 @@ test "what a cut-off loses is reported" with scenarios {
   })
 }
 
+test "a real team's loss is reported, from either of two innings" with scenarios {
+  command = "score team.csv --innings 2 --max-batters 8"
+  expect_report(otters_without_fielding, command, "cut-off-score.txt")
+}
+
 // With three batters allowed, a game is cut off just when its first batter walks.
 test "the warning starts just above one game in a million, for any lineup" with scenarios {
   (at_limit, over_limit) = ("-l Million,A,B,C,D,E,F,G,S", "-l Oftener,A,B,C,D,E,F,G,S")
@@ -344,6 +388,22 @@ test "improve warns if only a swap that it tried is cut off" with scenarios {
   })
 }
 
+test "improve warns of a swap that it tried, even if it keeps the start" with scenarios {
+  team = """
+    name,walk,single,double,triple,home_run,out
+    A,0,0,0,0,1,3
+    B,0,0,0,0,0,1
+    C,0,0,0,0,0,1
+    D,0,0,0,0,0,1
+    E,0,0,0,0,0,1
+    F,0,0,0,0,0,1
+    G,0,0,0,0,0,1
+    H,0,0,0,0,0,1
+    I,1,0,0,0,0,1
+    """
+  expect_report(team, "improve team.csv --innings 1 --max-batters 4 --pin 1", "cut-off-swap.txt")
+}
+
 // The one swap that's allowed brings up the last player, who is cut off just when he walks.
 test "the warning for a swap starts just above one game in a million too" with scenarios {
   pins = "-p 2 -p 3 -p 4 -p 5 -p 6 -p 7 -p 8"
@@ -371,6 +431,25 @@ test "improve --bench warns if only a substitution that it tried is cut off" wit
     """
   command = "improve team.csv --bench --innings 1 --max-batters 4 --pin 1"
   expect_report(team, command, "cut-off-substitution.txt")
+}
+
+// It takes both G and J among the first four to cut an inning off, and G is only swapped up first.
+test "improve --bench warns of a substitution that's only cut off after a change" with scenarios {
+  team = """
+    name,walk,single,double,triple,home_run,out,fielding
+    A,0,0,0,0,0,1,C
+    B,0,0,0,0,0,1,1B
+    C,0,0,0,0,0,1,2B
+    D,0,0,0,0,0,1,3B
+    E,0,0,0,0,0,1,SS
+    F,0,0,0,0,0,1,LF
+    G,0,0,0,0,1,2,CF
+    H,0,0,0,0,0,1,RF
+    I,0,0,0,0,0,1,DH
+    J,1,0,0,0,0,3,3B
+    """
+  command = "improve team.csv --bench --innings 1 --max-batters 4"
+  expect_report(team, command, "cut-off-later-substitution.txt")
 }
 
 test "a rested player doesn't cause the cut-off warning" with scenarios {
@@ -426,6 +505,31 @@ test "a refusal warns if either the start or the best found is cut off" with sce
       expect stderr.contains("\nSub,1B,2B,3B,SS,LF,CF,RF,DH\n")
       expect stderr.contains("DH\nEnough was cut off that the runs may be too low") == is_warned
     }
+  })
+}
+
+test "a refusal warns if only a change that was tried is cut off" with scenarios {
+  team = """
+    name,walk,single,double,triple,home_run,out,fielding
+    A,0,0,0,0,1,2,C
+    B,0,0,0,0,0,1,1B
+    C,1,0,0,0,0,2,2B
+    D,0,0,0,0,0,1,3B
+    E,0,0,0,0,0,1,SS
+    F,1,0,0,0,0,2,LF
+    G,0,0,0,0,0,1,CF
+    H,0,0,0,0,0,1,RF
+    I,0,0,0,0,0,1,DH
+    J,0,0,0,0,0,1,C
+    """
+  warning = """
+    Enough was cut off from a change that was tried that its gain may be too low.
+    A higher --max-batters cuts off less.
+    """
+  with_tool(() => {
+    write_file("team.csv", team)
+    expect run_command("improve team.csv --bench --rest A --innings 1 --max-batters 5")
+      == scores_less("A", "0.0000 against 0.3333", "C,F,J,D,E,B,G,H,I\n{warning}")
   })
 }
 

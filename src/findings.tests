@@ -1,14 +1,12 @@
 import random
 import ./lineup { Swap }
 import ./model
+import ./samples { homers, in_roster_order, no_pins, roster_of, sluggers }
 
 const one_inning = Length { innings: 1, max_batters: 60 }
 
 // The first five players homer half the time, and the others are always out.
-fn five_coins() -> Roster {
-  rows = List.filled_by(lineup_size, id => "P{id},0,0,0,0,{Int(id < 5)},1\n")
-  Roster.parse("name,walk,single,double,triple,home_run,out\n{rows.join("")}")
-}
+fn five_coins() -> Roster { roster_of(List.filled(5, homers(1, turns: 2))) }
 
 test "a chance that ends in just a half is left to the full scorer" {
   roster = five_coins()
@@ -22,32 +20,17 @@ test "a chance that ends in just a half is left to the full scorer" {
 
 test "a tie for the best swap is left to the full scorer" {
   roster = five_coins()
-  (start, pins) = (Lineup([5, 6, 7, 8, 0, 1, 2, 3, 4]), [false; lineup_size])
+  start = Lineup([5, 6, 7, 8, 0, 1, 2, 3, 4])
   quick = Scorer.quick(roster.chances, one_inning, [start]) else panic("no inning is cut off")
-  expect recommend_with(quick, start, pins) fails TooClose {}
-  expect recommend(roster, one_inning, start, pins)
-    == recommend_with(Scorer(roster.chances, one_inning), start, pins)
+  expect recommend_with(quick, start, no_pins) fails TooClose {}
+  expect recommend(roster, one_inning, start, no_pins)
+    == recommend_with(Scorer(roster.chances, one_inning), start, no_pins)
 }
-
-// The first players have these counts, and the rest are always out.
-fn roster_of(counts: [Text]) -> Roster {
-  rows = List.filled_by(
-    max(counts.size, lineup_size),
-    id => "P{id},{counts.get(id) else "0,0,0,0,0,1"}\n",
-  )
-  Roster.parse("name,walk,single,double,triple,home_run,out\n{rows.join("")}")
-}
-
-fn homers(per_million: Int) -> Text { "0,0,0,0,{per_million},{1_000_000 - per_million}" }
-
-fn per_billion(home_runs: Int) -> Text { "0,0,0,0,{home_runs},{1_000_000_000 - home_runs}" }
 
 // Only the first and the last player can score. In one inning, only the one who leads off bats.
 fn two_ends(first: Text, last: Text) -> Roster {
   roster_of([first] + List.filled(lineup_size - 2, homers(0)) + [last])
 }
-
-fn as_listed() -> Lineup { Lineup([0, 1, 2, 3, 4, 5, 6, 7, 8]) }
 
 fn ends_swapped() -> Lineup { Lineup([8, 1, 2, 3, 4, 5, 6, 7, 0]) }
 
@@ -66,7 +49,7 @@ test "a last row whose chance is one in a thousand is left to the full scorer" {
     (homers(1001), false, 3),
   ] {
     roster = two_ends(counts, homers(0))
-    for lineups in [[as_listed(), ends_swapped()], [ends_swapped(), as_listed()]] {
+    for lineups in [[in_roster_order(), ends_swapped()], [ends_swapped(), in_roster_order()]] {
       expect (spreads_of(quick_for(roster, one_inning, lineups), lineups) fails _) == is_close
       expect compare(roster, one_inning, lineups).spreads[0].chances.size == rows
     }
@@ -80,7 +63,7 @@ test "a last row that ends in just a half is left to the full scorer" {
 }
 
 test "a loss whose fifth digit is just a half is left to the full scorer" {
-  (one_lap, lineups) = (Length { innings: 1, max_batters: 9 }, [as_listed()])
+  (one_lap, lineups) = (Length { innings: 1, max_batters: 9 }, [in_roster_order()])
   others = List.filled(6, homers(10_000))
   (close, clear) = (roster_of([homers(10_005)] + others), roster_of([homers(10_006)] + others))
   expect spreads_of(quick_for(close, one_lap, lineups), lineups) fails TooClose {}
@@ -89,15 +72,15 @@ test "a loss whose fifth digit is just a half is left to the full scorer" {
 
 test "runs or a difference that end in just a half are left to the full scorer" {
   for (first, last, is_close) in [(20, 320, false), (250, 250, true), (20, 270, true)] {
-    (roster, lineups) = (two_ends(homers(first), homers(last)), [as_listed(), ends_swapped()])
+    (roster, lineups) = (two_ends(homers(first), homers(last)), [in_roster_order(), ends_swapped()])
     expect (runs_of(quick_for(roster, one_inning, lineups), lineups) fails _) == is_close
   }
 }
 
 fn is_close_call(roster: Roster, pins: Pins) -> Bool {
   _ = recommend_with(
-    quick_for(roster, one_inning, [as_listed()]),
-    as_listed(),
+    quick_for(roster, one_inning, [in_roster_order()]),
+    in_roster_order(),
     pins,
   ) catch TooClose(_) {
     return true
@@ -136,7 +119,7 @@ test "a later change whose gain ends in just a half is left to the full scorer" 
       [homers(120)] + List.filled(6, homers(0)) + ["{walks},0,0,0,0,{1000 - walks}", homers(10_000)]
     )
     expect is_close_call(roster, pins) == is_close
-    expect recommend(roster, one_inning, as_listed(), pins).steps.size == 2
+    expect recommend(roster, one_inning, in_roster_order(), pins).steps.size == 2
   }
 }
 
@@ -151,7 +134,7 @@ test "a tie for the best swap is a close call, even if no figure is" {
 test "a tie for the second change is a close call too" {
   pins = [false, false, false, true, true, true, true, false, false]
   for (third, is_close) in [(20, true), (40, false)] {
-    roster = roster_of([0, 20, third, 0, 0, 0, 0, 500, 1000].map(homers))
+    roster = roster_of([0, 20, third, 0, 0, 0, 0, 500, 1000].map(count => homers(count)))
     expect is_close_call(roster, pins) == is_close
   }
 }
@@ -159,7 +142,7 @@ test "a tie for the second change is a close call too" {
 // Once the sure home run is among the first three, all four bat, so their order doesn't matter.
 test "a tie goes to the earliest positions, even if its sums are rounded differently" {
   roster = roster_of(["0,0,0,0,1,9", "0,0,0,0,1,2", "0,0,0,0,1,9", "0,0,0,0,1,0"])
-  found = recommend(roster, one_inning, as_listed(), [false; lineup_size])
+  found = recommend(roster, one_inning, in_roster_order(), no_pins)
   expect found.steps.map(step => step.move) == [:swap(Swap { early: 0, late: 3 })]
 }
 
@@ -167,8 +150,8 @@ test "a tie goes to the earliest positions, even if its sums are rounded differe
 test "swaps within 1e-8 runs are tied, but one is still made only if its gain prints" {
   pins = [false, false, true, true, true, true, true, true, false]
   for (first, last, early) in [(5, 1_000_000, 0), (15, 1_000_000, 1), (5, 50_002, 1)] {
-    counts = [first, 0, 0, 0, 0, 0, 0, 0, last].map(per_billion)
-    found = recommend(roster_of(counts), one_inning, as_listed(), pins)
+    roster = sluggers([first, 0, 0, 0, 0, 0, 0, 0, last])
+    found = recommend(roster, one_inning, in_roster_order(), pins)
     expect found.steps.map(step => step.move) == [:swap(Swap { early, late: 8 })]
   }
 }
@@ -176,8 +159,8 @@ test "swaps within 1e-8 runs are tied, but one is still made only if its gain pr
 test "a lead at the edge of a tie is a close call" {
   pins = [false, false, true, true, true, true, true, true, false]
   for (first, is_close) in [(10, true), (11, false)] {
-    counts = [first, 0, 0, 0, 0, 0, 0, 0, 1_000_000].map(per_billion)
-    expect is_close_call(roster_of(counts), pins) == is_close
+    roster = sluggers([first, 0, 0, 0, 0, 0, 0, 0, 1_000_000])
+    expect is_close_call(roster, pins) == is_close
   }
 }
 
@@ -200,7 +183,7 @@ test "each change is the earliest of the best swaps, by exact arithmetic" {
   kinds = ["0,0,0,0,0,3", "0,0,0,0,1,2", "0,0,0,0,2,1", "0,0,0,0,3,0", "1,0,0,0,0,2", "0,2,0,0,0,1"]
   roster = roster_of(List.filled_by(lineup_size - 3, _ => "{kinds[rng.below(kinds.size)]}"))
 
-  var lineup = as_listed(), wanted = List<Move>()
+  var lineup = in_roster_order(), wanted = List<Move>()
   loop {
     var best: Swap? = none, most = exact_runs(roster, lineup)
     for early in 0..lineup_size {
@@ -215,14 +198,14 @@ test "each change is the earliest of the best swaps, by exact arithmetic" {
     lineup = lineup.swapped(swap)
   }
 
-  found = recommend(roster, one_inning, as_listed(), [false; lineup_size])
+  found = recommend(roster, one_inning, in_roster_order(), no_pins)
   expect found.steps.map(step => step.move) == wanted
 }
 
 test "a swap is made only if its gain prints" {
   pins = [false, true, true, true, true, true, true, true, false]
   for (gain, gains) in [(49, List<Figure>()), (50, [1]), (51, [1])] {
-    found = recommend(two_ends(homers(0), homers(gain)), one_inning, as_listed(), pins)
+    found = recommend(two_ends(homers(0), homers(gain)), one_inning, in_roster_order(), pins)
     expect found.steps.map(step => step.gain) == gains
   }
 }
@@ -232,7 +215,7 @@ test "one lineup that's often cut off is scored in full, wherever it's listed" {
   (one_lap, walkers) =
     (Length { innings: 1, max_batters: 9 }, Lineup([9, 10, 11, 12, 13, 14, 15, 0, 1]))
   full = Scorer(roster.chances, one_lap)
-  for lineups in [[as_listed(), walkers], [walkers, as_listed()]] {
+  for lineups in [[in_roster_order(), walkers], [walkers, in_roster_order()]] {
     expect compare(roster, one_lap, lineups)
       == Comparison { runs: runs_of(full, lineups), spreads: spreads_of(full, lineups) }
   }

@@ -1,3 +1,5 @@
+import ./samples { in_roster_order }
+
 test "a lineup needs nine different players" {
   expect Lineup([8, 1, 2, 3, 4, 5, 6, 7, 20]).players == [8, 1, 2, 3, 4, 5, 6, 7, 20]
   expect Lineup([0, 1, 2, 3, 4, 5, 6, 7]) fails :wrong_size(8)
@@ -6,12 +8,12 @@ test "a lineup needs nine different players" {
 }
 
 test "a swap exchanges two players" {
-  lineup = Lineup([0, 1, 2, 3, 4, 5, 6, 7, 8])
+  lineup = in_roster_order()
   expect lineup.swapped(Swap { early: 0, late: 8 }).players == [8, 1, 2, 3, 4, 5, 6, 7, 0]
 }
 
 test "a substitute takes the slot of the player who leaves" {
-  lineup = Lineup([0, 1, 2, 3, 4, 5, 6, 7, 8])
+  lineup = in_roster_order()
   expect lineup.substituted(Substitution { slot: 2, player: 20 }).players
     == [0, 1, 20, 3, 4, 5, 6, 7, 8]
 }

@@ -9,7 +9,7 @@ import ./model
 import ./place
 import ./plain
 import ./plain_field
-import ./samples
+import ./samples { header, no_pins, roster_of }
 
 // Besides ordinary names, these have accents, wide letters, and what a table must not print.
 const names = [
@@ -45,7 +45,7 @@ fn any_counts(team: Team) -> Text {
 
 fn any_roster(team: Team) -> Roster {
   rows = names.map(name => "{name},{any_counts(team)}\n")
-  Roster.parse("name,walk,single,double,triple,home_run,out\n{rows.join("")}")
+  Roster.parse("{header}{rows.join("")}")
 }
 
 fn any_lineup() -> Lineup {
@@ -55,6 +55,18 @@ fn any_lineup() -> Lineup {
 
 fn any_length() -> Length {
   Length { innings: sim.one_of([9, 1, 2, 7, 20]), max_batters: sim.one_of([60, 3, 10, 27, 45]) }
+}
+
+fn text_of(roster: Roster, length: Length, found: Recommendation) -> Text {
+  spreads = findings.spreads(roster, length, found.lineups)
+  var text = ""
+  recommendation(roster, found, spreads, line => text.add(line.utf8_lossy()))
+  text
+}
+
+fn expect_plain_report(roster: Roster, length: Length, start: Lineup, pins: Pins, bench: Bench?) {
+  found = findings.recommend(roster, length, start, pins, bench)
+  expect text_of(roster, length, found) == plain.recommendation(roster, length, start, pins, bench)
 }
 
 test "score prints what the plain version does" (team: Team) {
@@ -74,11 +86,7 @@ test "score prints what the plain version does" (team: Team) {
 test "improve prints what the plain version does" (team: Team, pins: Pins) {
   set_time_limit(120s)
   (roster, length, start) = (any_roster(team), any_length(), any_lineup())
-  found = findings.recommend(roster, length, start, pins)
-  spreads = findings.spreads(roster, length, found.lineups)
-  var text = ""
-  recommendation(roster, found, spreads, line => text.add(line.utf8_lossy()))
-  expect text == plain.recommendation(roster, length, start, pins)
+  expect_plain_report(roster, length, start, pins, bench: none)
 }
 
 // Draws places for everyone until the starters cover the field.
@@ -90,14 +98,6 @@ fn any_bench(roster: Roster, start: Lineup) -> Bench {
     if not plain_field.is_covered(field, start) { continue }
     return Bench { field, kept: start.players.filter(_ => rng.below(5) == 0), rested: [] }
   }
-}
-
-fn expect_plain_report(roster: Roster, length: Length, start: Lineup, pins: Pins, bench: Bench) {
-  found = findings.recommend(roster, length, start, pins, bench)
-  spreads = findings.spreads(roster, length, found.lineups)
-  var text = ""
-  recommendation(roster, found, spreads, line => text.add(line.utf8_lossy()))
-  expect text == plain.recommendation(roster, length, start, pins, bench)
 }
 
 fn expect_plain_day_off(roster: Roster, length: Length, start: Lineup, pins: Pins, bench: Bench) {
@@ -128,7 +128,7 @@ fn expect_plain_day_off(roster: Roster, length: Length, start: Lineup, pins: Pin
 test "improve with a bench prints what the plain version does" (team: Team, has_rest: Bool) {
   set_time_limit(120s)
   (roster, length, start) = (any_roster(team), any_length(), any_lineup())
-  var pins = [false; lineup_size]
+  var pins = no_pins
   for _ in 0..Sim.below(6) { pins[Sim.below(lineup_size)] = true }
   var bench = any_bench(roster, start)
   if has_rest {
@@ -141,7 +141,7 @@ test "improve with a bench prints what the plain version does" (team: Team, has_
 test "a rested starter is taken out or refused as the plain version has it" (team: Team) {
   set_time_limit(120s)
   (roster, length, start) = (any_roster(team), any_length(), any_lineup())
-  var pins = [false; lineup_size], bench = any_bench(roster, start)
+  var pins = no_pins, bench = any_bench(roster, start)
   for _ in 0..Sim.below(2) { pins[Sim.below(lineup_size)] = true }
   bench.rested.push(start.players[Sim.below(lineup_size)])
   for _ in 0..Sim.below(3) { bench.rested.push(Sim.below(names.size)) }
@@ -153,23 +153,21 @@ test "a rested starter is taken out or refused as the plain version has it" (tea
 test "a rested starter's substitute, and a refusal for fewer runs, are the plain version's" {
   set_time_limit(120s)
   var rng = random.new(u64(each(0..40)))
-  rows = List.filled_by(13, id => "P{id},{rng.below(3)},0,0,0,{rng.below(3) + Int(id < 9)},9\n")
-  roster = Roster.parse("name,walk,single,double,triple,home_run,out\n{rows.join("")}")
-  (start, pins) = (roster.first_nine(), [false; lineup_size])
-  length = Length { innings: 1, max_batters: 6 }
+  roster =
+    roster_of(List.filled_by(13, id => "{rng.below(3)},0,0,0,{rng.below(3) + Int(id < 9)},9"))
+  (start, length) = (roster.first_nine(), Length { innings: 1, max_batters: 6 })
   cells = "C,1B,2B,3B,SS,LF,CF,RF,DH,C/1B,1B/2B,2B/C,C/1B/2B"
   field = Field { players: cells.split(',').map(place.parse), has_dh: true }
   bench = Bench { field, kept: [], rested: [rng.below(3), 8 + rng.below(5)] }
-  expect plain.cant_rest(roster, length, start, pins, bench) is none
-  expect_plain_day_off(roster, length, start, pins, bench)
+  expect plain.cant_rest(roster, length, start, no_pins, bench) is none
+  expect_plain_day_off(roster, length, start, no_pins, bench)
 }
 
 // Up to five rest, so that those who are left may be more than nine or fewer.
 test "a refusal for the field has the plain version's players and place, whichever place it is" {
   set_time_limit(120s)
   var rng = random.new(1), open_places = Set<Text>()
-  rows = List.filled_by(12, id => "P{id},0,0,0,0,{id % 3},9\n")
-  roster = Roster.parse("name,walk,single,double,triple,home_run,out\n{rows.join("")}")
+  roster = roster_of(List.filled_by(12, id => "0,0,0,0,{id % 3},9"))
   (start, length) = (Lineup([11, 3, 9, 0, 7, 1, 5, 2, 8]), Length { innings: 1, max_batters: 3 })
   for _ in 0..400 {
     players = roster.names.map(_ => samples.any_places(edit rng))
@@ -177,7 +175,7 @@ test "a refusal for the field has the plain version's players and place, whichev
     if not plain_field.is_covered(field, start) { continue }
     rested = List.filled_by(1 + rng.below(5), _ => Size(rng.below(12)))
     bench = Bench { field, kept: start.players.filter(_ => rng.below(20) == 0), rested }
-    var pins = [false; lineup_size]
+    var pins = no_pins
     for _ in 0..rng.below(2) { pins[rng.below(lineup_size)] = true }
 
     reason = plain.cant_rest(roster, length, start, pins, bench) else continue
@@ -195,7 +193,7 @@ fn parted_twins(edit rng: random.Rng) -> [Text; 2] {
     amounts = safe + [1000 - safe.sum()]
     counts = amounts.map(amount => "{amount}").join(",")
     chances = amounts.map(amount => ".{amount.zero_pad(3)}").join(",")
-    pair = Roster.parse("name,walk,single,double,triple,home_run,out\nA,{counts}\nB,{chances}")
+    pair = roster_of([counts, chances])
     if pair.chances[0] != pair.chances[1] { return [counts, chances] }
   }
 }
@@ -206,10 +204,10 @@ test "a starter can rest for his twin, whichever has counts and whichever has ch
   (ways, starters_way) = (parted_twins(edit rng), each(0, 1))
   codes = "C,1B,2B,3B,SS,LF,CF,RF,DH,C".split(',').list()
   rows = List.filled_by(10, id => "P{id},{ways[(starters_way + id / 9) % 2]},{codes[id]}\n")
-  roster = Roster.parse("name,walk,single,double,triple,home_run,out,fielding\n{rows.join("")}")
+  roster = Roster.parse("{header.trim()},fielding\n{rows.join("")}")
   (start, length) = (roster.first_nine(), Length { innings: 2, max_batters: 12 })
   bench = Bench(roster, start, [], ["P0"], has_dh: true)
-  found = findings.recommend(roster, length, start, [false; lineup_size], bench)
+  found = findings.recommend(roster, length, start, no_pins, bench)
   expect found.runs == [found.runs[0], found.runs[0]] and found.lineups[1].players[0] == 9
 }
 
@@ -221,11 +219,10 @@ test "a day off that scores less has the warning that a report would, of either 
   cells = "C,1B,2B,3B,SS,LF,CF,RF,DH,C/1B,1B/2B"
   field = Field { players: cells.split(',').map(place.parse), has_dh: true }
   for _ in 0..300 {
-    rows = List.filled_by(11, id => "P{id},{hitters.get(rng.below(16)) else "0,0,0,0,0,1"}\n")
-    roster = Roster.parse("name,walk,single,double,triple,home_run,out\n{rows.join("")}")
+    roster = roster_of(List.filled_by(11, _ => "{hitters.get(rng.below(16)) else "0,0,0,0,0,1"}"))
     (start, length) = (roster.first_nine(), Length { innings: 1, max_batters: 3 + rng.below(4) })
     bench = Bench { field, kept: [], rested: [rng.below(3)] }
-    var pins = [false; lineup_size]
+    var pins = no_pins
     for _ in 0..rng.below(12) { pins[3 + rng.below(6)] = true }
 
     text = plain.refusal(roster, length, start, pins, bench) else continue
@@ -239,8 +236,7 @@ test "a day off that scores less has the warning that a report would, of either 
 // Two of these are always safe, two are safe half the time, and the others are always out.
 fn streaky_roster() -> Roster {
   hitters = ["0,0,0,0,1,0", "1,0,0,0,0,0", "0,0,0,0,1,1", "1,0,0,0,0,1"]
-  rows = List.filled_by(names.size, id => "P{id},{hitters.get(id) else "0,0,0,0,0,1"}\n")
-  Roster.parse("name,walk,single,double,triple,home_run,out\n{rows.join("")}")
+  roster_of(List.filled_by(names.size, id => "{hitters.get(id) else "0,0,0,0,0,1"}"))
 }
 
 fn with_each_swap(lineup: Lineup, pins: Pins) -> List<Lineup> {
@@ -259,23 +255,19 @@ test "improve warns just when some lineup that its advice rests on can be cut of
   set_time_limit(120s)
   var rng = random.new(u64(each(0..500))), players = List.filled_by(names.size, id => Size(id))
   rng.shuffle(edit players)
-  var pins = [false; lineup_size]
+  var pins = no_pins
   for _ in 0..rng.below(5) { pins[rng.below(lineup_size)] = true }
   (roster, start) = (streaky_roster(), Lineup(players[..lineup_size]))
   length = Length { innings: 1 + rng.below(2), max_batters: 4 + rng.below(3) }
 
   found = findings.recommend(roster, length, start, pins)
-  spreads = findings.spreads(roster, length, found.lineups)
-  var text = ""
-  recommendation(roster, found, spreads, line => text.add(line.utf8_lossy()))
-
   var lineup = start, scored = with_each_swap(start, pins)
   for step in found.steps {
     lineup = lineup.after(step.move)
     scored += with_each_swap(lineup, pins)
   }
 
-  expect text.contains("A higher --max-batters") == scored.any(each => {
+  expect text_of(roster, length, found).contains("A higher --max-batters") == scored.any(each => {
     batters = each.players.map(player => roster.chances[player])
     model.game(batters, length.innings, length.max_batters).any((end, _) => end.next is none)
   })

@@ -1,8 +1,6 @@
 import sim
 import ./options { Options }
-import ./samples { Counts, chances_of, rounding }
-
-const header = "name,walk,single,double,triple,home_run,out\n"
+import ./samples { Counts, chances_of, header, rounding }
 
 fn complaint(text: Str) -> Text {
   _ = Roster.parse(text) catch e { return "{e}" }

@@ -1,7 +1,5 @@
 import ./game { Innings }
-import ./samples { Counts, chances_of }
-
-fn in_roster_order() -> Lineup { Lineup([0, 1, 2, 3, 4, 5, 6, 7, 8]) }
+import ./samples { Counts, chances_of, in_roster_order }
 
 // A batter who is out at least two times in three.
 fn ordinary(counts: Counts) -> Chances {

@@ -1,13 +1,8 @@
 import ./field { Field }
 import ./game { Length }
 import ./lineup { Substitution }
-import ./matrix { Chances }
 import ./place { Place }
-import ./samples { Counts, always_has, chances_of }
-
-const no_pins = [false; lineup_size]
-
-fn in_roster_order() -> Lineup { Lineup([0, 1, 2, 3, 4, 5, 6, 7, 8]) }
+import ./samples { Counts, always_has, chances_of, in_roster_order, no_pins, sluggers }
 
 // The seventh player always walks, the ninth always homers, and the rest are always out.
 const two_hitters_roster = {
@@ -118,11 +113,6 @@ test "the quick scorer gives the same advice, unless a call is close" (
   expect advice.changes.map(change => change.move) == full.changes.map(change => change.move)
 }
 
-// The players homer this many times in a billion, and are otherwise out.
-fn sluggers(per_billion: [Int]) -> List<Chances> {
-  per_billion.map(count => [0.0, 0.0, 0.0, 0.0, F64(count) / 1e9, 1.0 - F64(count) / 1e9])
-}
-
 // Everyone can play anywhere, and only the first three bat.
 fn moves_from_bench(
   per_billion: [Int],
@@ -130,7 +120,7 @@ fn moves_from_bench(
   kept: List<Size> = [],
   rested: List<Size> = [],
 ) -> List<Move> {
-  roster = sluggers(per_billion)
+  roster = sluggers(per_billion).chances
   bench = Bench {
     field: Field { players: roster.map(_ => copy Place.all[..]), has_dh: true },
     kept,

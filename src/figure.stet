@@ -74,7 +74,7 @@ proof fn sizes_keep_order(small: F64, large: F64) {
   prove low - (F64(below) + 0.5) <= high - (F64(below) + 0.5)
 }
 
-// Nor does the difference from a tie print as negative.
+// The difference from a gain or a tie is never printed as negative.
 pub proof fn keeps_sign(difference: Figure, before: F64, after: F64) {
   require stands_for(difference, after - before), before.abs() <= 3e9, after.abs() <= 3e9
   require before <= after or before - after < 1e-8

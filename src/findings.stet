@@ -42,14 +42,15 @@ pub data Recommendation {
   lineups: List<Lineup>,
   // The gain from each swap at the start, by its earlier and its later slot, unless it's pinned.
   gains: [[Figure?; lineup_size]; lineup_size],
-  // Without `--bench`, there are no substitutes and there's no fielding.
+  // Without `--bench`, every change is a swap, and there are no substitutes and no fielding.
+  has_bench: Bool,
   substitutes: List<Substitute>,
   fielding: Fielding?,
   steps: List<Step>,
   // The runs of those two lineups. They're the search's own, so they can't disagree with it.
   runs: List<Runs>,
   // Whether the search tried a change that's often cut off, even if neither of those lineups is.
-  is_loss_noticeable: Bool,
+  is_tried_loss_noticeable: Bool,
 }
 
 // Each step's move is made in turn.
@@ -268,11 +269,12 @@ fn recommend_with(
   Recommendation {
     lineups,
     gains,
+    has_bench: bench is not none,
     substitutes: if bench is some(rules) { substitutes(rules, start, pins, sub_gains) } else { [] },
     fielding: bench.map(rules => fielding_of(rules, lineups)),
     steps,
     runs: [first, best],
-    is_loss_noticeable: advice.is_loss_noticeable,
+    is_tried_loss_noticeable: advice.is_tried_loss_noticeable,
   }
 }
 

@@ -239,7 +239,7 @@ fn swap_values(roster: Roster, length: Length, start: Lineup, pins: [Bool]) -> T
   "Runs gained by each single swap in the starting lineup\n{figure_table(rows)}"
 }
 
-// In the ticket's cases, a column of just `field` or `kept` is still six wide.
+// Each column has room for `rested` or `pinned`, even if it has just `field` or `kept`.
 fn substitution_values(
   roster: Roster,
   length: Length,

@@ -1,4 +1,5 @@
 // Prints the findings as tables of text.
+import ./bench { Obstacle }
 import ./figure { Figure, per_unit }
 import ./findings { Comparison, Fielding, Recommendation, Runs, Spread, Substitute }
 import ./inning { Slot, lineup_size }
@@ -8,6 +9,12 @@ import ./roster { Roster }
 import ./search { Shortfall }
 
 const pinned = "pinned"
+
+// Each column of substitutions has room for any obstacle's name, whichever of them it has.
+const obstacle_width =
+  Obstacle.all.map(obstacle => obstacle.name.size).max() else panic("there are obstacles")
+
+const remedy = "A higher --max-batters cuts off less.\n"
 
 // What's printed in place of a report: a one-line reason, and whole lines of advice.
 pub data Refusal { reason: Text, advice: Text }
@@ -27,7 +34,7 @@ pub fn comparison<E>(
 
   titles = List.filled_by(lineups.size, at => "Lineup {at + 1}")
   side_by_side(roster, lineups, titles, found.runs, none, found.spreads, print)
-  warn_of_loss(found.spreads, tried_and_cut_off: none, print)
+  warn(loss_warning(found.spreads), print)
 }
 
 // Shows the value of each change from the start, those to make, and the lineup that they give.
@@ -64,14 +71,14 @@ pub fn recommendation<E>(
   print("\n")
   titles: List<Text> = ["Starting", "Recommended"]
   side_by_side(roster, found.lineups, titles, found.runs, found.fielding, spreads, print)
-  warn_of_loss(spreads, if found.is_loss_noticeable { word_for_change(found) } else { none }, print)
+  warn(search_warning(spreads, found.is_tried_loss_noticeable, found.has_bench), print)
 }
 
 // Says that a day off scores less, and offers the best lineup that was found as a new start.
 pub fn refusal(roster: Roster, found: Shortfall, spreads: [Spread]) -> Refusal {
   rested = found.rested.map(player => roster.names[player]).join(" and ")
   runs = "{runs_text(found.best_runs)} against {runs_text(found.start_runs)}"
-  warning = loss_warning(spreads, if found.is_loss_noticeable { "change" } else { none })
+  warning = search_warning(spreads, found.is_tried_loss_noticeable, has_bench: true)
   Refusal {
     reason: "no lineup was found that rests {rested} and scores as much as the start.",
     advice: "The best found scores {runs}. To start from it, give this as --lineup:\n"
@@ -81,9 +88,8 @@ pub fn refusal(roster: Roster, found: Shortfall, spreads: [Spread]) -> Refusal {
 
 fn runs_text(runs: Figure) -> Text { "{runs / per_unit}.{(runs % per_unit).zero_pad(4)}" }
 
-// Without `--bench`, every change is a swap.
-fn word_for_change(found: Recommendation) -> Str {
-  if found.fielding is none { "swap" } else { "change" }
+fn word_for_change(has_bench: Bool) -> Str {
+  if has_bench { "change" } else { "swap" }
 }
 
 fn side_by_side<E>(
@@ -105,17 +111,22 @@ fn side_by_side<E>(
   run_chances(titles, spreads, print)
 }
 
-fn warn_of_loss<E>(spreads: [Spread], tried_and_cut_off: Str?, print: fn([u8]) fails E) {
-  if loss_warning(spreads, tried_and_cut_off) is some(warning) { print("\n{warning}") }
+fn warn<E>(warning: Text?, print: fn([u8]) fails E) {
+  if warning is some(lines) { print("\n{lines}") }
 }
 
-fn loss_warning(spreads: [Spread], tried_and_cut_off: Str?) -> Text? {
-  remedy = "A higher --max-batters cuts off less.\n"
-  if spreads.any(spread => spread.is_loss_noticeable) {
-    return "Enough was cut off that the runs may be too low, and lineups misranked.\n{remedy}"
-  }
+// Warns if any of the lineups that are printed is often cut off.
+fn loss_warning(spreads: [Spread]) -> Text? {
+  if not spreads.any(spread => spread.is_loss_noticeable) { return none }
+  "Enough was cut off that the runs may be too low, and lineups misranked.\n{remedy}"
+}
 
-  change = try tried_and_cut_off
+// Warns of the lineups that are printed, or else of a change that the search tried.
+fn search_warning(spreads: [Spread], is_tried_loss_noticeable: Bool, has_bench: Bool) -> Text? {
+  if loss_warning(spreads) is some(warning) { return warning }
+  if not is_tried_loss_noticeable { return none }
+
+  change = word_for_change(has_bench)
   "Enough was cut off from a {change} that was tried that its gain may be too low.\n{remedy}"
 }
 
@@ -157,7 +168,7 @@ fn swap_values<E>(roster: Roster, found: Recommendation, print: fn([u8]) fails E
 // Prints a grid with a row for each bench player, and a column for each position.
 fn substitution_values<E>(roster: Roster, substitutes: [Substitute], print: fn([u8]) fails E) {
   heading = "Put in at"
-  var name_width = heading.size, widths: [Size; lineup_size] = [pinned.size; lineup_size]
+  var name_width = heading.size, widths: [Size; lineup_size] = [obstacle_width; lineup_size]
   for substitute in substitutes {
     name_width = max(name_width, width_of(roster.names[substitute.player]))
     for slot, value in substitute.values {
@@ -187,7 +198,7 @@ fn substitution_values<E>(roster: Roster, substitutes: [Substitute], print: fn([
 
 fn changes_to_make<E>(roster: Roster, found: Recommendation, print: fn([u8]) fails E) {
   if found.steps.is_empty() {
-    print("Keep the starting lineup: no allowed {word_for_change(found)} improves it.\n")
+    print("Keep the starting lineup: no allowed {word_for_change(found.has_bench)} improves it.\n")
     return
   }
 

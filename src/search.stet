@@ -23,7 +23,7 @@ pub data Advice {
   // Each change that's allowed in the starting lineup.
   first_tried: List<Change>,
   // Whether a change that was tried, at any step, is cut off often enough to be undervalued.
-  is_loss_noticeable: Bool,
+  is_tried_loss_noticeable: Bool,
   // The fewest runs by which any choice was made. A larger error in the scores could change it.
   closest_call: F64,
 }
@@ -36,7 +36,7 @@ pub data Shortfall {
   best: Lineup,
   best_runs: Figure,
   // This is as in `Advice`.
-  is_loss_noticeable: Bool,
+  is_tried_loss_noticeable: Bool,
 }
 
 // The lineup that comes of making these changes in turn.
@@ -186,16 +186,16 @@ pub spec fn is_relief(lineup: Lineup, move: Move, bench: Bench?) -> Bool {
 }
 
 // The runs are lower by more than a tie, or would print lower.
-pub spec fn is_loss(before: F64, now: F64) -> Bool {
+pub spec fn is_fewer_runs(before: F64, now: F64) -> Bool {
   now < before and (before - now >= 1e-8 or figure.nearest(now) < figure.nearest(before))
 }
 
 // Nobody is told to change to a lineup that doesn't score more, unless it's to rest a starter. Even
-// then it's no loss.
+// then it doesn't score fewer runs.
 pub spec fn is_no_worse(lineup: Lineup, start: Lineup, scorer: Scorer, bench: Bench?) -> Bool {
   lineup == start
     or scorer.worth(lineup) > scorer.worth(start)
-    or (has_rested(start, bench) and not is_loss(scorer.worth(start), scorer.worth(lineup)))
+    or (has_rested(start, bench) and not is_fewer_runs(scorer.worth(start), scorer.worth(lineup)))
 }
 
 // Each change gains, or takes a rested player out.
@@ -266,8 +266,8 @@ pub fn improve(scorer: Scorer, start: Lineup, pins: Pins, bench: Bench? = none) 
   claim if succeeds { is_no_worse(result.lineup, start, scorer, bench) }
   claim if succeeds { result.lineup == start or not result.changes.is_empty() }
 
-  // A day off only falls short by a real loss, and then the runs are those of the two lineups.
-  claim if fails Shortfall(found) { is_loss(scorer.worth(start), scorer.worth(found.best)) }
+  // A day off only falls short if it has fewer runs, and then the runs are the two lineups' own.
+  claim if fails Shortfall(found) { is_fewer_runs(scorer.worth(start), scorer.worth(found.best)) }
   claim if fails Shortfall(found) {
     found.keeps_rules(start, pins, bench)
       and found.start_runs == figure.nearest(scorer.worth(start))
@@ -281,7 +281,8 @@ pub fn improve(scorer: Scorer, start: Lineup, pins: Pins, bench: Bench? = none) 
 
   start_runs = scorer.runs(start)
   var lineup = start, runs = start_runs, changes = List<Change>()
-  var first_tried = List<Change>(), closest_call = F64.infinity(), is_loss_noticeable = false
+  var first_tried = List<Change>(), closest_call = F64.infinity()
+  var is_tried_loss_noticeable = false
   swaps = allowed_swaps(pins)
   loop {
     // The runs are always the lineup's own.
@@ -301,7 +302,7 @@ pub fn improve(scorer: Scorer, start: Lineup, pins: Pins, bench: Bench? = none) 
     }
 
     tried = try_changes(scorer, lineup, pins, bench)
-    is_loss_noticeable = is_loss_noticeable
+    is_tried_loss_noticeable = is_tried_loss_noticeable
       or scorer.is_any_loss_noticeable(lineup, swaps)
       or tried.any(
         change => change.move is :sub(sub) and scorer.is_loss_noticeable(lineup.substituted(sub))
@@ -335,10 +336,10 @@ pub fn improve(scorer: Scorer, start: Lineup, pins: Pins, bench: Bench? = none) 
         start_runs: rounded(start_runs, error),
         best: lineup,
         best_runs: rounded(runs, error),
-        is_loss_noticeable,
+        is_tried_loss_noticeable,
       }
     }
   }
 
-  Advice { lineup, changes, first_tried, is_loss_noticeable, closest_call }
+  Advice { lineup, changes, first_tried, is_tried_loss_noticeable, closest_call }
 }

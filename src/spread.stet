@@ -144,7 +144,7 @@ simd fn chance_of_passing(endings: [Endings], too_many: ByLeadoff, starts: [F64]
   var enough = copy too_many, passed = [0.0; lineup_size]
   for so_far in 0..endings.size {
     for leadoff in 0..lineup_size {
-      passed[leadoff] += starts[place(endings.size, leadoff, so_far)] * enough[leadoff]
+      passed[leadoff] += starts[score_index(endings.size, leadoff, so_far)] * enough[leadoff]
     }
 
     for by_leadoff in endings[endings.size - 1 - so_far] {
@@ -157,7 +157,7 @@ simd fn chance_of_passing(endings: [Endings], too_many: ByLeadoff, starts: [F64]
 
 // Returns where `scores` has the chance that the coming inning has this leadoff, after these runs.
 // Each leadoff's chances follow some zeros, so that a vector can begin below no runs.
-inline fn place(rows: Size, leadoff: Slot, runs: Int) -> Int {
+inline fn score_index(rows: Size, leadoff: Slot, runs: Int) -> Int {
   leadoff * (width + rows) + width + runs
 }
 
@@ -173,10 +173,11 @@ simd fn play_game(
   require scores.size == lineup_size * (width + endings.size), starts.size == scores.size
 
   rows = endings.size
-  starts[place(rows, 0, 0)] = 1.0
+  starts[score_index(rows, 0, 0)] = 1.0
   for runs, by_left in endings {
     for left in 0..ways_to_end {
-      scores[place(rows, inning.due_up(0, outs_per_inning + runs + left), runs)] = by_left[left][0]
+      scores[score_index(rows, inning.due_up(0, outs_per_inning + runs + left), runs)] =
+        by_left[left][0]
     }
   }
 
@@ -188,7 +189,7 @@ simd fn play_game(
   }
 
   for leadoff in 0..lineup_size {
-    for runs in 0..rows { total[runs] += scores[place(rows, leadoff, runs)] }
+    for runs in 0..rows { total[runs] += scores[score_index(rows, leadoff, runs)] }
   }
 }
 
@@ -201,7 +202,7 @@ inline fn add_inning(endings: [Endings], edit scores: [F64], lowest: Size) {
     every k in 0..width {
       block = Block { endings, scores: old scores, lowest }
       identical(
-        scores[place(endings.size, next, lowest + k)],
+        scores[score_index(endings.size, next, lowest + k)],
         block.reaching(k, next, 0, lineup_size, 0),
       )
     }
@@ -212,11 +213,11 @@ inline fn add_inning(endings: [Endings], edit scores: [F64], lowest: Size) {
     invariant every done in 0..slot {
       next = (done + outs_per_inning) % lineup_size
       every k in 0..width {
-        identical(scores[place(endings.size, next, lowest + k)], sums[done][k])
+        identical(scores[score_index(endings.size, next, lowest + k)], sums[done][k])
       }
     }
 
-    to = place(endings.size, (slot + outs_per_inning) % lineup_size, lowest)
+    to = score_index(endings.size, (slot + outs_per_inning) % lineup_size, lowest)
     for k in 0..width { scores[to + k] = sums[slot][k] }
   }
 }
@@ -244,7 +245,7 @@ inline fn sums_for(endings: [Endings], scores: [F64], lowest: Size) -> [Wide; li
     }
 
     for leadoff in 0..lineup_size {
-      from = place(endings.size, leadoff, lowest - runs)
+      from = score_index(endings.size, leadoff, lowest - runs)
       var so_far = [0.0; width]
       for k in 0..width { so_far[k] = scores[from + k] }
       for left in 0..ways_to_end {

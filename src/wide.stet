@@ -7,7 +7,7 @@ import ./plays { Outcome, outs_per_inning }
 
 pub const width = 8
 
-// One of the innings, by its place in a vector.
+// One of the innings, by its lane in a vector.
 pub type Column = Int where 0 <= it < width
 
 // A number for each of the innings.

@@ -16,6 +16,38 @@ fn ten_players() -> Roster {
   Roster.parse(header + names.map(name => "{name},1,1,1,1,1,5\n").join(""))
 }
 
+// Returns the text with a few pieces put in, or in place of a character.
+fn damaged(text: Str, times: Size) -> Text {
+  var changed = "{text}"
+  for _ in 0..times {
+    at = Sim.below(changed.size + 1)
+    end = min(at + Sim.below(2), changed.size)
+    if not changed.is_boundary(at) or not changed.is_boundary(end) { continue }
+    piece = sim.one_of([
+      "",
+      ",",
+      "\"",
+      "\r",
+      "\n",
+      "\r\n",
+      " ",
+      "-",
+      ".",
+      "0",
+      "e",
+      "A",
+      "É",
+      "\u{feff}",
+      "9007199254740993",
+    ])
+    changed.replace_range(at, end, piece)
+  }
+
+  changed
+}
+
+// ---- Reading the file ----
+
 test "counts become chances" (counts: Counts) {
   roster = Roster.parse("{header}Ames,{counts.map(count => "{count}").join(",")}")
   expect roster.players() == [Player { name: "Ames", chances: chances_of(counts) }]
@@ -93,6 +125,61 @@ test "a damaged roster is refused, or still has chances that add up to 1" (at: u
   }
 }
 
+fn empty_cells(count: Size) -> List<Text> {
+  List.filled_by(count, _ => "{sim.one_of(["", "", " ", "  ", "\"\"", "\" \"", "\t", "\u{a0}"])}")
+}
+
+// The last row may be a mistake, so that its line number is compared too.
+test "an empty row anywhere below the header is read as a blank line is" (
+  has_fielding: Bool,
+  empty_rows: [Bool; 4],
+) {
+  (heading, place_cell) = if has_fielding { ("fielding,", "C,") } else { ("", "") }
+  players = ["A,1,1,1,1,1,5", "B,.1,.1,0,0,0,.8", sim.one_of(["C,1,1,1,1,1,1", "C,,,,,,", "a,1"])]
+  ending = sim.one_of(["\n", "\r\n"])
+  var cleared = "{heading}{header}", blank = "{heading}{header}"
+  for at, is_empty in empty_rows {
+    if is_empty {
+      cleared.add("{empty_cells(column_count + Int(has_fielding)).join(",")}{ending}")
+      blank.add(ending)
+    }
+
+    player = players.get(at) else break
+    cleared.add("{place_cell}{player}{ending}")
+    blank.add("{place_cell}{player}{ending}")
+  }
+
+  expect complaint(cleared) == complaint(blank)
+  if complaint(blank) == "accepted" { expect Roster.parse(cleared) == Roster.parse(blank) }
+}
+
+test "a row with no name is refused if any cell has something, or a cell is missing or extra" {
+  var cells = List.filled(column_count + 1, "")
+  cells[each(1..=column_count)] = each("0", "C")
+  expect complaint("{header.trim()},fielding\n,,,,,,,\n{cells.join(",")}")
+    == "line 3: a player needs a name"
+  expect Roster.parse("{header}{each(" ", ",,,,,", ",,,,,,,")}\n") fails BadLine {
+    line: 2,
+    problem: :not_csv(:wrong_cell_count),
+  }
+
+  expect complaint(",,,,,,\n{header}") == "line 1: there's no column called name"
+}
+
+test "a simple roster is read as the CSV library reads it" (changes: u8) {
+  start = sim.one_of([header, "name,out,home_run,triple,double,single,walk\r\n"])
+  rows = damaged("A,50,100,30,3,20,400\n Peña ,.1,.15,.05,0,3e-2,.67\r\né,1,1,1,1,1,1", changes % 3)
+  text = "{damaged(start, Int(changes % 8 == 7))}{rows}"
+  simple = read_simple(text) else {
+    expect changes % 3 > 0 or changes % 8 == 7
+    return
+  }
+
+  expect simple == read_any(text)
+}
+
+// ---- Names, and lists of them ----
+
 test "a lineup is chosen by names, however they're typed" {
   expect ten_players().lineup("\"ruth, babe\", PEÑA ,h,g,f,e,d,c,b").players
     == [9, 8, 7, 6, 5, 4, 3, 2, 1]
@@ -146,89 +233,6 @@ test "--lineup reads back a list with any name, which has quotes only if it need
       expect (roster.list_of(lineup) == bare) == is_read_as(roster, bare, lineup)
     }
   }
-}
-
-// Returns the text with a few pieces put in, or in place of a character.
-fn damaged(text: Str, times: Size) -> Text {
-  var changed = "{text}"
-  for _ in 0..times {
-    at = Sim.below(changed.size + 1)
-    end = min(at + Sim.below(2), changed.size)
-    if not changed.is_boundary(at) or not changed.is_boundary(end) { continue }
-    piece = sim.one_of([
-      "",
-      ",",
-      "\"",
-      "\r",
-      "\n",
-      "\r\n",
-      " ",
-      "-",
-      ".",
-      "0",
-      "e",
-      "A",
-      "É",
-      "\u{feff}",
-      "9007199254740993",
-    ])
-    changed.replace_range(at, end, piece)
-  }
-
-  changed
-}
-
-fn empty_cells(count: Size) -> List<Text> {
-  List.filled_by(count, _ => "{sim.one_of(["", "", " ", "  ", "\"\"", "\" \"", "\t", "\u{a0}"])}")
-}
-
-// The last row may be a mistake, so that its line number is compared too.
-test "an empty row anywhere below the header is read as a blank line is" (
-  has_fielding: Bool,
-  empty_rows: [Bool; 4],
-) {
-  (heading, place_cell) = if has_fielding { ("fielding,", "C,") } else { ("", "") }
-  players = ["A,1,1,1,1,1,5", "B,.1,.1,0,0,0,.8", sim.one_of(["C,1,1,1,1,1,1", "C,,,,,,", "a,1"])]
-  ending = sim.one_of(["\n", "\r\n"])
-  var cleared = "{heading}{header}", blank = "{heading}{header}"
-  for at, is_empty in empty_rows {
-    if is_empty {
-      cleared.add("{empty_cells(column_count + Int(has_fielding)).join(",")}{ending}")
-      blank.add(ending)
-    }
-
-    player = players.get(at) else break
-    cleared.add("{place_cell}{player}{ending}")
-    blank.add("{place_cell}{player}{ending}")
-  }
-
-  expect complaint(cleared) == complaint(blank)
-  if complaint(blank) == "accepted" { expect Roster.parse(cleared) == Roster.parse(blank) }
-}
-
-test "a row with no name is refused if any cell has something, or a cell is missing or extra" {
-  var cells = List.filled(column_count + 1, "")
-  cells[each(1..=column_count)] = each("0", "C")
-  expect complaint("{header.trim()},fielding\n,,,,,,,\n{cells.join(",")}")
-    == "line 3: a player needs a name"
-  expect Roster.parse("{header}{each(" ", ",,,,,", ",,,,,,,")}\n") fails BadLine {
-    line: 2,
-    problem: :not_csv(:wrong_cell_count),
-  }
-
-  expect complaint(",,,,,,\n{header}") == "line 1: there's no column called name"
-}
-
-test "a simple roster is read as the CSV library reads it" (changes: u8) {
-  start = sim.one_of([header, "name,out,home_run,triple,double,single,walk\r\n"])
-  rows = damaged("A,50,100,30,3,20,400\n Peña ,.1,.15,.05,0,3e-2,.67\r\né,1,1,1,1,1,1", changes % 3)
-  text = "{damaged(start, Int(changes % 8 == 7))}{rows}"
-  simple = read_simple(text) else {
-    expect changes % 3 > 0 or changes % 8 == 7
-    return
-  }
-
-  expect simple == read_any(text)
 }
 
 test "a simple lineup is read as the CSV library reads it" (changes: u8) {

@@ -1,4 +1,4 @@
-// Says which substitutions are allowed, and who has to come out.
+// Says which substitutions are allowed.
 import ./field { Field }
 import ./inning { lineup_size }
 import ./lineup { Lineup, Pins, PlayerId, Substitution }
@@ -12,11 +12,7 @@ pub data Bench { field: Field, kept: List<PlayerId>, rested: List<PlayerId> }
 // Why a substitution isn't allowed. The report prints these names.
 pub type Obstacle = rested | pinned | kept | field
 
-// Why a rested player who starts can't be taken out. `needed` has everyone who rests, in roster
-// order, and the first place that the others can't fill.
-pub type CantRest = pinned(PlayerId) | kept(PlayerId) | needed(List<PlayerId>, Place)
-
-pub type BadBench = no_fielding | not_starting(Text) | gap(Place) | cant_rest(Text)
+pub type BadBench = no_fielding | not_starting(Text) | gap(Place)
 
 pub BadBench is Shown {
   fn text(self) -> Text {
@@ -24,18 +20,6 @@ pub BadBench is Shown {
       :no_fielding => "--bench needs a roster with a fielding column"
       :not_starting(name) => "{name} can't be kept, since he doesn't start"
       :gap(place) => "the starters can't cover the field: nobody is left to play {place.code}"
-      :cant_rest(message) => message
-    }
-  }
-}
-
-pub fn CantRest.message(self, names: [Text]) -> Text {
-  match self {
-    :pinned(player) => "{names[player]} can't rest, since he's pinned"
-    :kept(player) => "{names[player]} can't rest, since he's kept"
-    :needed(players, place) => {
-      listed = players.map(player => names[player]).join(" and ")
-      "the field can't be covered without {listed}: nobody is left to play {place.code}"
     }
   }
 }
@@ -81,7 +65,7 @@ pub fn Bench.players(self, lineup: Lineup) -> List<PlayerId> {
   @everyone().filter(id => not lineup.players.has(id))
 }
 
-fn Bench.everyone(self) -> List<PlayerId> { List.filled_by(@field.players.size, id => id) }
+pub fn Bench.everyone(self) -> List<PlayerId> { List.filled_by(@field.players.size, id => id) }
 
 pub fn Bench.rested_in(self, lineup: Lineup) -> List<PlayerId> {
   claim result.is_empty() == @rests(lineup)
@@ -92,22 +76,6 @@ pub fn Bench.rested_in(self, lineup: Lineup) -> List<PlayerId> {
 // The lineup gives each rested player his day off.
 pub spec fn Bench.rests(self, lineup: Lineup) -> Bool {
   every player in lineup.players { not @rested.has(player) }
-}
-
-// Call this once no substitution can take a rested player out. If one is left, it says why.
-pub fn Bench.check_rest(self, lineup: Lineup, pins: Pins) {
-  claim succeeds == @rests(lineup)
-
-  for slot, player in lineup.players {
-    if not @rested.has(player) { continue }
-    if pins[slot] { fail CantRest.pinned(player) }
-    if @kept.has(player) { fail CantRest.kept(player) }
-
-    // If those who aren't resting could cover the field, one of them could have come in for him.
-    gap = @field.first_gap_among(@everyone().filter(id => not @rested.has(id)))
-      else panic("no substitution takes him out")
-    fail CantRest.needed(@everyone().filter(id => @rested.has(id)), gap)
-  }
 }
 
 // Returns the first that applies, or none if the substitution is allowed.

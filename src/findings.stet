@@ -1,6 +1,7 @@
 // Works out every figure in a report, rounded as it will be printed.
 import ./bench { Bench, Obstacle }
 import ./cutoff { noticeable_loss }
+import ./day_off { Refusal, is_fewer_runs }
 import ./figure { Figure, TooClose, rounded, stands_for }
 import ./game { Distribution, Length }
 import ./inning { lineup_size }
@@ -8,7 +9,7 @@ import ./lineup { Lineup, Move, Pins, PlayerId, Substitution }
 import ./place { Place }
 import ./roster { Roster }
 import ./scorer { Method, Scorer }
-import ./search { Shortfall }
+import ./search
 
 // High scores share the last row of a distribution, once together they're less likely than this.
 const rare = 0.001
@@ -93,9 +94,18 @@ spec fn are_runs_of(runs: [Runs], scorer: Scorer, lineups: [Lineup]) -> Bool {
     and every at, lineup in lineups { stands_for(runs[at].expected, scorer.worth(lineup)) }
 }
 
+// Nobody is told to change to a lineup that doesn't score more, unless it's to rest a starter. Even
+// then it doesn't score fewer runs.
+spec fn is_no_worse(lineup: Lineup, start: Lineup, scorer: Scorer, bench: Bench?) -> Bool {
+  lineup == start
+    or scorer.worth(lineup) > scorer.worth(start)
+    or (search.has_rested(start, bench)
+      and not is_fewer_runs(scorer.worth(start), scorer.worth(lineup)))
+}
+
 spec fn Recommendation.is_by(self, scorer: Scorer, bench: Bench?) -> Bool {
   [start, best] = @lineups else return false
-  are_runs_of(@runs, scorer, @lineups) and search.is_no_worse(best, start, scorer, bench)
+  are_runs_of(@runs, scorer, @lineups) and is_no_worse(best, start, scorer, bench)
 }
 
 pub fn compare(roster: Roster, length: Length, lineups: [Lineup]) -> Comparison {
@@ -124,7 +134,7 @@ pub fn recommend(
   proved require if bench is some(rules) { rules.is_met_by(start) }
   claim succeeds or search.has_rested(start, bench)
   claim if succeeds { result.keeps_rules(start, pins, bench) }
-  claim if fails Shortfall(found) { found.keeps_rules(start, pins, bench) }
+  claim if fails Refusal(:scores_less(found)) { found.keeps_rules(start, pins, bench) }
   claim if succeeds {
     any method: Method {
       result.is_by(Scorer.by(method, roster.chances, length), bench)
@@ -225,13 +235,14 @@ fn recommend_with(
     result.keeps_rules(start, pins, bench) and result.is_by(scorer, bench)
   }
 
-  claim if fails Shortfall(found) { found.keeps_rules(start, pins, bench) }
+  claim if fails Refusal(:scores_less(found)) { found.keeps_rules(start, pins, bench) }
 
   advice = search.improve(scorer, start, pins, bench)
+  if bench is some(rules) { day_off.check(advice, scorer, start, pins, rules) }
   error = scorer.method.runs_error
   if advice.closest_call < error { fail TooClose {} }
 
-  start_runs = scorer.runs(start)
+  start_runs = advice.start_runs
   var gains: [[Figure?; lineup_size]; lineup_size] = [[none; lineup_size]; lineup_size]
   var sub_gains = Map<Substitution, Figure>()
   for change in advice.first_tried {

@@ -44,6 +44,13 @@ pub fn figure_width(figure: Figure, style: Style) -> Size {
   width
 }
 
+// Writes a figure as a table would, for use in a sentence.
+pub fn figure_text(figure: Figure) -> Text {
+  var line = Line()
+  line.add_figure(figure, :plain)
+  line.bytes.utf8_lossy()
+}
+
 pub fn Line.new() -> Line {
   claim result.texts.is_empty()
 

@@ -47,5 +47,6 @@ test "a figure has four places, and no sign if it's 0" {
     line.left_figure(i32(figure), style, 10)
     line.right_figure(i32(figure), style, 10)
     expect ended(edit line) == "{text.pad_end(10)}  {text.pad_start(10)}\n"
+    expect figure_text(i32(figure)) == text.trim_prefix("+")
   }
 }

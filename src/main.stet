@@ -7,13 +7,13 @@ import cli
 import io
 import system
 import ./bench { Bench }
+import ./day_off
 import ./findings
 import ./game { Length }
 import ./lineup { Lineup }
 import ./options { Improve, Options }
 import ./report
 import ./roster { Roster }
-import ./search
 
 // A recommendation that's printed starts from the lineup that was asked for, and keeps the rules
 // with the command line's pins and bench.
@@ -41,7 +41,7 @@ claim before report.recommendation(shown, found, _, _) {
 
 // A lineup that a refusal offers keeps the command line's pins and bench, and has nobody who was
 // named by `--rest`. The cut-off is measured for it and for the start.
-claim before report.refusal(shown, found, spreads) {
+claim before day_off.offer(shown, found, spreads) {
   last Options.parse returned options
     and options.command is :improve(_, improve)
     and last starting_lineup(_, _) returned start
@@ -98,14 +98,8 @@ fn bench_for(roster: Roster, start: Lineup, improve: Improve) -> Bench? {
 fn print_improve(roster: Roster, length: Length, improve: Improve) {
   start = starting_lineup(roster, improve.lineup)
   rules = bench_for(roster, start, improve)
-  found = findings.recommend(roster, length, start, improve.pinned_slots(), rules) catch problem {
-    match problem {
-      bench.CantRest(reason) => fail bench.BadBench.cant_rest(reason.message(roster.names))
-      search.Shortfall(shortfall) => {
-        both = findings.spreads(roster, length, [shortfall.start, shortfall.best])
-        fail report.refusal(roster, shortfall, both)
-      }
-    }
+  found = findings.recommend(roster, length, start, improve.pinned_slots(), rules) catch refusal {
+    fail refusal.message(roster, length)
   }
 
   spreads = findings.spreads(roster, length, found.lineups)
@@ -130,9 +124,9 @@ fn complain(exit_code: u8, message: Str) -> u8 {
 }
 
 // The advice isn't escaped as a complaint is, since `--lineup` needs each name's exact spelling.
-fn refuse(refusal: report.Refusal) -> u8 {
-  exit_code = complain(1, refusal.reason)
-  _ = Stderr.write(refusal.advice)
+fn refuse(message: day_off.Message) -> u8 {
+  exit_code = complain(1, message.reason)
+  _ = Stderr.write(message.advice)
   exit_code
 }
 
@@ -156,7 +150,7 @@ fn main() -> u8 {
       roster.BadLine(problem) => complain(1, "{problem}")
       roster.BadLineup(problem) => complain(1, "{problem}")
       bench.BadBench(problem) => complain(1, "{problem}")
-      report.Refusal(refusal) => refuse(refusal)
+      day_off.Message(message) => refuse(message)
       io.Error(problem) => complain(2, "{problem}")
       LostOutput(lost) => complain(3, "the output is incomplete: {lost.cause}")
     }

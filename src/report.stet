@@ -1,12 +1,10 @@
 // Prints the findings as tables of text.
 import ./bench { Obstacle }
-import ./figure { Figure, per_unit }
 import ./findings { Comparison, Fielding, Recommendation, Runs, Spread, Substitute }
 import ./inning { Slot, lineup_size }
 import ./layout { Line, figure_width, width_of }
 import ./lineup { Lineup, Move, Swap }
 import ./roster { Roster }
-import ./search { Shortfall }
 
 const pinned = "pinned"
 
@@ -15,9 +13,6 @@ const obstacle_width =
   Obstacle.all.map(obstacle => obstacle.name.size).max() else panic("there are obstacles")
 
 const remedy = "A higher --max-batters cuts off less.\n"
-
-// What's printed in place of a report: a one-line reason, and whole lines of advice.
-pub data Refusal { reason: Text, advice: Text }
 
 // Sets lineups side by side, with their expected runs and their distributions.
 pub fn comparison<E>(
@@ -74,20 +69,6 @@ pub fn recommendation<E>(
   warn(search_warning(spreads, found.is_tried_loss_noticeable, found.has_bench), print)
 }
 
-// Says that a day off scores less, and offers the best lineup that was found as a new start.
-pub fn refusal(roster: Roster, found: Shortfall, spreads: [Spread]) -> Refusal {
-  rested = found.rested.map(player => roster.names[player]).join(" and ")
-  runs = "{runs_text(found.best_runs)} against {runs_text(found.start_runs)}"
-  warning = search_warning(spreads, found.is_tried_loss_noticeable, has_bench: true)
-  Refusal {
-    reason: "no lineup was found that rests {rested} and scores as much as the start.",
-    advice: "The best found scores {runs}. To start from it, give this as --lineup:\n"
-      + "{roster.list_of(found.best)}\n{warning else ""}",
-  }
-}
-
-fn runs_text(runs: Figure) -> Text { "{runs / per_unit}.{(runs % per_unit).zero_pad(4)}" }
-
 fn word_for_change(has_bench: Bool) -> Str {
   if has_bench { "change" } else { "swap" }
 }
@@ -122,7 +103,7 @@ fn loss_warning(spreads: [Spread]) -> Text? {
 }
 
 // Warns of the lineups that are printed, or else of a change that the search tried.
-fn search_warning(spreads: [Spread], is_tried_loss_noticeable: Bool, has_bench: Bool) -> Text? {
+pub fn search_warning(spreads: [Spread], is_tried_loss_noticeable: Bool, has_bench: Bool) -> Text? {
   if loss_warning(spreads) is some(warning) { return warning }
   if not is_tried_loss_noticeable { return none }
 

@@ -1,7 +1,8 @@
 // These tests compare whole reports with the plain version's, and check when they warn.
 import random
 import sim
-import ./bench { Bench, CantRest }
+import ./bench { Bench }
+import ./day_off { Message }
 import ./field { Field }
 import ./game { Length }
 import ./lineup { Pins }
@@ -102,8 +103,8 @@ fn any_bench(roster: Roster, start: Lineup) -> Bench {
 
 fn expect_plain_day_off(roster: Roster, length: Length, start: Lineup, pins: Pins, bench: Bench) {
   if plain.cant_rest(roster, length, start, pins, bench) is some(expected) {
-    _ = findings.recommend(roster, length, start, pins, bench) catch CantRest(reason) {
-      expect reason.message(roster.names) == expected
+    _ = findings.recommend(roster, length, start, pins, bench) catch refusal {
+      expect refusal.message(roster, length) == Message { reason: expected }
       return
     }
 
@@ -115,9 +116,10 @@ fn expect_plain_day_off(roster: Roster, length: Length, start: Lineup, pins: Pin
     return
   }
 
-  _ = findings.recommend(roster, length, start, pins, bench) catch Shortfall(found) {
-    refused = refusal(roster, found, findings.spreads(roster, length, [start, found.best]))
-    expect "{refused.reason}\n{refused.advice}" == expected
+  _ = findings.recommend(roster, length, start, pins, bench) catch refusal {
+    :scores_less(found) = refusal else panic("every rested player can come out")
+    message = refusal.message(roster, length)
+    expect "{message.reason}\n{message.advice}" == expected
     expect_plain_report(roster, length, found.best, pins, bench)
     return
   }

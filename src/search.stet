@@ -1,9 +1,8 @@
 // Looks for a better lineup, by making the best change until none helps. A change is a swap, or
 // if there's a bench, a substitution. A rested starter is taken out even if that doesn't help.
 import ./bench { Bench }
-import ./figure { Figure, rounded }
 import ./inning { lineup_size }
-import ./lineup { Lineup, Move, Pins, PlayerId, Swap }
+import ./lineup { Lineup, Move, Pins, Swap }
 import ./scorer { Scorer }
 
 // A change has to gain this many runs a game, since less would print as 0.0000.
@@ -11,15 +10,17 @@ pub const min_gain = 0.00005
 
 // Changes are tied if their runs are closer than this. Two orders that score the same add up their
 // runs differently, so rounding can part them, though by less than this in the longest game.
-const tie = 1e-8
+pub const tie = 1e-8
 
 // A move, and the expected runs once it's made.
 pub data Change { move: Move, runs: F64 }
 
-// The recommended lineup, and the changes that lead to it from the starting one.
+// The best lineup that was found, and the changes that lead to it from the starting one.
 pub data Advice {
   lineup: Lineup,
   changes: List<Change>,
+  start_runs: F64,
+  runs: F64,
   // Each change that's allowed in the starting lineup.
   first_tried: List<Change>,
   // Whether a change that was tried, at any step, is cut off often enough to be undervalued.
@@ -28,15 +29,8 @@ pub data Advice {
   closest_call: F64,
 }
 
-// The search took these rested starters out, but the best that it found scores less than the start.
-pub data Shortfall {
-  rested: List<PlayerId>,
-  start: Lineup,
-  start_runs: Figure,
-  best: Lineup,
-  best_runs: Figure,
-  // This is as in `Advice`.
-  is_tried_loss_noticeable: Bool,
+pub spec fn Advice.has_runs_by(self, scorer: Scorer, start: Lineup) -> Bool {
+  identical(@start_runs, scorer.worth(start)) and identical(@runs, scorer.worth(@lineup))
 }
 
 // The lineup that comes of making these changes in turn.
@@ -55,11 +49,6 @@ pub spec fn is_legal(lineup: Lineup, start: Lineup, pins: Pins, bench: Bench?) -
       some(rules) => rules.is_met_by(lineup)
       none => is_permutation(lineup.players, start.players)
     }
-}
-
-// The lineup that's offered in place of the start keeps all its rules, and has nobody who rests.
-pub spec fn Shortfall.keeps_rules(self, start: Lineup, pins: Pins, bench: Bench?) -> Bool {
-  @start == start and is_legal(@best, start, pins, bench) and not has_rested(@best, bench)
 }
 
 pub spec fn is_allowed(swap: Swap, pins: Pins) -> Bool {
@@ -156,12 +145,6 @@ fn is_worth_making(change: Change, runs: F64) -> Bool {
   change.runs > runs and change.runs - runs >= min_gain
 }
 
-// A tie isn't held against a lineup, unless it would print as fewer runs.
-fn falls_short(runs: F64, start_runs: F64, error: F64) -> Bool {
-  runs < start_runs
-    and (start_runs - runs >= tie or rounded(runs, error) < rounded(start_runs, error))
-}
-
 // Returns the best substitution that takes a rested player out, whatever it costs.
 fn best_relief(tried: [Change], lineup: Lineup, bench: Bench?) -> Change? {
   rules = try bench
@@ -183,19 +166,6 @@ pub spec fn brings_in_rested(move: Move, bench: Bench?) -> Bool {
 
 pub spec fn is_relief(lineup: Lineup, move: Move, bench: Bench?) -> Bool {
   bench is some(rules) and move is :sub(sub) and rules.rested.has(lineup.players[sub.slot])
-}
-
-// The runs are lower by more than a tie, or would print lower.
-pub spec fn is_fewer_runs(before: F64, now: F64) -> Bool {
-  now < before and (before - now >= 1e-8 or figure.nearest(now) < figure.nearest(before))
-}
-
-// Nobody is told to change to a lineup that doesn't score more, unless it's to rest a starter. Even
-// then it doesn't score fewer runs.
-pub spec fn is_no_worse(lineup: Lineup, start: Lineup, scorer: Scorer, bench: Bench?) -> Bool {
-  lineup == start
-    or scorer.worth(lineup) > scorer.worth(start)
-    or (has_rested(start, bench) and not is_fewer_runs(scorer.worth(start), scorer.worth(lineup)))
 }
 
 // Each change gains, or takes a rested player out.
@@ -241,43 +211,29 @@ pub proof fn each_gains(changes: [Change], scorer: Scorer, start: Lineup, bench:
 }
 
 // Each change raises the runs or takes a rested player out for good, so no lineup comes up twice
-// and the search ends.
+// and the search ends. It may end with a rested starter still in, or below the start, and then
+// `day_off.check` refuses it.
 pub fn improve(scorer: Scorer, start: Lineup, pins: Pins, bench: Bench? = none) -> Advice {
   // The quick method is only known to be accurate for the nine who start.
   require bench is none or scorer.method is :full
   proved require if bench is some(rules) { rules.is_met_by(start) }
-  claim if succeeds {
-    every made in 0..=result.changes.size {
-      is_legal(after(start, result.changes[..made]), start, pins, bench)
-    }
+  claim every made in 0..=result.changes.size {
+    is_legal(after(start, result.changes[..made]), start, pins, bench)
   }
 
-  // Unless a rested player starts, there's always advice, and every change is above the start.
+  // Unless a rested player starts, none is in the result, and every change is above the start.
   claim if not has_rested(start, bench) {
-    succeeds and every change in result.changes { change.runs > scorer.worth(start) }
+    not has_rested(result.lineup, bench)
+      and every change in result.changes { change.runs > scorer.worth(start) }
   }
 
-  // No rested player is recommended, or brought in on the way.
-  claim if succeeds { not has_rested(result.lineup, bench) }
-  claim if succeeds {
-    every change in result.changes { not brings_in_rested(change.move, bench) }
-  }
+  claim every change in result.changes { not brings_in_rested(change.move, bench) }
+  claim result.lineup == start or not result.changes.is_empty()
 
-  claim if succeeds { is_no_worse(result.lineup, start, scorer, bench) }
-  claim if succeeds { result.lineup == start or not result.changes.is_empty() }
-
-  // A day off only falls short if it has fewer runs, and then the runs are the two lineups' own.
-  claim if fails Shortfall(found) { is_fewer_runs(scorer.worth(start), scorer.worth(found.best)) }
-  claim if fails Shortfall(found) {
-    found.keeps_rules(start, pins, bench)
-      and found.start_runs == figure.nearest(scorer.worth(start))
-      and found.best_runs == figure.nearest(scorer.worth(found.best))
-  }
-
-  // The changes lead to the recommendation, and each gains what it says.
-  claim if succeeds { result.lineup == after(start, result.changes) }
-  claim if succeeds { are_gains(result.changes, scorer, start, bench) }
-  claim if succeeds { are_tried(result.first_tried, scorer, start, pins, bench) }
+  // The changes lead to the result, and each gains what it says.
+  claim result.lineup == after(start, result.changes) and result.has_runs_by(scorer, start)
+  claim are_gains(result.changes, scorer, start, bench)
+  claim are_tried(result.first_tried, scorer, start, pins, bench)
 
   start_runs = scorer.runs(start)
   var lineup = start, runs = start_runs, changes = List<Change>()
@@ -326,20 +282,5 @@ pub fn improve(scorer: Scorer, start: Lineup, pins: Pins, bench: Bench? = none) 
     changes.push(best)
   }
 
-  if bench is some(rules) {
-    rules.check_rest(lineup, pins)
-    error = scorer.method.runs_error
-    if falls_short(runs, start_runs, error) {
-      fail Shortfall {
-        rested: rules.rested_in(start),
-        start,
-        start_runs: rounded(start_runs, error),
-        best: lineup,
-        best_runs: rounded(runs, error),
-        is_tried_loss_noticeable,
-      }
-    }
-  }
-
-  Advice { lineup, changes, first_tried, is_tried_loss_noticeable, closest_call }
+  Advice { lineup, changes, start_runs, runs, first_tried, is_tried_loss_noticeable, closest_call }
 }

@@ -1,3 +1,4 @@
+import ./day_off { Shortfall }
 import ./field { Field }
 import ./game { Length }
 import ./lineup { Substitution }
@@ -113,7 +114,7 @@ test "the quick scorer gives the same advice, unless a call is close" (
   expect advice.changes.map(change => change.move) == full.changes.map(change => change.move)
 }
 
-// Everyone can play anywhere, and only the first three bat.
+// Everyone can play anywhere, and only the first three bat. It fails if a day off is refused.
 fn moves_from_bench(
   per_billion: [Int],
   pins: Pins,
@@ -128,7 +129,9 @@ fn moves_from_bench(
   }
 
   scorer = Scorer(roster, Length { innings: 1, max_batters: 3 })
-  improve(scorer, in_roster_order(), pins, bench).changes.map(change => change.move)
+  advice = improve(scorer, in_roster_order(), pins, bench)
+  day_off.check(advice, scorer, in_roster_order(), pins, bench)
+  advice.changes.map(change => change.move)
 }
 
 fn only_free(slots: [Int]) -> Pins {
@@ -186,10 +189,9 @@ test "a rested starter is refused if the lineup would score less by more than a 
     [0, 8],
     :designated_hitter,
   )
-  expect moves_from_bench(roster + [0], only_free([0, 8]), rested: [0, 8]) fails Shortfall {
-    rested: [0, 8],
-    ..,
-  }
+  expect moves_from_bench(roster + [0], only_free([0, 8]), rested: [0, 8]) fails :scores_less(
+    Shortfall { rested: [0, 8], .. }
+  )
 }
 
 test "a rested starter leaves for a substitute who is up to 1e-8 runs behind" {
@@ -202,11 +204,11 @@ test "a tie is refused just if it would print fewer runs" {
   starter = each(1_049_999, 1_050_001, 1_050_003)
   roster = [starter, 0, 0, 0, 0, 0, 0, 0, 0, starter - 2]
   if starter == 1_050_001 {
-    expect moves_from_bench(roster, only_free([0]), rested: [0]) fails Shortfall {
+    expect moves_from_bench(roster, only_free([0]), rested: [0]) fails :scores_less(Shortfall {
       start_runs: 11,
       best_runs: 10,
       ..,
-    }
+    })
   } else {
     expect moves_from_bench(roster, only_free([0]), rested: [0]) == [sub_at(0, 9)]
   }

@@ -131,6 +131,33 @@ fn allowed_swaps(pins: Pins) -> List<Swap> {
   swaps
 }
 
+fn is_worth_making(change: Change, runs: F64) -> Bool {
+  change.runs > runs and change.runs - runs >= min_gain
+}
+
+// Returns the earliest of the best changes, if it gains enough on these runs.
+fn best_gain(tried: [Change], runs: F64) -> Change? {
+  top = try tried.max_by(change => change.runs)
+  tried.first_where(change => top.runs - change.runs < tie and is_worth_making(change, runs))
+}
+
+// Returns the best substitution that takes a rested player out, whatever it costs.
+fn best_relief(tried: [Change], lineup: Lineup, bench: Bench?) -> Change? {
+  rules = try bench
+  reliefs =
+    tried.filter(change => change.move is :sub(sub) and rules.rested.has(lineup.players[sub.slot]))
+  top = try reliefs.max_by(change => change.runs)
+  reliefs.first_where(change => top.runs - change.runs < tie)
+}
+
+// Returns the fewest runs by which `best_gain` makes its choice. `best_relief` needs no margin,
+// since with a bench the scores have no error.
+fn margin_of(tried: [Change], runs: F64) -> F64 {
+  top = tried.max_by(change => change.runs) else return F64.infinity()
+  from_min_gain = (top.runs - runs - min_gain).abs()
+  if is_worth_making(top, runs) { min(from_min_gain, lead_of(top, tried)) } else { from_min_gain }
+}
+
 // Returns how far the best change is from a tie with any other, which is 0 if it's in one.
 fn lead_of(best: Change, tried: [Change]) -> F64 {
   var lead = F64.infinity()
@@ -141,17 +168,13 @@ fn lead_of(best: Change, tried: [Change]) -> F64 {
   max(lead - tie, 0.0)
 }
 
-fn is_worth_making(change: Change, runs: F64) -> Bool {
-  change.runs > runs and change.runs - runs >= min_gain
-}
-
-// Returns the best substitution that takes a rested player out, whatever it costs.
-fn best_relief(tried: [Change], lineup: Lineup, bench: Bench?) -> Change? {
-  rules = try bench
-  reliefs =
-    tried.filter(change => change.move is :sub(sub) and rules.rested.has(lineup.players[sub.slot]))
-  top = try reliefs.max_by(change => change.runs)
-  reliefs.first_where(change => top.runs - change.runs < tie)
+// Says whether any change that was tried is often cut off. `swaps` has those of them that are
+// swaps, since the scorer can usually clear them all at once.
+fn is_any_loss_noticeable(scorer: Scorer, lineup: Lineup, tried: [Change], swaps: [Swap]) -> Bool {
+  scorer.is_any_loss_noticeable(lineup, swaps)
+    or tried.any(
+      change => change.move is :sub(sub) and scorer.is_loss_noticeable(lineup.substituted(sub))
+    )
 }
 
 pub spec fn is_gain(before: F64, now: F64) -> Bool { now > before and now - before >= min_gain }
@@ -228,7 +251,6 @@ pub fn improve(scorer: Scorer, start: Lineup, pins: Pins, bench: Bench? = none) 
   }
 
   claim every change in result.changes { not brings_in_rested(change.move, bench) }
-  claim result.lineup == start or not result.changes.is_empty()
 
   // The changes lead to the result, and each gains what it says.
   claim result.lineup == after(start, result.changes) and result.has_runs_by(scorer, start)
@@ -236,9 +258,9 @@ pub fn improve(scorer: Scorer, start: Lineup, pins: Pins, bench: Bench? = none) 
   claim are_tried(result.first_tried, scorer, start, pins, bench)
 
   start_runs = scorer.runs(start)
-  var lineup = start, runs = start_runs, changes = List<Change>()
-  var first_tried = List<Change>(), closest_call = F64.infinity()
-  var is_tried_loss_noticeable = false
+  first_tried = try_changes(scorer, start, pins, bench)
+  var lineup = start, runs = start_runs, tried = first_tried, changes = List<Change>()
+  var closest_call = F64.infinity(), is_tried_loss_noticeable = false
   swaps = allowed_swaps(pins)
   loop {
     // The runs are always the lineup's own.
@@ -250,36 +272,19 @@ pub fn improve(scorer: Scorer, start: Lineup, pins: Pins, bench: Bench? = none) 
     // The search never passes through a lineup that breaks a rule.
     invariant is_legal(lineup, start, pins, bench)
     invariant has_rested(start, bench) or not has_rested(lineup, bench)
+    invariant are_tried(tried, scorer, lineup, pins, bench)
 
-    invariant if changes.is_empty() {
-      first_tried.is_empty()
-    } else {
-      are_tried(first_tried, scorer, start, pins, bench)
-    }
-
-    tried = try_changes(scorer, lineup, pins, bench)
-    is_tried_loss_noticeable = is_tried_loss_noticeable
-      or scorer.is_any_loss_noticeable(lineup, swaps)
-      or tried.any(
-        change => change.move is :sub(sub) and scorer.is_loss_noticeable(lineup.substituted(sub))
-      )
-    top = tried.max_by(change => change.runs) else break
-    if changes.is_empty() { first_tried = tried }
-    closest_call = min(closest_call, (top.runs - runs - min_gain).abs())
-    best = if is_worth_making(top, runs) {
-      closest_call = min(closest_call, lead_of(top, tried))
-      tried.first_where(change => top.runs - change.runs < tie and is_worth_making(change, runs))
-        else panic("the top change is tied with itself")
-    } else {
-      // With a bench the scores have no error, so this is never a close call.
-      best_relief(tried, lineup, bench) else break
-    }
+    closest_call = min(closest_call, margin_of(tried, runs))
+    is_tried_loss_noticeable =
+      is_tried_loss_noticeable or is_any_loss_noticeable(scorer, lineup, tried, swaps)
+    best = best_gain(tried, runs) else best_relief(tried, lineup, bench) else break
 
     proof stays_legal(lineup, best.move, start, pins, bench)
     proof one_more_gain(changes, best, scorer, start, bench)
     lineup = lineup.after(best.move)
     runs = best.runs
     changes.push(best)
+    tried = try_changes(scorer, lineup, pins, bench)
   }
 
   Advice { lineup, changes, start_runs, runs, first_tried, is_tried_loss_noticeable, closest_call }

@@ -54,24 +54,18 @@ pub data Recommendation {
   is_tried_loss_noticeable: Bool,
 }
 
-// Each step's move is made in turn.
-pub spec fn after(start: Lineup, steps: [Step]) -> Lineup {
-  last = steps.last() else return start
-  before = after(start, steps[..steps.size - 1])
-  if before.can_make(last.move) { before.after(last.move) } else { before }
-}
-
 // The spec's rules for a recommendation, in terms of what's printed.
 pub spec fn Recommendation.keeps_rules(self, start: Lineup, pins: Pins, bench: Bench?) -> Bool {
   [first, best] = @lineups else return false
   [first_runs, best_runs] = @runs else return false
+  moves = @steps.map(step => step.move)
   first == start
-    and best == after(start, @steps)
+    and best == start.after_all(moves)
     and search.is_legal(best, start, pins, bench)
     and not search.has_rested(best, bench)
     and (every step in @steps { not search.brings_in_rested(step.move, bench) })
     and (every made, step in @steps {
-      before = after(start, @steps[..made])
+      before = start.after_all(moves[..made])
       search.is_legal(before, start, pins, bench) and before.can_make(step.move)
     })
     and is_fielding_of(@fielding, @lineups, bench)
@@ -235,6 +229,7 @@ fn recommend_with(
     result.keeps_rules(start, pins, bench) and result.is_by(scorer, bench)
   }
 
+  claim if fails Refusal(_) { search.has_rested(start, bench) }
   claim if fails Refusal(:scores_less(found)) { found.keeps_rules(start, pins, bench) }
 
   advice = search.improve(scorer, start, pins, bench)
@@ -254,11 +249,13 @@ fn recommend_with(
   }
 
   first = Runs { expected: rounded(start_runs, error), difference: 0 }
+  spec moves = search.moves_of(advice.changes)
   var steps = List<Step>(), runs = start_runs, expected = first.expected
   for at, change in advice.changes {
-    invariant after(start, steps) == search.after(start, advice.changes[..at])
-    invariant identical(runs, scorer.worth(after(start, steps)))
+    invariant identical(runs, scorer.worth(start.after_all(moves[..at])))
     invariant stands_for(expected, runs) and expected == figure.nearest(runs)
+    invariant every made in 0..at { start.after_all(moves[..made]).can_make(moves[made]) }
+    invariant if steps.last() is some(last) { last.runs == expected }
     invariant steps.size == at
       and every made, step in steps { step.move == advice.changes[made].move }
 
@@ -273,6 +270,7 @@ fn recommend_with(
     steps.push(step)
   }
 
+  prove steps.map(step => step.move) == moves
   best = Runs { expected, difference: rounded(runs - start_runs, error) }
   proof if start_runs <= runs { figure.keeps_order(start_runs, runs) }
   proof figure.keeps_sign(best.difference, start_runs, runs)

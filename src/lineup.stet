@@ -72,3 +72,10 @@ pub fn Lineup.after(self, move: Move) -> Lineup {
     :sub(sub) => @substituted(sub)
   }
 }
+
+// The lineup that comes of making these moves in turn.
+pub spec fn Lineup.after_all(self, moves: [Move]) -> Lineup {
+  last = moves.last() else return self
+  before = @after_all(moves[..moves.size - 1])
+  if before.can_make(last) { before.after(last) } else { before }
+}

@@ -33,12 +33,7 @@ pub spec fn Advice.has_runs_by(self, scorer: Scorer, start: Lineup) -> Bool {
   identical(@start_runs, scorer.worth(start)) and identical(@runs, scorer.worth(@lineup))
 }
 
-// The lineup that comes of making these changes in turn.
-pub spec fn after(start: Lineup, changes: [Change]) -> Lineup {
-  last = changes.last() else return start
-  before = after(start, changes[..changes.size - 1])
-  if before.can_make(last.move) { before.after(last.move) } else { before }
-}
+pub spec fn moves_of(changes: [Change]) -> [Move] { changes.map(change => change.move) }
 
 // What has to hold of the lineup after every change.
 pub spec fn is_legal(lineup: Lineup, start: Lineup, pins: Pins, bench: Bench?) -> Bool {
@@ -196,10 +191,10 @@ pub spec fn are_gains(changes: [Change], scorer: Scorer, start: Lineup, bench: B
   last = changes.last() else return true
   earlier = changes[..changes.size - 1]
   are_gains(earlier, scorer, start, bench)
-    and after(start, earlier).can_make(last.move)
-    and identical(last.runs, scorer.worth(after(start, changes)))
-    and (is_gain(scorer.worth(after(start, earlier)), last.runs)
-      or is_relief(after(start, earlier), last.move, bench))
+    and start.after_all(moves_of(earlier)).can_make(last.move)
+    and identical(last.runs, scorer.worth(start.after_all(moves_of(changes))))
+    and (is_gain(scorer.worth(start.after_all(moves_of(earlier))), last.runs)
+      or is_relief(start.after_all(moves_of(earlier)), last.move, bench))
 }
 
 proof fn one_more_gain(
@@ -209,7 +204,7 @@ proof fn one_more_gain(
   start: Lineup,
   bench: Bench?,
 ) {
-  spec before = after(start, earlier)
+  spec before = start.after_all(moves_of(earlier))
 
   require are_gains(earlier, scorer, start, bench), before.can_make(last.move)
   require identical(last.runs, scorer.worth(before.after(last.move)))
@@ -221,10 +216,10 @@ proof fn one_more_gain(
 pub proof fn each_gains(changes: [Change], scorer: Scorer, start: Lineup, bench: Bench?, at: Int) {
   require are_gains(changes, scorer, start, bench), 0 <= at < changes.size
 
-  spec before = after(start, changes[..at])
+  spec before = start.after_all(moves_of(changes)[..at])
   claim before.can_make(changes[at].move)
-    and after(start, changes[..at + 1]) == before.after(changes[at].move)
-  claim identical(changes[at].runs, scorer.worth(after(start, changes[..at + 1])))
+    and start.after_all(moves_of(changes)[..at + 1]) == before.after(changes[at].move)
+  claim identical(changes[at].runs, scorer.worth(start.after_all(moves_of(changes)[..at + 1])))
   claim is_gain(scorer.worth(before), changes[at].runs)
     or is_relief(before, changes[at].move, bench)
 
@@ -241,7 +236,7 @@ pub fn improve(scorer: Scorer, start: Lineup, pins: Pins, bench: Bench? = none) 
   require bench is none or scorer.method is :full
   proved require if bench is some(rules) { rules.is_met_by(start) }
   claim every made in 0..=result.changes.size {
-    is_legal(after(start, result.changes[..made]), start, pins, bench)
+    is_legal(start.after_all(moves_of(result.changes)[..made]), start, pins, bench)
   }
 
   // Unless a rested player starts, none is in the result, and every change is above the start.
@@ -253,7 +248,8 @@ pub fn improve(scorer: Scorer, start: Lineup, pins: Pins, bench: Bench? = none) 
   claim every change in result.changes { not brings_in_rested(change.move, bench) }
 
   // The changes lead to the result, and each gains what it says.
-  claim result.lineup == after(start, result.changes) and result.has_runs_by(scorer, start)
+  claim result.lineup == start.after_all(moves_of(result.changes))
+    and result.has_runs_by(scorer, start)
   claim are_gains(result.changes, scorer, start, bench)
   claim are_tried(result.first_tried, scorer, start, pins, bench)
 
@@ -264,7 +260,7 @@ pub fn improve(scorer: Scorer, start: Lineup, pins: Pins, bench: Bench? = none) 
   swaps = allowed_swaps(pins)
   loop {
     // The runs are always the lineup's own.
-    invariant lineup == after(start, changes) and identical(runs, scorer.worth(lineup))
+    invariant lineup == start.after_all(moves_of(changes)) and identical(runs, scorer.worth(lineup))
 
     // Once there's a change, they're above the start's, unless a rested player started.
     invariant changes.is_empty() or runs > scorer.worth(start) or has_rested(start, bench)

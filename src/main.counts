@@ -12,10 +12,10 @@
 =routine_copy_items_of_row#8ddfe575 320fb825 1024 0001801b7486bb3485000080
 =routine_is_boundary_of_row#d3adf804 5eeb9c6b 262144 174f80b5b680fcdf75
 @./src/batch
-=averages#1d7aa671 f8ea1c00 32768 04ab80
-=count_turns#3c5c7982 838a32b3 32768 0001801b74871b748d43b08cbb34860001801b74871b748d54c88dbb348b1b749171729100018b1b7491bc939100018b00018dbb34860001801b7486a0d0861b74870001861b748dbc938cbb34860001801b74871b748d37768d1b748af5788a00018600018800018a1b74903776901b749671729600019000018abb3486585b801b74873f7e861b7487c9d0861b748dbc938c0001861b748d93a28cbb348a1b7491bc939000018a1b749171729000018abb348cbb34861b74863f7e86000080
-=fill_lanes#f5da03cf 4d20afad 32768 0001801b74871b748c00018c1b7492bb3492bb348cbb34860001801b74860001851b748bbb348abb3485000080
-=runs_from#58531e1e dcf62be6 32768 0001801b7484bb34831b74864e1d86bb34801b748810dd88953980988c881b748eb6dd8e1b7492bb349215e38e1b74921b7497bb3497bb3491bb348e10dd88bb34870001881b748e48c78e0001881b748e3f7e8ebb3488000080
+=averages#1d7aa671 f8ea1c00 16384 04ab80
+=count_turns#3c5c7982 838a32b3 16384 0001801b74871b748d43b08cbb34860001801b74871b748d54c88dbb348b1b749171729100018b1b7491bc939100018b00018dbb34860001801b7486a0d0861b74870001861b748dbc938cbb34860001801b74871b748d37768d1b748af5788a00018600018800018a1b74903776901b749671729600019000018abb3486585b801b74873f7e861b7487c9d0861b748dbc938c0001861b748d93a28cbb348a1b7491bc939000018a1b749171729000018abb348cbb34861b74863f7e86000080
+=fill_lanes#f5da03cf 4d20afad 16384 0001801b74871b748c00018c1b7492bb3492bb348cbb34860001801b74860001851b748bbb348abb3485000080
+=runs_from#58531e1e dcf62be6 16384 0001801b7484bb34831b74864e1d86bb34801b748810dd88953980988c881b748eb6dd8e1b7492bb349215e38e1b74921b7497bb3497bb3491bb348e10dd88bb34870001881b748e48c78e0001881b748e3f7e8ebb3488000080
 @./src/bench
 =Bench_everyone#51f9f530 320fb825 32 0001801b7487bb3487000080
 =Bench_obstacle#13c751bd 80e90338 1024 1b7480585b805c250100028000007b00028000007644797f585b7f5c250100027f00007682517f00007e00007d
@@ -43,10 +43,10 @@
 @./src/findings
 =last_row_of#f20c72e6 081f73c4 512 0001800001881b7489cb1089a3e889000188bb3483000001000180000288bb34880001801b7484cb1083112a83000101bb3483000001000180000280000001cb1080b78280000001
 =recommend#8de37f5b 25864f53 512 10dd80abc36f00006f000001abc380000080000001
-=recommend_with#413aba8a ba2fd7e2 512 10dd80253e6fabc3801b748000000143af801b748a8ef68a00038a00018a585b77bb348a000001000001abc3800001801b74858ef685abc385bb34850000010000018ef68010dd80585b6f00018010dd80585b6f000180000080000001000001000001
+=recommend_with#413aba8a c1a4a7ed 512 10dd80253e6fabc380abc36f00016f0000011b7480000001585b801b748a8ef68a00038a00018a585b77bb348a000001000001abc3800001801b74858ef685abc385bb34850000010000018ef68010dd80585b6f00018010dd80585b6f000180000080000001000001
 =runs_of#0cd53cca d0142499 4 0001801b748fc6418f0001801b748fabc38f8ef68f00018f00010100010110dd8fbb348f00010100018010dd80000080000001
-=settle#32afc6b6 2ea390c2 512 abc380abc38000018000030100010100010100010100010110dd8000008010dd01000101000201000001000001abc373000073000001
 =settle#3818eca9 21d26176 512 abc380abc38000018000010110dd800000800001012a3273
+=settle#a72ff9eb 71afa9e7 512 abc380abc38000018000020100010100010100010110dd8000008010dd01000101000201000001000001abc373000073000001
 =spread_of#9ec4e95f 0fd0a1d5 2048 bb34801b74891b7488585b88585b80abc38800018800010110dd88bb348800010100018010dd8010dd80cb10807d9780abc380c7c680000001000001000001
 =spreads_of#9b7cb06f 984735ad 512 abc380abc3800001801b7484abc38300018300010110dd83bb348300010100018010dd80000080000001000001000001
 @./src/game
@@ -87,7 +87,7 @@
 =bench_for#01229c98 78ea4b74 512 000280b9b86f00006f000001000080
 =main#8b6b0cab 160fea09 512 82518000008010dd01af2001000201585b01585b010001012a320110dd0130fd0110dd0130fd0110dd0130fd0110dd012a320110dd0130fd0110dd0130fd01000001
 =obey_command_line#85280f8f 662cea87 512 585b801b7486bb3486abc3800001801b74823e8082000180bb348000010110dd80702780585b8082518000008000060100010100010100010100010100010100010100000100000110dd01abc301000001000001000001
-=print_improve#af7b9f5d ed9ee58b 512 abc380abc38082518082518000008000000110dd012a320110dd0130fd01000001000201000101000101000001000001
+=print_improve#af7b9f5d b6740f8d 512 abc380abc3808251808251800000800000012a3201000201000101000101000001000001
 =print_score#c3436ad2 51939c6b 4 10dd80abc3010001010000010001801b748fabc38f00018f00010110dd8fbb348f00010100018010dd80000180825180000080000001000001
 =run#5db834ed af4596d1 512 abc380abc380000380abc371000171000201000101000101000001abc380000180000080000401000101000101000101000101000001000001000001000001
 =starting_lineup#d5ef9b62 25864f53 512 10dd80abc380000080000001abc370000070000001
@@ -111,17 +111,18 @@
 =play#47eda719 d7a619a4 131072 00078000027b00027b00027900017900027b0002793f527bc9b97bc9b97b2a327b97cd7b00007b000001
 @./src/report
 =changes_to_make#e2681725 995016d2 512 10dd807e346cabc301000101000101c6416c10dd6c00016c00010110dd6c00006c000001988c801b7485e1c88515dc800001801b74859a2885bb3485000001000080000001
-=comparison#89dcf069 e9529beb 4 0001801b748fbcc38fabc380abc380000080000001000001
+=comparison#89dcf069 e2c084a1 4 0001801b748fbcc38fabc380825180000080000001000001
 =label_of#f4d8c7c7 b39d1367 4096 00038067288018a36e000001
-=loss_warning#b82d33a3 0ef4cbcd 512 0001801b7484000283000171bb348300018000028004ba7110dd80f51701000080
+=loss_warning#b82d33a3 9d985bb1 512 0001801b7484000283000171bb3483000180000280000071000080
 =name_at#b15f9a61 2c9a54af 65536 6ff380
 =orders#8cfdf7bb 62946ece 512 0001801b748444e8831b748affd7898da78343af801b748410df83abc380abc380585b801b7484c64183abc3801b748043af801b7483c64182abc380000180000001000080000001000001000001
 =positions#aa35748a 8b6c9ad5 512 0001801b74879cdf861b748a824c895e0789000001abc386bb3486000001000080
-=recommendation#86c863af 27367059 512 abc38093a280abc301000101000101c6418010dd8000018000010110dd8010dd80abc36f93a26fabc301000101000101c6416f10dd6f00016f00010110dd6f00016fabc38093a280abc301000101000101c6418010dd8000018000010110dd80abc380000280585b71000180abc380000080000001000001000001000001000001000001000001000001
+=recommendation#86c863af e0be9034 512 abc38093a280abc301000101000101c6418010dd8000018000010110dd8010dd80abc36f93a26fabc301000101000101c6416f10dd6f00016f00010110dd6f00016fabc38093a280abc301000101000101c6418010dd8000018000010110dd80abc380825180000080000001000001000001000001000001000001000001000001
 =run_chances#28dadc91 5358121e 512 0001801b7484ad448343af801b748410df83abc3803e9b80cb10881b7488585b88585b80585b881b748c10df8cabc3881b7488bb3488000001585b801b7484c64183abc380000080000001000001
+=search_warning#e1292a34 7271c0d8 512 abc3800000710002800f7e01000080
 =side_by_side#b1d85678 a4a7e0c6 512 abc38093a280abc301000101000101c6418010dd8000018000010110dd8010dd80abc36f93a26fabc301000101000101c6416f10dd6f00016f00010110dd6f00016f000001000001abc380000080000001000001000001
 =swap_values#2cc04920 a8b86bef 512 0001801b74865b12860001801b74864b97861b748d10dd8c4b978abb348cbb348693a280abc301000101000101c6418010dd8000018000010110dd8043af801b7486327a86abc3800001801b7486585b861b748c00038c585b8a1b748a00018500018a585b8abb348c000001abc386bb3486000001000080000001000001
-=warn_of_loss#09f47291 549bf576 512 abc380807171abc301000101000101c6417110dd7100017100010110dd71000171000001000180000080
+=warn#2f3023f9 11603fc9 512 10dd80807171abc301000101000101c6417110dd7100017100010110dd71000171000001000080
 @./src/roster
 =Roster_add#a2b3220b bc043d81 16384 8251800000012a3280
 =Roster_find#c9c86d89 ff1e7174 16384 825180000180000101000080
@@ -146,16 +147,19 @@
 =Scorer_quick#6b7def86 e0da9645 1024 0001801b7484585b831b74893f7e891b74830000013e8083bb3483000073000080
 =Scorer_quick_distributions#cd0caf15 cef1023c 512 0001801b7484702783585b831b748abb3489abc383c64183000001000071000080
 =Scorer_runs#eb3b2c09 4f99c18e 2048 2a3280
-=Scorer_runs_after#e1ad507d 96ed00c2 8192 abc3802a32770001801b7483577c83bb3482000080
+=Scorer_runs_after#e1ad507d 96ed00c2 8192 abc3802a32770001801b7484577c84bb3483000080
 =Scorer_team#0623497f 9e354e64 16384 2b0b801b7486da2586000080
 =full_runs_after#3505815c 30ee5a9c 256 585b801b7487c64186000080
 =order_of#3830db44 30ee5a9c 256 585b801b7486c64186000080
 @./src/search
 =allowed_swaps#4d331b5b 6c382ece 4096 0001801b7487bb34861b748b00028a00028a00018abb348abb3486000080
+=best_gain#47c2514f 006f4c0e 4096 10dd800001010001801b748a00028acdcb8a7d97018e528a00028acdcb017d978a00028a00028acdcb8a7d97018e528abb348a00018010dd800001801b748854c888585b80000188000288000180bb348800017b10dd8000018000017b000080000001
 =best_relief#7efe4532 e43087ae 512 10dd800001701b747b10dd7b447976585b765c250100017600017a00027b00016cbb347b10dd7000016f00016c1b746c000201cdcb017d97018e5201000201cdcb017d9701000201000201cdcb017d97018e5201bb340100016c10dd7000016c1b746c54c86c00016cbb340100010110dd6c00016c00010100006c00006f000080
-=improve#3ba8c69a 5bdb6884 512 1b53803e80853e80850001851b748f10dd8f7dba7c00018f00028f000101bb348f00018500018510dd850001010001851b748f00028fcdcb8f7d97018e528f00028fcdcb017d978f00028f00028fcdcb8f7d97018e528fbb348f00018510dd8510dd85000180467f85dd65851b748d54c88d585b8500018d00028d000185bb348d00010110dd85000185000001abc38000016c43af8500018000010110dd80abc36fabc36f00026f825101abc301000001000001000001000001000001000080
-=is_worth_making#bae6d391 ba670436 8192 1b7480fc9880000079
+=improve#3ba8c69a 0ea045ce 512 5c20808e5d85585b85abc385000185abc38000016cba8a85000080
+=is_any_loss_noticeable#d19aa298 a282e08c 4096 3e80800001801b748a10dd8a7dba7700018a00028a000101bb348a000180000180000080
+=is_worth_making#bae6d391 ba670436 8192 1b7480fc988000007b
 =lead_of#793b0836 5b416692 4096 dbd3801b748a3e808a00d18abb348abf7d80
+=margin_of#c2d5509f cbdea9ca 4096 10dd800001010001801b748a00028acdcb8a7d97018e528a00028acdcb017d978a00028a00028acdcb8a7d97018e528abb348a00018010dd801c5d80e51a8000007b99fa01
 =try_changes#fcb569f1 5c5e54d9 4096 43af801b748abb348a10dd80585b711b7477e3b277000171000080
 @./src/spread
 =by_runs#71629c30 f8ea1c00 2048 04ab80
@@ -448,15 +452,15 @@
 =F64_trunc#08b90c58 c06aa799 1024 d98480000001000080
 =List_followed_by#e21de4d0 00000000 1024 000080
 =List_room_for#8549be0a 84030138 1024 dd7180
-=Map_find#3d92ce70 8c3a0502 8192 1b74800001801b748300028200017abb348200017f00008078a57a10dd7a585b7a43af0100017aabc301585b0143af0178a501abc30100010100010100000124e77ad2606dc93b6d000101a3b87a00016600017a00047a00006d00007a825166000101000166000066000001
-=Map_find#45acec47 8c3a0502 4096 1b748000017f1b7483000282000177bb348200017f00007f78a57c10dd7c585b7c43af0100017cabc301585b0143af0178a501abc30100010100010100000124e77cd2607ac93b7a000101a3b87a00016a00017a00047c00007a00007a82516a00010100016a00006a000001
-=Map_find#50ea694c 8c3a0502 8192 1b748000017f1b748300028200017dbb348200017d00007f78a57c10dd7c585b7c43af0100017cabc301585b0143af0178a501abc30100010100010100000124e77cd2607ac93b7a000101a3b87800016a00017800047c00007a00007882516a00016700016900006a000001
-=Map_find#b965e8a3 8c3a0502 32768 1b748000016c1b7470000270000101bb347000016c00006c78a58010dd80585b8043af01000180abc301585b0143af0178a501abc30100010100010100000124e780d2607ec93b7e000101a3b87e00016b00017e00048000007e00007e82516b00016600016b00006b000001
+=Map_find#3d92ce70 8c3a0502 8192 1b74800001801b748300028200017abb348200017f00008078a57a10dd7a585b7a43af0100017aabc301585b0143af0178a501abc30100010100010100000124e77ad2606dc93b6d000101a3b87a00016c00017a00047a00006d00007a82516c00010100016c00006c000001
+=Map_find#45acec47 8c3a0502 4096 1b748000017f1b7483000282000177bb348200017f00007f78a57c10dd7c585b7c43af0100017cabc301585b0143af0178a501abc30100010100010100000124e77cd2607ac93b7a000101a3b87a00016b00017a00047c00007a00007a82516b00010100016b00006b000001
+=Map_find#50ea694c 8c3a0502 8192 1b748000017f1b748300028200017dbb348200017d00007f78a57c10dd7c585b7c43af0100017cabc301585b0143af0178a501abc30100010100010100000124e77cd2607ac93b7a000101a3b87800016900017800047c00007a000078825169000101000169000069000001
+=Map_find#b965e8a3 8c3a0502 32768 1b748000016c1b7470000270000101bb347000016c00006c78a58010dd80585b8043af01000180abc301585b0143af0178a501abc30100010100010100000124e780d2607ec93b7e000101a3b87e00016b00017e00048000007e00007e82516b00016500016b00006b000001
 =Map_keys#5da305e7 320fb825 512 0001801b7486bb3485000080
 =Map_new#344ac95b 00000000 1024 000080
 =Map_new#37903a3a 00000000 4096 000080
 =Map_position_or_insert#28119f93 3e30ce52 4096 abc38000007b733c7f
-=Map_put#24983d20 ab9f33e2 8192 cb10802a32011b74800001801b7483000282000101bb348200018010dd800001011b748000018078a57b10dd7b585b7b43af0124e77bd26001c93b01000101a3b87b00016700017b10dd7b00010110dd7b1b747b000201c4537b64520100027b00017aa38f710001010001710005800001018cf57a00bd71000180000080000001000001
+=Map_put#24983d20 ab9f33e2 8192 cb10802a32011b74800001801b7483000282000101bb348200018010dd800001011b748000018078a57b10dd7b585b7b43af0124e77bd26001c93b01000101a3b87b00016c00017b10dd7b00010110dd7b1b747b000201c4537b64520100027b00017aa38f710001010001710005800001018cf57a00bd71000180000080000001000001
 =Map_put#7bd3560f ab9f33e2 4096 cb10802a32011b74800001801b7483000282000101bb348200018010dd800001011b748000018078a57b10dd7b585b7b43af0124e77bd26001c93b01000101a3b87b00016b00017b10dd7b00010110dd7b1b747b000201c4537b64520100027b00017aa38f710001010001710005800001018cf57a00bd71000180000080000001000001
 =Map_put#f6a83158 ab9f33e2 4096 cb10802a32011b74800001801b7483000282000101bb348200018010dd800001011b748000018078a57b10dd7b585b7b43af0124e77bd26001c93b01000101a3b87b00016b00017a10dd7b00010110dd7b1b747a000201c4537a64520100027a00017aa38f710001010001710005800001018cf57a00bd71000180000080000001000001
 =Map_reserve#885d68ce 84cc1651 512 cb1080000001993a80cb10800e6f80000201c453806452010002801b74801b74802a3280228801000001
@@ -493,14 +497,14 @@
 =Text_add_int#b94fedba f617a545 65536 cb10801b7480271f80585b01000080
 =Text_push_char#36f18d59 bf7107e5 65536 af20803f527f9e7b7cff737b1b7478ff7378609c0100017800007c
 =WordParts_list#fbe7c2b9 1abea02a 256 0001800001821b748310dd8210dd8110dd8110dd81253e81000282bb347d10dd8200018054c881bb34801b748510dd8410dd8410dd8410dd84253e8400028400017abb348400017fbb347e86447f5a647ebb347c9def7c10dd0110dd0110dd01253e0100027c00017cbb340100017cabc37cbb340100017c00018110dd82000181000080
-=add_cell#e222fd5b f94887c0 4096 00bd8046ba8018868082516b2a326b000001
+=add_cell#e222fd5b f94887c0 4096 00bd8046ba801886808251662a3266000001
 =ascii_prefix_size#0c0b6378 aeaa3175 32768 cb108030fd771b74801b748010dd78000101ee00787fbb7f0001801b7488cb108838b97de04088cad98000017fa8bc7871fc74ae9278000180bb347c1b7485cb108438b979e040845f7b7c310577f5787c000178bc7f7b70270100010100010110dd80000179000180000080
 =build_table#1e2fcf0d 59939b62 512 43af801b748010dd8010dd8000010110dd801b7472585b801b748010dd76585b7643af01bb3476585b801b748312e3823f7e8210dd80f43580bb34012a3201
 =build_table#5b814db2 59939b62 32 43af801b748010dd8010dd8000010110dd801b747f585b7c1b748310dd82585b8243af01bb3482585b801b748b12e38b3f7e8b10dd80f43580bb34012a3201
 =build_table#9743e002 59939b62 64 43af801b748010dd8010dd8000010110dd801b747f585b7c1b748310dd82585b8243af01bb3482585b801b748b12e38b3f7e8b10dd80f43580bb34012a3201
 =build_table#dfb6d506 59939b62 32 43af801b748010dd8010dd8000010110dd801b747f585b7c1b748310dd82585b8243af01bb3482585b801b748b12e38b3f7e8b10dd80f43580bb34012a3201
 =cells_for#2e12c130 18dfdc31 1024 585b801b74821b7482000201c45382645201000282bc9380000080
-=empty_proof_only#0bdd1144 00000000 32768 000080
+=empty_proof_only#0bdd1144 00000000 16384 000080
 =empty_proof_only#325d12a9 00000000 2048 000080
 =empty_proof_only#6338990a 00000000 65536 000080
 =empty_proof_only#7eaa2e8e 00000000 4096 000080
@@ -509,7 +513,7 @@
 =first_index_in_long#efe429f4 64989482 512 f080801b7484bb34831b748db1178d000283000101bb3483bb34801b748ab1178a00028000010100018010dd80000080bb34011b740110dd0138b901e040015f7b01d5e601f57801000001319901
 =first_index_in_long#f26f7ff3 7cfafb2c 2048 f080801b7482bb34811b748b74618b00028100017ebb3480bb347e1b748874618800027e00017800017e10dd8000007ebb34831b748baf208b38b980e0408b5f7b83d5e67ef57882000001319982
 =four_digits_to_ascii#121f4ab4 35a24ced 65536 71f8801b7485719c84000080
-=next_lead#27c4a160 08711906 128 e17b8000010110308010dd800002803bab0120c180000180e76b0199c701fc4701bb3401345001bb34013c8001000101000101cb1d010001801b7483a3b883e8658200028299c701fc4782bb348234507ebb347d3c807a00017e0001827a02821b74804e7480000280137577000080
+=next_lead#27c4a160 08711906 128 e17b8000010110308010dd800002803bab0120c180000180e76b0199c701fc4701bb3401345001bb34013c8001000101000101cb1d010001801b7484a3b884e8658300028399c701fc4783bb348234507ebb347e3c807700017e0001837a02831b74804e7480000280137575000080
 =plan_table#f67f095b 57e6c10a 1024 98d48000000100000178a58000018058f580253e80000080000001
 =quick_hash_native#52bdaf92 941ad7cc 32768 b3148065e501320d80ee007c1b747da47c7b65e57bbb347b6d3f7c65e57c00017ccb107fd2e87f65e57f00017f1b7478d5ee7865e57800017855c50165e50100010100017800017fdf6680cb1001c99c017c998065e5011cd380000080
 =quick_hash_native#e74528df 941ad7cc 4096 b3148065e501320d80ee00801b7484a47c8365e583bb34836d3f8065e580000180cb1071d2e86f65e56f00016f1b746ed5ee6e65e56e00016e55c50165e50100010100016e000171df6680cb1001c99c017c998065e5011cd380000080
